@@ -1,0 +1,95 @@
+// Where each file and each block lies, when a job's files are laid end to end. Files and blocks are
+// both numbered from 0.
+
+pub type BlockSize = Size where it >= 1
+
+// File n runs from `bounds[n]` up to `bounds[n + 1]`.
+pub type Layout { pub readonly block_size: BlockSize, pub readonly bounds: List<Size> }
+  claim @bounds.size >= 1 and @bounds[0] == 0
+  claim @bounds.is_sorted()
+
+// The numbers from `start` up to `end`, which isn't included.
+pub data Span { start: Size, end: Size }
+
+pub fn Span.size(self) -> Int { @end - @start }
+
+// Returns none if the sizes add up to more than a Size.
+pub fn Layout.of(block_size: BlockSize, sizes: [Size]) -> Layout? {
+  claim (result is not none) == (sizes.sum() <= Size.largest())
+  claim if result is some(layout) {
+    layout.block_size == block_size
+      and layout.file_count() == sizes.size
+      and every file, size in sizes { layout.bounds[file + 1] == layout.bounds[file] + size }
+  }
+
+  var bounds: List<Size> = [0], total: Size = 0
+  for size in sizes {
+    total = try Size.of(total + size)
+    bounds.push(total)
+  }
+
+  Layout { block_size, bounds }
+}
+
+pub fn Layout.file_count(self) -> Size { @bounds.size - 1 }
+
+pub fn Layout.total_size(self) -> Size { @bounds[@bounds.size - 1] }
+
+pub fn Layout.block_count(self) -> Size { @total_size().ceil_div(@block_size) }
+
+pub fn Layout.file_bytes(self, file: Size) -> Span {
+  require file < @file_count()
+
+  Span { start: @bounds[file], end: @bounds[file + 1] }
+}
+
+// The last block may be short.
+pub fn Layout.block_bytes(self, block: Size) -> Span {
+  require block < @block_count()
+
+  start = block * @block_size
+  Span { start, end: min(start + @block_size, @total_size()) }
+}
+
+// Whether some byte is in both the block and the file. No block touches an empty file.
+pub spec fn Layout.touches(self, block: Int, file: Int) -> Bool {
+  0 <= file < @bounds.size - 1
+    and max(block * @block_size, @bounds[file]) < min((block + 1) * @block_size, @bounds[file + 1])
+}
+
+pub fn Layout.blocks_of(self, file: Size) -> Span {
+  require file < @file_count()
+  claim every block: Int {
+    (result.start <= block < result.end) == @touches(block, file)
+  }
+
+  claim result.start <= result.end <= @block_count()
+
+  bytes = @file_bytes(file)
+  if bytes.size() == 0 { return Span { start: 0, end: 0 } }
+  Span { start: bytes.start / @block_size, end: bytes.end.ceil_div(@block_size) }
+}
+
+// Returns the files that the block touches, in order.
+pub fn Layout.files_in(self, block: Size) -> List<Size> {
+  require block < @block_count()
+
+  bytes = @block_bytes(block)
+  var files = List<Size>(), file = @bounds.partition_point(bound => bound <= bytes.start) - 1
+  while @bounds[file] < bytes.end {
+    if @file_bytes(file).size() > 0 { files.push(file) }
+    file += 1
+  }
+
+  files
+}
+
+// Returns the part of the file that's in the block, counted from the start of the file.
+pub fn Layout.piece(self, file: Size, block: Size) -> Span {
+  whole = @file_bytes(file)
+  bytes = @block_bytes(block)
+  Span {
+    start: max(whole.start, bytes.start) - whole.start,
+    end: min(whole.end, bytes.end) - whole.start,
+  }
+}
