@@ -1,0 +1,42 @@
+// File names as the manifest and the report spell them. A Linux name is any bytes, so those that
+// could break a line, drive a terminal or aren't UTF-8 are written as %XX, and so is % itself.
+import system
+
+pub fn escape(name: Str) -> Text {
+  var spelling = ""
+  for character in name.chars {
+    if character == '%' or character.is_unsafe_to_print() {
+      for byte in system.raw_name_bytes("{character}") { spelling.add("%{Int(byte).hex(2)}") }
+    } else {
+      spelling.push_char(character)
+    }
+  }
+
+  spelling
+}
+
+// Returns none if a % isn't followed by two hex digits.
+pub fn unescape(spelling: Str) -> Text? {
+  system.decode_file_name(try spelling.bytes.percent_decode())
+}
+
+// Whether the path names something below a folder, in the only way that it can be spelled.
+pub fn is_plain_path(path: Str) -> Bool {
+  not path.has(0) and path.split('/').all(name => name is not "" | "." | "..")
+}
+
+expect escape("plates/é 1+2.pat") == "plates/é 1+2.pat"
+expect escape("50%\t\r\n") == "50%25%09%0d%0a"
+expect escape(system.decode_file_name([0xff, 'a'])) == "%ffa"
+expect unescape("50%") is none
+
+test "any name reads back, from one field of one line" (bytes: List<u8>) {
+  name = system.decode_file_name(bytes)
+  expect unescape(escape(name)) == name
+  expect escape(name).bytes.all(byte => byte >= ' ')
+}
+
+test "a path can't leave its folder" {
+  expect is_plain_path(each("a", "a/b", "..a/.b"))
+  expect not is_plain_path(each("", "/a", "a/", "a//b", "./a", "a/../../b", "..", "a\u{0}"))
+}
