@@ -1,0 +1,36 @@
+type SmallBlock = Int where 1 <= it <= 9
+type Gap = Int where 0 <= it <= 20
+type Step = add(List<u8>) | skip(Gap)
+
+test "the checksum is CRC-64/XZ" {
+  var sums = BlockSums.new(100)
+  sums.add("123456789")
+  expect sums.finish() == [some(0x995d_c9bb_df19_39fa)]
+}
+
+test "it agrees with summing each block of the whole stream" (
+  block_size: SmallBlock,
+  steps: List<Step>,
+) {
+  var sums = BlockSums.new(block_size), stream = List<u8?>()
+  for step in steps {
+    match step {
+      :add(bytes) => {
+        sums.add(bytes)
+        for byte in bytes { stream.push(byte) }
+      }
+      :skip(size) => {
+        sums.skip(size)
+        stream.grow_by(size, none)
+      }
+    }
+  }
+
+  var expected = List<u64?>()
+  for block in stream.chunks(block_size) {
+    known = block.filter_map(byte => byte)
+    expected.push(if known.size == block.size { crc.crc64(0, known) } else { none })
+  }
+
+  expect sums.finish() == expected
+}

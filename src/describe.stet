@@ -1,0 +1,24 @@
+// Makes the manifest of a tree that's intact.
+import io
+import ./block_sums { BlockSums }
+import ./folders
+import ./layout { BlockSize, Layout }
+import ./manifest { Manifest }
+
+// Fails if anything in the tree can't be read, since a manifest without it would look complete.
+pub fn describe(tree: Path, block_size: BlockSize) -> Manifest {
+  folder = io.Folder.open_to_read(tree)
+  listing = folders.list(folder)
+  if listing.unusable.first() is some(e) { fail e }
+
+  sizes = listing.files.map(found => found.size)
+  layout = Layout.of(block_size, sizes) else fail folder.error("", :too_large)
+  var sums = BlockSums.new(block_size)
+  for found in listing.files { folders.read(folder, found, chunk => sums.add(chunk)) }
+
+  Manifest {
+    layout,
+    paths: listing.files.map(found => found.name),
+    checksums: sums.finish().map(sum => sum else panic("nothing was skipped")),
+  }
+}

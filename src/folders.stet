@@ -1,0 +1,40 @@
+// Lists and reads the files below a folder. No link is followed, and no pipe or device is opened.
+import io
+
+// `name` is the path below the folder.
+pub data Found { name: Text, size: Size }
+
+// `unusable` has what isn't a regular file, and what couldn't be examined.
+pub data Listing { files: List<Found> = [], unusable: List<io.Error> = [] }
+
+// This doesn't use `Folder.walk`, where one damaged entry would hide all the others in its folder.
+pub fn list(folder: io.Folder) -> Listing {
+  var listing = Listing {}, pending = folder.list_names().reversed()
+  while pending.pop() is some(name) {
+    {
+      stat = folder.stat(name) else fail folder.error(name, :missing)
+      match stat.kind {
+        :file => listing.files.push(Found { name, size: stat.size })
+        :folder => for child in reverse folder.list_names(name) { pending.push("{name}/{child}") }
+        else => fail folder.error(name, :not_file)
+      }
+    } catch e {
+      listing.unusable.push(e)
+    }
+  }
+
+  listing
+}
+
+// Passes on the file's bytes in chunks, and fails if they aren't as many as were listed.
+pub fn read<E>(folder: io.Folder, found: Found, each: fn([u8]) fails E) fails E | io.Error {
+  file = folder.open(found.name)
+  var size = 0
+  file.fail_if_changed(() => file.read_with(chunk => {
+    size += chunk.size
+    if size > found.size { fail file.error(:changed) }
+    each(chunk)
+  }))
+
+  if size < found.size { fail file.error(:changed) }
+}
