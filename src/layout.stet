@@ -93,3 +93,22 @@ pub fn Layout.piece(self, file: Size, block: Size) -> Span {
     end: min(whole.end, bytes.end) - whole.start,
   }
 }
+
+// Whether the block is of full size and holds nothing but this file, so that it can be checked
+// without knowing any other.
+pub fn Layout.is_inner(self, file: Size, block: Size) -> Bool {
+  @piece(file, block).size() == @block_size
+}
+
+// Returns the file's pieces in its first and last blocks, which may be the same one.
+pub fn Layout.head_and_tail(self, file: Size) -> (Span, Span) {
+  require file < @file_count() and @file_bytes(file).size() > 0
+
+  blocks = @blocks_of(file)
+  (@piece(file, blocks.start), @piece(file, blocks.end - 1))
+}
+
+pub fn Layout.has_inner_block(self, file: Size) -> Bool {
+  bytes = @file_bytes(file)
+  bytes.start.round_up(@block_size) + @block_size <= bytes.end
+}

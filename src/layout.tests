@@ -36,4 +36,9 @@ test "it agrees with a list of each byte's file" (block_size: SmallBlock, sizes:
       expect layout.piece(file, block).size() == bytes.count(owner => owner == file)
     }
   }
+
+  for file in 0..sizes.size {
+    expect layout.has_inner_block(file)
+      == blocks.any(bytes => bytes.count(owner => owner == file) == block_size)
+  }
 }
