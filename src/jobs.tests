@@ -1,7 +1,9 @@
 // Builds jobs for the tests of several modules.
 import crc
+import ./fingerprint { Plan, Scanner }
 import ./layout { BlockSize, Layout }
 import ./manifest { Manifest }
+import ./pool { Pool }
 
 // The files are named f0, f1 and so on.
 pub fn manifest_of(block_size: BlockSize, files: [Text]) -> Manifest {
@@ -10,4 +12,30 @@ pub fn manifest_of(block_size: BlockSize, files: [Text]) -> Manifest {
     paths: List.filled_by(files.size, file => "f{file}"),
     checksums: files.join("").bytes.chunks(block_size).map(block => crc.crc64(0, block)),
   }
+}
+
+pub fn pool_of(plan: Plan, loose: [Text]) -> Pool {
+  var pool = Pool.new()
+  for number, contents in loose {
+    if not plan.wants(contents.size) { continue }
+    var scanner = Scanner.new(plan, contents.size)
+    scanner.add(contents)
+    pool.add(number, scanner.finish())
+  }
+
+  pool
+}
+
+// With two letters and few sizes, files often share a size, a head, a tail or all of their bytes.
+pub data Pattern { size: PatternSize, bits: u16 }
+pub type PatternSize = Int where 0 <= it <= 9
+pub type SmallBlock = Int where 1 <= it <= 7
+
+pub fn Pattern.text(self) -> Text {
+  var text = ""
+  for place in 0..@size {
+    text.push(if (@bits >> place) & 1 == 0 { 'o' } else { 'x' })
+  }
+
+  text
 }
