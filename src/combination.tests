@@ -1,0 +1,47 @@
+import random
+
+type Few = Int where 0 <= it <= 15
+type Column = List<Few> where it.size <= 4
+type Columns = List<Column> where it.size <= 6
+
+fn random_columns(count: Size, size: Size) -> List<List<u64>> {
+  var rng = random.new(1)
+  List.filled_by(count, _ => List.filled_by(size, _ => rng.next()))
+}
+
+fn xor_of(values: [u64]) -> u64 {
+  var total: u64 = 0
+  for value in values { total ^= value }
+  total
+}
+
+test "it finds a match just when there is one" (numbers: Columns, target: Few) {
+  columns = numbers.map(column => column.map(number => u64(number)))
+  var reachable: List<u64> = [0]
+  for column in columns {
+    reachable = reachable.flat_map(sum => column.map(value => sum ^ value))
+  }
+
+  outcome = find(columns, u64(target), 1000)
+  if outcome is :found(picks) {
+    expect picks.size == columns.size and xor_of(picks) == u64(target)
+    for column, pick in picks { expect columns[column].has(pick) }
+  } else {
+    expect outcome == :no_match and not reachable.has(u64(target))
+  }
+}
+
+test "a hundred million combinations take twenty thousand tries" {
+  columns = random_columns(4, 100)
+  picks = columns.map(column => column[99])
+  expect find(columns, xor_of(picks), 20_000) == :found(picks)
+  expect find(columns, xor_of(picks), 19_999) == :over_limit(20_000)
+}
+
+test "columns with no choice take one try between them" {
+  expect find([[1], [2], [4]], 7, 1) == :found([1, 2, 4])
+}
+
+test "a search too large to count is over the limit" {
+  expect find(random_columns(200, 3), 0, 1 << 62) == :over_limit(Int.max_value())
+}
