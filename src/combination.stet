@@ -9,6 +9,11 @@ const max_stored = 1 << 22
 // `over_limit` holds the tries that the search would take, or the largest Int if they're more.
 pub type Outcome = found(List<u64>) | no_match | over_limit(Int)
 
+// Whether any columns with this many combinations would take more tries than an Int can count.
+pub fn is_beyond_counting(combinations: F64) -> Bool {
+  combinations > F64(max_stored) * F64(Int.max_value())
+}
+
 // A search that couldn't finish within `limit` tries isn't begun, so `no_match` is always certain.
 pub fn find(columns: [List<u64>], target: u64, limit: Int) -> Outcome {
   claim if result is :over_limit(needed) { needed > limit }

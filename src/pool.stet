@@ -10,7 +10,7 @@ pub data Candidate { content: Size, head: u64, tail: u64 }
 
 // The contents that have the most of a file's inner blocks. They needn't have them all, since a
 // damaged file's ends can still prove its neighbors.
-data Best { matched: Int = 0, hits: List<(Size, Hit)> = [] }
+data Best { matched: Int = 0, contents: List<Size> = [], hits: List<Hit> = [] }
 
 pub type Pool {
   pub readonly contents: List<Content> = [],
@@ -35,41 +35,43 @@ pub fn Pool.add(edit self, loose_number: Size, take print: Fingerprint) {
   for hit in hits {
     edit best = @best_by_file.get_or_insert(hit.file, Best {})
     if hit.matched > best.matched { best = Best { matched: hit.matched } }
-    if hit.matched == best.matched { best.hits.push((content, hit)) }
-  }
-}
-
-// Returns the size of `candidates`, without the work of listing them.
-pub fn Pool.candidate_count(self, plan: Plan, file: Size) -> Size {
-  layout = plan.manifest.layout
-  if layout.has_inner_block(file) {
-    @best_by_file.get(file)?.hits.size else 0
-  } else {
-    @by_size.get(layout.file_bytes(file).size())?.size else 0
+    if hit.matched == best.matched {
+      best.contents.push(content)
+      best.hits.push(hit)
+    }
   }
 }
 
 // A file with inner blocks gets the contents that match those best, and any other file gets every
 // content of its size. An empty file gets none.
-pub fn Pool.candidates(self, plan: Plan, file: Size) -> List<Candidate> {
+pub fn Pool.contents_for(self, plan: Plan, file: Size) -> [Size] {
   layout = plan.manifest.layout
-  size = layout.file_bytes(file).size()
-  same_size = @by_size.get(size) else return []
-  (head, tail) = layout.head_and_tail(file)
+  if layout.has_inner_block(file) {
+    (@best_by_file.get(file) else return []).contents
+  } else {
+    @by_size.get(layout.file_bytes(file).size()) else return []
+  }
+}
+
+// Returns a candidate for each of `contents_for`.
+pub fn Pool.candidates(self, plan: Plan, file: Size) -> List<Candidate> {
+  contents = @contents_for(plan, file)
+  if contents.is_empty() { return [] }
+  (head, tail) = plan.manifest.layout.head_and_tail(file)
   past_tail = Shift.by(tail.size())
 
-  if layout.has_inner_block(file) {
-    best = @best_by_file.get(file) else return []
-    return best.hits.map(((content, hit)) => Candidate {
-      content,
-      head: hit.head_prefix,
-      tail: @contents[content].sum ^ past_tail.apply(hit.tail_prefix),
+  if @best_by_file.get(file) is some(best) {
+    return List.filled_by(contents.size, at => Candidate {
+      content: contents[at],
+      head: best.hits[at].head_prefix,
+      tail: @contents[contents[at]].sum ^ past_tail.apply(best.hits[at].tail_prefix),
     })
   }
 
+  size = plan.manifest.layout.file_bytes(file).size()
   head_at = plan.kept_position(size, head.end)
   tail_at = plan.kept_position(size, tail.start)
-  same_size.map(content => Candidate {
+  contents.map(content => Candidate {
     content,
     head: @contents[content].kept[head_at],
     tail: @contents[content].sum ^ past_tail.apply(@contents[content].kept[tail_at]),

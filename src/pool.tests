@@ -29,7 +29,7 @@ test "the right file is a candidate, and each has the sums of its real pieces" (
   pool = jobs.pool_of(plan, files)
   for file, right in files {
     candidates = pool.candidates(plan, file)
-    expect candidates.size == pool.candidate_count(plan, file)
+    expect candidates.map(candidate => candidate.content) == pool.contents_for(plan, file)
     if right.is_empty() { continue }
 
     expect candidates.any(candidate => pool.contents[candidate.content].copies.has(file))

@@ -1,0 +1,62 @@
+import ./jobs
+
+// Shows each file's content, with ? for one that has rivals and - for one that has no candidate.
+fn search(block_size: Size, files: [Text], loose: [Text], limit: Limit) -> (Text, List<Size>) {
+  plan = Plan.new(jobs.manifest_of(block_size, files))
+  pool = jobs.pool_of(plan, loose)
+  proposal = propose(plan, pool, limit)
+  shown = proposal.choices.map(choice => {
+    chosen = choice else return "-"
+    if chosen.has_rivals { "?" } else { loose[pool.contents[chosen.content].copies[0]] }
+  })
+
+  (shown.join(" "), proposal.over_limit.keys())
+}
+
+fn words(text: Str) -> List<Text> { text.words().map(word => Text(word)) }
+
+// Expects each file to be found among the same files in another order.
+fn expect_solved(block_size: Size, files: Str, limit: Limit) {
+  expect search(block_size, words(files), words(files).reversed(), limit) == (Text(files), [])
+}
+
+test "small files are found between large ones" {
+  expect_solved(4, "aaaaaaaaa 1 2 bbbbbbbbb 3 ccccccccc", 100)
+}
+
+test "it works outward, from the only block that's under the limit" {
+  // Each block but the last has two files, and five by five would take ten tries.
+  files = "aaaaa bbbbb ccccc ddddd eeeee"
+  expect_solved(6, files, 5)
+  expect search(6, words(files), words(files), 4) == ("? ? ? ? ?", [0, 1, 2, 3, 4])
+}
+
+test "a block comes under the limit as other blocks use up its candidates" {
+  // The first block has 4 of the 8 small files: 128 tries at first, and 32 in the end.
+  files = "1 2 3 4 5 aaa 6 bbb 7 ccc 8 ddd"
+  expect_solved(4, files, 32)
+  expect search(4, words(files), words(files), 31) == ("? ? ? ? 5 aaa 6 bbb 7 ccc 8 ddd", [0])
+}
+
+test "files that begin alike are told apart by their other blocks" {
+  expect_solved(4, "x hhha hhhb hhhc", 100)
+}
+
+test "one loose file can be two files of the job" {
+  expect search(3, words("a bb a cc d"), words("d cc bb a"), 100) == ("a bb a cc d", [])
+}
+
+test "the search goes on past a missing file" {
+  files = words("aaaaa bbbbb ccccc ddddd eeeee")
+  expect search(6, files, words("eeeee ddddd ccccc aaaaa"), 100) == ("? ? ccccc ddddd eeeee", [])
+}
+
+test "a block with a file that nothing fits isn't blamed on the limit" {
+  expect search(9, words("1 2 3 4 five"), words("1 2 3 4"), 1) == ("? ? ? ? -", [])
+}
+
+test "a block with more combinations than can be counted is over the limit" {
+  files = List.filled_by(100, number => "{number.zero_pad(2)}")
+  plan = Plan.new(jobs.manifest_of(200, files))
+  expect propose(plan, jobs.pool_of(plan, files), 1 << 62).over_limit.get(0) == Int.max_value()
+}
