@@ -1,0 +1,88 @@
+// Decides what's confirmed. It takes nothing on trust from the search: it goes by the sums of the
+// proposed files' real bytes, laid end to end.
+import ./manifest { Manifest }
+import ./search { Proposal }
+
+pub type Verdict =
+  | confirmed
+  | missing    // no loose file fits
+  | ambiguous  // its blocks check out with more than one content
+  | over_limit(block: Size, tries: Int)
+  | mismatch(block: Size)
+
+// `sums` has each block's checksum as it was read, or none if a file in it has no content.
+pub data Evidence { manifest: Manifest, proposal: Proposal, sums: List<u64?> }
+  where proposal.choices.size == manifest.paths.size, sums.size == manifest.checksums.size
+
+// Only `judge` can make one, so the report and the tree can't call any other file confirmed.
+pub type Findings { pub readonly evidence: Evidence, pub readonly verdicts: List<Verdict> }
+  claim @verdicts.size == @evidence.manifest.paths.size
+
+  // A file is called confirmed only when every block that touches it checks out.
+  claim every file, verdict in @verdicts {
+    if verdict is :confirmed { @evidence.all_blocks_check_out(file) }
+  }
+
+  // Nothing but a file's own choice and its own blocks can keep it from being confirmed.
+  claim every file, verdict in @verdicts {
+    if @evidence.all_blocks_check_out(file) and @evidence.is_decided(file) { verdict is :confirmed }
+  }
+
+spec fn Evidence.all_blocks_check_out(self, file: Int) -> Bool {
+  every block in 0..@sums.size {
+    if @manifest.layout.touches(block, file) { @sums[block] == some(@manifest.checksums[block]) }
+  }
+}
+
+// Whether the search finished all of the file's blocks, and left it just one content.
+spec fn Evidence.is_decided(self, file: Int) -> Bool {
+  @proposal.choices.get(file) is some(some(choice))
+    and not choice.has_rivals
+    and every block in 0..@sums.size {
+      if @manifest.layout.touches(block, file) { not @proposal.over_limit.has(block) }
+    }
+}
+
+pub fn judge(take evidence: Evidence) -> Findings {
+  claim identical(result.evidence, old evidence)
+
+  verdicts = List.filled_by(evidence.manifest.paths.size, file => evidence.verdict(file))
+  Findings { evidence, verdicts }
+}
+
+fn Evidence.verdict(self, file: Size) -> Verdict {
+  require file < @manifest.paths.size
+  claim if result is :confirmed { @all_blocks_check_out(file) }
+  claim if @all_blocks_check_out(file) and @is_decided(file) { result is :confirmed }
+
+  blocks = @manifest.layout.blocks_of(file)
+  if blocks.size() == 0 { return :confirmed }  // It's empty, so it needs no loose file.
+  choice = @proposal.choices[file] else return :missing
+
+  // A higher limit can't help a file that has a block that's known to be wrong, so that comes
+  // first.
+  var unfinished: Verdict? = none
+  for block in blocks.start..blocks.end {
+    if @proposal.over_limit.get(block) is some(tries) {
+      unfinished = :over_limit(block, tries)
+    } else if not @checks_out(block) {
+      return :mismatch(block)
+    }
+  }
+
+  unfinished else if choice.has_rivals { :ambiguous } else { :confirmed }
+}
+
+pub fn Evidence.checks_out(self, block: Size) -> Bool {
+  @sums[block] == some(@manifest.checksums[block])
+}
+
+pub fn Findings.confirmed_count(self) -> Size { @verdicts.count(verdict => verdict is :confirmed) }
+
+// Returns the content of a confirmed file, unless it's empty.
+pub fn Findings.confirmed_content(self, file: Size) -> Size? {
+  claim if result is not none { @verdicts[file] is :confirmed }
+
+  if @verdicts[file] is not :confirmed { return none }
+  @evidence.proposal.choices[file]?.content
+}

@@ -1,0 +1,91 @@
+import crc
+import ./block_sums { BlockSums }
+import ./fingerprint { Plan }
+import ./jobs { Pattern, SmallBlock }
+import ./search { Choice, Limit }
+
+// Returns the findings, and the bytes that were chosen for each file.
+fn solve(block_size: Size, files: [Text], loose: [Text], limit: Limit) -> (Findings, List<Text>) {
+  plan = Plan.new(jobs.manifest_of(block_size, files))
+  pool = jobs.pool_of(plan, loose)
+  proposal = search.propose(plan, pool, limit)
+  var sums = BlockSums.new(block_size), chosen = List<Text>()
+  for file, choice in proposal.choices {
+    bytes = choice.map(each => loose[pool.contents[each.content].copies[0]])
+    if bytes is some(known) { sums.add(known) } else { sums.skip(files[file].size) }
+    chosen.push(bytes else "")
+  }
+
+  (judge(Evidence { manifest: plan.manifest, proposal, sums: sums.finish() }), chosen)
+}
+
+fn verdicts(files: [Text], loose: [Text], limit: Limit = 1000) -> List<Verdict> {
+  solve(4, files, loose, limit).0.verdicts
+}
+
+// In blocks of 4 bytes, this is aaaa aabb bbbb bbbb bccc cccc.
+const three: List<Text> = ["aaaaaa", "bbbbbbbbbbb", "ccccccc"]
+
+test "a missing file leaves its neighbor unproven, whose end still proves the next" {
+  expect verdicts(three, three[1..]) == [:missing, :mismatch(1), :confirmed]
+}
+
+test "a file that's damaged in the middle still proves both neighbors" {
+  expect verdicts(three, ["aaaaaa", "bb?bbbbbbbb", "ccccccc"])
+    == [:confirmed, :mismatch(2), :confirmed]
+}
+
+test "an empty file is confirmed even inside a block that fails" {
+  expect verdicts(["a", "", "bb"], ["a"]) == [:mismatch(0), :confirmed, :missing]
+}
+
+test "a lucky guess isn't confirmed if its block wasn't searched" {
+  expect verdicts(["a", "b"], ["a", "b"], 3) == [:over_limit(0, 4), :over_limit(0, 4)]
+  expect verdicts(["a", "a"], ["a", "b"], 3) == [:over_limit(0, 4), :over_limit(0, 4)]
+}
+
+test "a wrong proposal isn't confirmed" {
+  proposal = Proposal { choices: [Choice { content: 0, has_rivals: false }], over_limit: Map() }
+  sums: List<u64?> = [crc.crc64(0, "abcd"), each(none, some(crc.crc64(0, "?")))]
+  evidence = Evidence { manifest: jobs.manifest_of(4, ["abcde"]), proposal, sums }
+  expect judge(evidence).verdicts == [:mismatch(1)]
+}
+
+type Fate = kept | copied | lost | damaged(bit: jobs.PatternSize)
+
+// Says whether two files have bytes in the same block, from their sizes alone.
+fn share_a_block(block_size: Int, files: [Text], first: Size, second: Size) -> Bool {
+  var owners = List<Size>()
+  for file, bytes in files { owners.grow_by(bytes.size, file) }
+  owners.chunks(block_size).any(block => block.has(first) and block.has(second))
+}
+
+test "only right files are confirmed, and losses only hold back files that share a block" (
+  block_size: SmallBlock,
+  job: List<(Pattern, Fate)>,
+  strays: List<Pattern>,
+) {
+  files = job.map(((pattern, _)) => pattern.text())
+  var loose = strays.map(pattern => pattern.text())
+  for (pattern, fate) in reverse job {
+    match fate {
+      :kept => loose.push(pattern.text())
+      :copied => loose.grow_by(2, pattern.text())
+      :lost => {}
+      :damaged(bit) => loose.push(Pattern { ..pattern, bits: pattern.bits ^ (1 << bit) }.text())
+    }
+  }
+
+  limit = each(1, 4, 1000)  // No block here has as many as 1000 combinations.
+  (findings, chosen) = solve(block_size, files, loose, limit)
+  over_limit = findings.evidence.proposal.over_limit
+  if limit == 1000 { expect over_limit.is_empty() }
+
+  absent = List.filled_by(files.size, file => Size(file)).filter(file => not loose.has(files[file]))
+  for file, verdict in findings.verdicts {
+    if verdict is :confirmed { expect chosen[file] == files[file] }
+    if not absent.any(other => share_a_block(block_size, files, file, other)) {
+      expect verdict is :confirmed or (verdict is :over_limit(block, _) and over_limit.has(block))
+    }
+  }
+}
