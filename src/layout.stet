@@ -112,3 +112,7 @@ pub fn Layout.has_inner_block(self, file: Size) -> Bool {
   bytes = @file_bytes(file)
   bytes.start.round_up(@block_size) + @block_size <= bytes.end
 }
+
+pub fn Layout.has_empty_file(self) -> Bool {
+  any file in 0..@file_count() { @file_bytes(file).size() == 0 }
+}

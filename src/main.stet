@@ -1,32 +1,79 @@
 // The command line: its options, its messages and its exit codes.
 import cli
 import io
+import system
 import ./describe
 import ./layout { BlockSize }
+import ./manifest
+import ./recovery { Recovery }
+import ./report
+import ./search { Limit }
 
 // Rebuilds a delivery tree from misnamed files, by the block checksums in its manifest.
 type Command =
-  | manifest(tree: cli.File, ManifestOptions)  // print the manifest of an intact tree
+  | manifest(tree: cli.File, ManifestOptions)                // print the manifest of an intact tree
+  | check(manifest: cli.File, loose: Folders, CheckOptions)  // report what can be confirmed
+
+type Folders = List<cli.File> where it.size > 0
+
+const default_limit = 10_000_000
 
 data ManifestOptions {
   block_size: BlockSize = 65536,  // the bytes that each checksum covers
 }
 
+data CheckOptions {
+  limit: Limit = default_limit,  // the most tries for one search of a block
+}
+
 Command is cli.Cli
 ManifestOptions is cli.Cli { block_size as "--block-size BYTES" }
+CheckOptions is cli.Cli { limit as "--limit TRIES" }
 
+const success: u8 = 0
+const incomplete: u8 = 1
 const could_not_run: u8 = 2
+const limit_reached: u8 = 3
+
+type BadManifest { path: Text, invalid: manifest.Invalid }
+
+fn recover(manifest_file: cli.File, loose: [cli.File], limit: Limit) -> Recovery {
+  job = manifest.parse(io.read(manifest_file.path())) catch manifest.Invalid(invalid) {
+    fail BadManifest { path: manifest_file.text(), invalid }
+  }
+
+  recovery.recover(job, loose.map(folder => io.Folder.open_to_read(folder.path())), limit)
+}
+
+// Returns the exit code.
+fn print_report(outcome: Recovery) -> u8 {
+  io.write_stdout(report.text(outcome))
+  findings = outcome.findings
+  if findings.has_reached_limit() { return limit_reached }
+  if findings.confirmed_count() < findings.verdicts.size { incomplete } else { success }
+}
 
 fn run(command: Command) -> u8 {
   match command {
     :manifest(tree, options) => {
       io.write_stdout(describe.describe(tree.path(), options.block_size).text())
-      0
+      success
+    }
+    :check(manifest_file, loose, options) => {
+      print_report(recover(manifest_file, loose, options.limit))
     }
   }
 }
 
 fn main() -> u8 {
   command = cli.read<Command>("reblock") catch e { return cli.report(e) }
-  run(command) catch e { io.report(could_not_run, "reblock: {e}") }
+  run(command) catch failure {
+    match failure {
+      io.Error(e) => io.report(could_not_run, "reblock: {e}")
+      BadManifest { path, invalid } => {
+        message = system.unquoted_line(invalid.problem.message)
+        io.report(could_not_run, "reblock: {path}, line {invalid.line_number}: {message}")
+      }
+    }
+  }
 }

@@ -1,6 +1,6 @@
 // These tests run the real main on a simulated machine.
 import crc
-import server/scenarios { CommandResult, main_host, run_command, write_file }
+import server/scenarios { CommandResult, main_host, remove_file, run_command, write_file }
 
 // In blocks of 4 bytes, this job is AAAA AABB BBBB cdDD DDDD.
 const job: List<(Text, Text)> = [
@@ -17,6 +17,20 @@ fn with_job(scene: fn()) {
     for (path, contents) in job { write_file("job/{path}", contents) }
     scene()
   })
+}
+
+// Leaves the job's manifest in the file m, and its files in loose/, as 5 down to 0.
+fn with_mishap(scene: fn()) {
+  with_job(() => {
+    write_file("m", run_command("manifest job --block-size 4").stdout)
+    for number, (_, contents) in job { write_file("loose/{5 - number}", contents) }
+    scene()
+  })
+}
+
+// In `lines`, " | " stands for a tab.
+fn reported(exit_code: Int, lines: Str) -> CommandResult {
+  CommandResult { exit_code, stdout: lines.replace(" | ", "\t") + "\n" }
 }
 
 fn refusal(message: Str) -> CommandResult {
@@ -56,5 +70,99 @@ test "there's no manifest for a tree that can't all be read" with scenarios {
 test "a wrong command line exits with 2" with scenarios {
   with_job(() => {
     expect run_command(each("", "manifest", "manifest job --block-size 0")).exit_code == 2
+  })
+}
+
+const all_confirmed = """
+  confirmed | a.pat | loose/5
+  confirmed | b.pat | loose/4
+  confirmed | notes/c | loose/3
+  confirmed | notes/d | loose/2
+  confirmed | notes/empty | (empty)
+  confirmed | z.pat | loose/0
+  Confirmed 6 of 6 files.
+  """
+
+test "check finds each file under its wrong name" with scenarios {
+  with_mishap(() => {
+    expect run_command("check m loose") == reported(0, all_confirmed)
+  })
+}
+
+test "a missing file holds back only the files that share a block with it" with scenarios {
+  with_mishap(() => {
+    remove_file("loose/5")
+    write_file("loose/deep/stray\n", "?")
+    expect run_command("check m loose") == reported(1, """
+      missing | a.pat | no loose file fits
+      unproven | b.pat | block 1 needs the missing a.pat | closest: loose/4, with 1 of 2 blocks good
+      confirmed | notes/c | loose/3
+      confirmed | notes/d | loose/2
+      confirmed | notes/empty | (empty)
+      confirmed | z.pat | loose/0
+      unused | loose/4
+      unused | loose/deep/stray%0a
+      Confirmed 4 of 6 files.
+      """)
+  })
+}
+
+test "a damaged file isn't confirmed, until a good copy turns up in another folder" with scenarios {
+  with_mishap(() => {
+    write_file("loose/0", "D?DDDD")
+    expect run_command("check m loose") == reported(1, """
+      confirmed | a.pat | loose/5
+      confirmed | b.pat | loose/4
+      unproven | notes/c | block 3 doesn't check out
+      unproven | notes/d | block 3 doesn't check out
+      confirmed | notes/empty | (empty)
+      unproven | z.pat | block 3 doesn't check out | closest: loose/0, with 1 of 2 blocks good
+      unused | loose/0
+      unused | loose/2
+      unused | loose/3
+      Confirmed 3 of 6 files.
+      """)
+
+    write_file("backup/x", "DDDDDD")
+    result = run_command("check m loose backup")
+    expect result.exit_code == 0 and result.stdout.contains("confirmed\tz.pat\tbackup/x\n")
+  })
+}
+
+test "the report says when the search limit is reached, and what it would take" with scenarios {
+  with_mishap(() => {
+    expect run_command("check m loose --limit 3") == reported(3, """
+      confirmed | a.pat | loose/5
+      confirmed | b.pat | loose/4
+      unproven | notes/c | over the search limit: block 3 needs at least 4 tries
+      unproven | notes/d | over the search limit: block 3 needs at least 4 tries
+      confirmed | notes/empty | (empty)
+      unproven | z.pat | over the search limit: block 3 needs at least 4 tries | closest: loose/0, with 1 of 2 blocks good
+      unused | loose/0
+      unused | loose/2
+      unused | loose/3
+      Confirmed 3 of 6 files.
+      The search limit was reached. A higher --limit may confirm more files.
+      """)
+
+    expect run_command("check m loose --limit 4") == reported(0, all_confirmed)
+  })
+}
+
+test "a loose file that can't be read is listed, and the rest go on" with scenarios {
+  with_mishap(() => {
+    main_host().edit_disk(disk => disk.denied = ["loose/5"])
+    result = run_command("check m loose")
+    expect result.exit_code == 1
+    expect result.stdout.ends_with("skipped\tloose/5\taccess is denied\nConfirmed 4 of 6 files.\n")
+  })
+}
+
+test "a bad manifest or folder stops the run" with scenarios {
+  with_mishap(() => {
+    expect run_command("check m gone") == refusal("\"gone\": no such file or folder")
+    expect run_command("check loose/0 loose")
+      == refusal("loose/0, line 1: this isn't a manifest of version 1")
+    expect run_command(each("check m", "check m loose --limit 0")).exit_code == 2
   })
 }

@@ -79,6 +79,8 @@ pub fn Evidence.checks_out(self, block: Size) -> Bool {
 
 pub fn Findings.confirmed_count(self) -> Size { @verdicts.count(verdict => verdict is :confirmed) }
 
+pub fn Findings.has_reached_limit(self) -> Bool { not @evidence.proposal.over_limit.is_empty() }
+
 // Returns the content of a confirmed file, unless it's empty.
 pub fn Findings.confirmed_content(self, file: Size) -> Size? {
   claim if result is not none { @verdicts[file] is :confirmed }

@@ -1,0 +1,73 @@
+// The loose files, which are only ever read.
+import cores
+import io
+import sha256
+import ./fingerprint { Fingerprint, Plan, Scanner }
+import ./folders { Found }
+import ./pool { Content, Pool }
+
+// A file's number is its position in `files`. `skipped` has what couldn't be used, and why.
+pub type Loose {
+  roots: List<io.Folder>,
+  pub readonly files: List<LooseFile> = [],
+  pub readonly skipped: List<io.Error> = [],
+}
+
+// `root` is which of the folders it's below.
+pub data LooseFile { root: Size, found: Found }
+
+pub fn Loose.list(take roots: List<io.Folder>) -> Loose {
+  var files = List<LooseFile>(), skipped = List<io.Error>()
+  for root, folder in roots {
+    listing = folders.list(folder)
+    for found in listing.files { files.push(LooseFile { root, found }) }
+    skipped.extend(listing.unusable)
+  }
+
+  Loose { roots, files, skipped }
+}
+
+// Returns the file's path, starting with its folder as the user named it.
+pub fn Loose.name(self, number: Size) -> Text {
+  file = @files[number]
+  @roots[file.root].name_of(file.found.name)
+}
+
+type Scan = read(Size, Fingerprint) | failed(io.Error)
+
+// Reads each file of a size that's in the manifest. One that can't be read is as good as missing.
+pub fn Loose.survey(edit self, plan: Plan) -> Pool {
+  numbers = List.filled_by(@files.size, number => Size(number))
+  (pool, failures) = cores.fold(
+    numbers.filter(number => plan.wants(@files[number].found.size)),
+    :in_order,
+    (Pool.new(), List<io.Error>()),
+    number => Scan.read(number, @scan(plan, number)) catch e { Scan.failed(e) },
+    (edit results, take scan) => match take scan {
+      :read(number, print) => results.0.add(number, print)
+      :failed(e) => results.1.push(e)
+    },
+  )
+
+  @skipped.extend(failures)
+  pool
+}
+
+fn Loose.scan(self, plan: Plan, number: Size) -> Fingerprint {
+  file = @files[number]
+  var scanner = Scanner.new(plan, file.found.size)
+  folders.read(@roots[file.root], file.found, chunk => scanner.add(chunk))
+  scanner.finish()
+}
+
+// Passes on a content's bytes. If they aren't those that the survey saw, it fails afterward.
+pub fn Loose.read<E>(self, content: Content, each: fn([u8]) fails E) fails E | io.Error {
+  file = @files[content.copies[0]]
+  var hash = sha256.Sha256.new()
+  folders.read(@roots[file.root], file.found, chunk => {
+    hash.add(chunk)
+    each(chunk)
+  })
+
+  if hash.digest() != content.digest { fail @roots[file.root].error(file.found.name, :changed) }
+}
