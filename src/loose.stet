@@ -1,5 +1,6 @@
 // The loose files, which are only ever read.
 import cores
+import file_details
 import io
 import sha256
 import ./fingerprint { Fingerprint, Plan, Scanner }
@@ -70,4 +71,10 @@ pub fn Loose.read<E>(self, content: Content, each: fn([u8]) fails E) fails E | i
   })
 
   if hash.digest() != content.digest { fail @roots[file.root].error(file.found.name, :changed) }
+}
+
+// Returns the permissions of the file that `read` reads.
+pub fn Loose.mode(self, content: Content) -> Int {
+  file = @files[content.copies[0]]
+  file_details.metadata_of(@roots[file.root].open(file.found.name)).mode
 }

@@ -1,5 +1,6 @@
 // The command line: its options, its messages and its exit codes.
 import cli
+import error
 import io
 import system
 import ./describe
@@ -8,11 +9,13 @@ import ./manifest
 import ./recovery { Recovery }
 import ./report
 import ./search { Limit }
+import ./tree
 
 // Rebuilds a delivery tree from misnamed files, by the block checksums in its manifest.
 type Command =
-  | manifest(tree: cli.File, ManifestOptions)                // print the manifest of an intact tree
+  | manifest(tree: cli.File, ManifestOptions)  // print the manifest of an intact tree
   | check(manifest: cli.File, loose: Folders, CheckOptions)  // report what can be confirmed
+  | rebuild(manifest: cli.File, loose: Folders, RebuildOptions)  // also copy that to a new tree
 
 type Folders = List<cli.File> where it.size > 0
 
@@ -26,9 +29,15 @@ data CheckOptions {
   limit: Limit = default_limit,  // the most tries for one search of a block
 }
 
+data RebuildOptions {
+  out: cli.File,                 // the tree to make, which has to be new or an empty folder
+  limit: Limit = default_limit,  // the most tries for one search of a block
+}
+
 Command is cli.Cli
 ManifestOptions is cli.Cli { block_size as "--block-size BYTES" }
 CheckOptions is cli.Cli { limit as "--limit TRIES" }
+RebuildOptions is cli.Cli { out as "--out TREE", limit as "--limit TRIES" }
 
 const success: u8 = 0
 const incomplete: u8 = 1
@@ -36,6 +45,7 @@ const could_not_run: u8 = 2
 const limit_reached: u8 = 3
 
 type BadManifest { path: Text, invalid: manifest.Invalid }
+type OutAmongLoose { folder: Text }
 
 fn recover(manifest_file: cli.File, loose: [cli.File], limit: Limit) -> Recovery {
   job = manifest.parse(io.read(manifest_file.path())) catch manifest.Invalid(invalid) {
@@ -53,15 +63,28 @@ fn print_report(outcome: Recovery) -> u8 {
   if findings.confirmed_count() < findings.verdicts.size { incomplete } else { success }
 }
 
+fn rebuild(manifest_file: cli.File, loose: [cli.File], options: RebuildOptions) -> u8 {
+  out = options.out.path()
+  for folder in loose {
+    if io.is_within(out, folder.path()) { fail OutAmongLoose { folder: folder.text() } }
+  }
+
+  tree.check_can_save(out)
+  outcome = recover(manifest_file, loose, options.limit)
+  tree.save(out, outcome)
+  print_report(outcome)
+}
+
 fn run(command: Command) -> u8 {
   match command {
-    :manifest(tree, options) => {
-      io.write_stdout(describe.describe(tree.path(), options.block_size).text())
+    :manifest(intact, options) => {
+      io.write_stdout(describe.describe(intact.path(), options.block_size).text())
       success
     }
     :check(manifest_file, loose, options) => {
       print_report(recover(manifest_file, loose, options.limit))
     }
+    :rebuild(manifest_file, loose, options) => rebuild(manifest_file, loose, options)
   }
 }
 
@@ -70,6 +93,10 @@ fn main() -> u8 {
   run(command) catch failure {
     match failure {
       io.Error(e) => io.report(could_not_run, "reblock: {e}")
+      error.Error(e) => io.report(could_not_run, "reblock: {e.detail()}")
+      OutAmongLoose { folder } => {
+        io.report(could_not_run, "reblock: --out can't be inside the loose folder {folder}")
+      }
       BadManifest { path, invalid } => {
         message = system.unquoted_line(invalid.problem.message)
         io.report(could_not_run, "reblock: {path}, line {invalid.line_number}: {message}")

@@ -1,6 +1,10 @@
 // These tests run the real main on a simulated machine.
 import crc
-import server/scenarios { CommandResult, main_host, remove_file, run_command, write_file }
+import sim
+import server/scenarios {
+  CommandResult, check_all_or_nothing, check_concurrent, main_host, read_file, remove_file,
+  run_command, write_file,
+}
 
 // In blocks of 4 bytes, this job is AAAA AABB BBBB cdDD DDDD.
 const job: List<(Text, Text)> = [
@@ -164,5 +168,97 @@ test "a bad manifest or folder stops the run" with scenarios {
     expect run_command("check loose/0 loose")
       == refusal("loose/0, line 1: this isn't a manifest of version 1")
     expect run_command(each("check m", "check m loose --limit 0")).exit_code == 2
+  })
+}
+
+const rebuild_command = "rebuild m loose --out tree"
+
+// Returns the job's paths that are in the tree, each of which has to have the right bytes.
+fn paths_in_tree() -> List<Text> {
+  var paths = List<Text>()
+  for (path, contents) in job {
+    found = read_file("tree/{path}") else continue
+    expect found == contents
+    paths.push(path)
+  }
+
+  paths
+}
+
+test "rebuild makes the tree, and leaves the loose files as they were" with scenarios {
+  with_mishap(() => {
+    expect run_command(rebuild_command) == reported(0, all_confirmed)
+    expect paths_in_tree().size == job.size
+    for number, (_, contents) in job { expect read_file("loose/{5 - number}") == contents }
+  })
+}
+
+test "the tree has only the confirmed files" with scenarios {
+  with_mishap(() => {
+    remove_file("loose/5")
+    expect run_command(rebuild_command) == run_command("check m loose")
+    expect paths_in_tree() == ["notes/c", "notes/d", "notes/empty", "z.pat"]
+  })
+}
+
+test "rebuild replaces nothing, and doesn't write among the loose files" with scenarios {
+  with_mishap(() => {
+    write_file("tree/mine", "mine")
+    expect run_command(rebuild_command) == refusal("\"tree\": it already exists")
+    expect read_file("tree/mine") == "mine" and paths_in_tree().is_empty()
+    expect run_command("rebuild m loose --out loose/tree")
+      == refusal("--out can't be inside the loose folder loose")
+  })
+}
+
+// A read error makes a smaller tree on purpose, so disk errors are left to the next test.
+test "after a kill or a power cut, the tree is whole or isn't there" with scenarios {
+  with_mishap(() => check_all_or_nothing(rebuild_command, except: [:error]))
+}
+
+test "whatever fails, the tree is what the report says, or isn't there" with scenarios {
+  with_mishap(() => {
+    result = simulate(() => run_command(rebuild_command))
+    paths = paths_in_tree()
+    confirmed = result.stdout.lines().filter(line => line.starts_with("confirmed\t"))
+    match result.exit_code {
+      0 => {
+        // The empty file is the only one that can be skipped and not be missed.
+        stdout = result.stdout.replace("skipped\tloose/1\tthe system reported an error\n", "")
+        expect paths.size == job.size and stdout == reported(0, all_confirmed).stdout
+      }
+      1 => {
+        expect paths.map(path => some(path[..])) == confirmed.map(line => line.split('\t').get(1))
+        expect result.stdout.contains("\nskipped\t")
+      }
+      else => expect paths.is_empty() or paths.size == job.size
+    }
+
+    for number, (_, contents) in job { expect read_file("loose/{5 - number}") == contents }
+  })
+}
+
+test "two rebuilds at once act as if one ran after the other" with scenarios {
+  with_mishap(() => check_concurrent(rebuild_command, rebuild_command, busy: ["busy"]))
+}
+
+test "a loose file that changes during the run never gets into the tree" with scenarios {
+  with_mishap(() => {
+    operation = each(1..=400)
+    (result, change) = sim.pause_at_file_operation(
+      operation,
+      1m,
+      () => run_command(rebuild_command),
+      _ => write_file("loose/4", "BB?BBB"),
+    )
+
+    if operation == 400 { expect change is none }  // So no operation was left out.
+    paths = paths_in_tree()
+    match result.exit_code {
+      0 => expect paths.size == job.size
+      1 => expect paths == ["notes/c", "notes/d", "notes/empty", "z.pat"]
+      else => expect paths.is_empty()
+        and result == refusal("\"loose/4\": it has changed since it was read")
+    }
   })
 }
