@@ -10,8 +10,8 @@ import ./shift { Shift }
 
 pub type Digest = [u8; 32]
 
-// The loose file has `matched` of the inner blocks of the manifest's `file`.
-pub data Hit { file: Size, matched: Int, head_prefix: u64, tail_prefix: u64 }
+// The loose file has some of the inner blocks of the manifest's `file`, and lacks `misses` of them.
+pub data Hit { file: Size, misses: Int, head_prefix: u64, tail_prefix: u64 }
 
 // A file with no inner block can't be recognized by itself, so `kept` has the prefixes that the
 // search will need for those (see `Plan.kept_position`).
@@ -128,6 +128,8 @@ pub fn Scanner.finish(self) -> Fingerprint {
   Fingerprint { size: @size, digest: @hash.digest(), sum: @sum, kept, hits: @hits() }
 }
 
+// Returns only the places that the file fits best. Otherwise a header that all the files have in
+// common would make each a hit for every place.
 fn Scanner.hits(self) -> List<Hit> {
   var matches = Map<Size, Int>()
   for window in @group.windows {
@@ -137,9 +139,12 @@ fn Scanner.hits(self) -> List<Hit> {
     }
   }
 
-  matches.map((file, matched) => {
-    (head, tail) = @plan.manifest.layout.head_and_tail(file)
-    Hit { file, matched, head_prefix: @prefix(head.end), tail_prefix: @prefix(tail.start) }
+  layout = @plan.manifest.layout
+  places = matches.map((file, matched) => (file, layout.inner_block_count(file) - matched))
+  (_, fewest) = places.min_by(((_, misses)) => misses) else return []
+  places.filter(((_, misses)) => misses == fewest).map(((file, misses)) => {
+    (head, tail) = layout.head_and_tail(file)
+    Hit { file, misses, head_prefix: @prefix(head.end), tail_prefix: @prefix(tail.start) }
   })
 }
 

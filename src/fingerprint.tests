@@ -12,16 +12,21 @@ test "a file is recognized by its inner blocks, wherever they begin" {
   chunk_size = each(1, 3, 10)
   hit = Hit {
     file: 1,
-    matched: 2,
+    misses: 0,
     head_prefix: crc.crc64(0, "AB"),
     tail_prefix: crc.crc64(0, "ABCDEF"),
   }
 
   expect scan(plan, "ABCDEFGHIJ", chunk_size).hits == [hit]
   expect scan(plan, "abcdefghij", chunk_size).hits.map(found => found.file) == [0]
-  expect scan(plan, "abcd?fGHIJ", chunk_size).hits.map(found => found.matched) == [1, 1]
+  expect scan(plan, "abcd?fGHIJ", chunk_size).hits.map(found => found.misses) == [1, 1]
   expect scan(plan, "efghabcdij", chunk_size).hits.is_empty()
   expect plan.wants(10) and not plan.wants(9)
+}
+
+test "a common header doesn't make a file a hit for every place" {
+  plan = Plan.new(jobs.manifest_of(4, ["headaaaa", "headbbbb", "headbbbb"]))
+  expect scan(plan, "headbbbb", 8).hits.map(found => found.file) == [1, 2]
 }
 
 test "prefixes are kept for the files that have no inner block" {

@@ -108,10 +108,12 @@ pub fn Layout.head_and_tail(self, file: Size) -> (Span, Span) {
   (@piece(file, blocks.start), @piece(file, blocks.end - 1))
 }
 
-pub fn Layout.has_inner_block(self, file: Size) -> Bool {
+pub fn Layout.inner_block_count(self, file: Size) -> Size {
   bytes = @file_bytes(file)
-  bytes.start.round_up(@block_size) + @block_size <= bytes.end
+  max(bytes.end / @block_size - bytes.start.ceil_div(@block_size), 0)
 }
+
+pub fn Layout.has_inner_block(self, file: Size) -> Bool { @inner_block_count(file) > 0 }
 
 pub fn Layout.has_empty_file(self) -> Bool {
   any file in 0..@file_count() { @file_bytes(file).size() == 0 }

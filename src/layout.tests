@@ -38,7 +38,7 @@ test "it agrees with a list of each byte's file" (block_size: SmallBlock, sizes:
   }
 
   for file in 0..sizes.size {
-    expect layout.has_inner_block(file)
-      == blocks.any(bytes => bytes.count(owner => owner == file) == block_size)
+    expect layout.inner_block_count(file)
+      == blocks.count(bytes => bytes.count(owner => owner == file) == block_size)
   }
 }

@@ -10,7 +10,7 @@ pub data Candidate { content: Size, head: u64, tail: u64 }
 
 // The contents that have the most of a file's inner blocks. They needn't have them all, since a
 // damaged file's ends can still prove its neighbors.
-data Best { matched: Int = 0, contents: List<Size> = [], hits: List<Hit> = [] }
+data Best { misses: Int, contents: List<Size> = [], hits: List<Hit> = [] }
 
 pub type Pool {
   pub readonly contents: List<Content> = [],
@@ -33,9 +33,9 @@ pub fn Pool.add(edit self, loose_number: Size, take print: Fingerprint) {
   @by_digest[digest] = content
   @by_size.get_or_insert(size, []).push(content)
   for hit in hits {
-    edit best = @best_by_file.get_or_insert(hit.file, Best {})
-    if hit.matched > best.matched { best = Best { matched: hit.matched } }
-    if hit.matched == best.matched {
+    edit best = @best_by_file.get_or_insert(hit.file, Best { misses: hit.misses })
+    if hit.misses < best.misses { best = Best { misses: hit.misses } }
+    if hit.misses == best.misses {
       best.contents.push(content)
       best.hits.push(hit)
     }
