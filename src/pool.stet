@@ -3,7 +3,7 @@ import ./fingerprint { Digest, Fingerprint, Hit, Plan }
 import ./shift { Shift }
 
 // Loose files with the same bytes are one content. `copies` has their numbers, as given to `add`.
-pub data Content { size: Size, digest: Digest, sum: u64, kept: List<u64>, copies: List<Size> }
+pub data Content { size: Size, digest: Digest, sum: u64, copies: List<Size> }
 
 // A content in one place, with the checksums of its pieces in that place's first and last blocks.
 pub data Candidate { content: Size, head: u64, tail: u64 }
@@ -12,10 +12,14 @@ pub data Candidate { content: Size, head: u64, tail: u64 }
 // damaged file's ends can still prove its neighbors.
 data Best { misses: Int, contents: List<Size> = [], hits: List<Hit> = [] }
 
+// `kept[position][n]` is a prefix of `contents[n]`. The search reads one position of every content
+// at a time, so those lie together.
+data SameSize { contents: List<Size> = [], kept: List<List<u64>> }
+
 pub type Pool {
   pub readonly contents: List<Content> = [],
   by_digest: Map<Digest, Size> = Map(),
-  by_size: Map<Size, List<Size>> = Map(),
+  by_size: Map<Size, SameSize> = Map(),
   best_by_file: Map<Size, Best> = Map(),
 }
 
@@ -29,9 +33,14 @@ pub fn Pool.add(edit self, loose_number: Size, take print: Fingerprint) {
 
   content = @contents.size
   Fingerprint { size, digest, sum, kept, hits } = take print
-  @contents.push(Content { size, digest, sum, kept, copies: [loose_number] })
+  @contents.push(Content { size, digest, sum, copies: [loose_number] })
   @by_digest[digest] = content
-  @by_size.get_or_insert(size, []).push(content)
+
+  edit same_size =
+    @by_size.get_or_insert_by(size, () => SameSize { kept: kept.map(_ => List<u64>()) })
+  same_size.contents.push(content)
+  for position, prefix in kept { same_size.kept[position].push(prefix) }
+
   for hit in hits {
     edit best = @best_by_file.get_or_insert(hit.file, Best { misses: hit.misses })
     if hit.misses < best.misses { best = Best { misses: hit.misses } }
@@ -49,7 +58,7 @@ pub fn Pool.contents_for(self, plan: Plan, file: Size) -> [Size] {
   if layout.has_inner_block(file) {
     (@best_by_file.get(file) else return []).contents
   } else {
-    @by_size.get(layout.file_bytes(file).size()) else return []
+    (@by_size.get(layout.file_bytes(file).size()) else return []).contents
   }
 }
 
@@ -69,11 +78,12 @@ pub fn Pool.candidates(self, plan: Plan, file: Size) -> List<Candidate> {
   }
 
   size = plan.manifest.layout.file_bytes(file).size()
-  head_at = plan.kept_position(size, head.end)
-  tail_at = plan.kept_position(size, tail.start)
-  contents.map(content => Candidate {
-    content,
-    head: @contents[content].kept[head_at],
-    tail: @contents[content].sum ^ past_tail.apply(@contents[content].kept[tail_at]),
+  same_size = @by_size.get(size) else panic("it has contents")
+  heads = same_size.kept[plan.kept_position(size, head.end)]
+  tails = same_size.kept[plan.kept_position(size, tail.start)]
+  List.filled_by(contents.size, at => Candidate {
+    content: contents[at],
+    head: heads[at],
+    tail: @contents[contents[at]].sum ^ past_tail.apply(tails[at]),
   })
 }
