@@ -2,6 +2,7 @@
 import cli
 import error
 import io
+import sockets
 import system
 import ./describe
 import ./layout { BlockSize }
@@ -71,7 +72,10 @@ fn rebuild(manifest_file: cli.File, loose: [cli.File], options: RebuildOptions) 
 
   tree.check_can_save(out)
   outcome = recover(manifest_file, loose, options.limit)
-  tree.save(out, outcome)
+
+  // A signal makes the save fail and remove its hidden folder. Before this, there's nothing to
+  // undo.
+  _ = sockets.until_signal([:int, :term, :hup], 30s, () => tree.save(out, outcome))
   print_report(outcome)
 }
 

@@ -30,3 +30,56 @@ rm special/link
 mkfifo special/pipe
 expect_exit 2 "$PROGRAM" manifest special
 expect_text err special/pipe
+
+# Odd names survive the trip, and so do permissions.
+mkdir -p job/.git "job/a b/deep" loose/sub
+head -c 70000 /dev/urandom > "job/a b/deep/50%"
+head -c 70000 /dev/urandom > "job/$(printf 'line\nbreak\t\033')"
+head -c 70000 /dev/urandom > "job/$(printf 'latin\351\\')"
+printf 'small' > job/.git/config
+printf 'other' > job/-x
+: > job/empty
+expect_exit 0 "$PROGRAM" manifest job --block-size 4096
+mv out manifest
+
+cp job/a*/deep/* "loose/$(printf '\377')"
+cp job/line* loose/sub/1
+cp job/latin* loose/2
+cp job/.git/config loose/3
+cp job/-x loose/4
+chmod 600 loose/3
+chmod 755 loose/4
+
+# A pipe is never opened, and a link is never followed, even to the right bytes.
+mkfifo loose/pipe
+ln -s ../job loose/link
+cp -a loose loose.before
+umask 022
+expect_exit 0 "$PROGRAM" rebuild manifest loose --out tree
+diff -r job tree
+expect_text out 'Confirmed 6 of 6 files.'
+expect_text out 'loose/%ff'
+test "$(grep -c '^skipped' out)" = 2
+test "$(stat --printf '%a ' tree/.git/config tree/-x tree/empty)" = '600 755 644 '
+
+# An old tree is never replaced, and a link can't lead the new one in among the loose files.
+expect_exit 2 "$PROGRAM" rebuild manifest loose --out tree
+ln -s loose/sub inside
+expect_exit 2 "$PROGRAM" rebuild manifest loose --out inside/tree
+expect_text err 'inside the loose folder'
+rm loose/pipe loose.before/pipe
+diff -r --no-dereference loose loose.before
+
+# A partial tree can be a loose folder for the next attempt.
+mkdir found partial
+mv loose/sub/1 found/
+expect_exit 1 "$PROGRAM" rebuild manifest loose --out partial
+expect_exit 0 "$PROGRAM" rebuild manifest partial loose found --out whole/
+diff -r job whole
+
+# With nothing to confirm, the tree is empty.
+mkdir nothing
+expect_exit 0 "$PROGRAM" manifest nothing
+mv out manifest
+expect_exit 0 "$PROGRAM" rebuild manifest loose --out bare
+rmdir bare
