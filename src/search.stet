@@ -23,13 +23,21 @@ pub data Proposal { choices: List<Choice?>, over_limit: Map<Size, Int> }
 pub fn propose(plan: Plan, pool: Pool, limit: Limit) -> Proposal {
   var search = Search.new(plan, pool, limit)
 
-  // Each match leaves fewer spare contents, which may bring any block under the limit.
+  // Each match leaves fewer unused contents, which may bring any block under the limit.
   while search.sweep() {}
   search.proposal()
 }
 
 type State = waiting | matched | no_match | over_limit(Int)
-type SharedBlock { files: List<Size>, state: State = :waiting, have_spares_failed: Bool = false }
+
+// `failed_tiers` saves a later sweep from repeating the searches that found nothing.
+type SharedBlock { files: List<Size>, state: State = :waiting, failed_tiers: Size = 0 }
+
+// A block is searched among more and more contents, since there are few in the likeliest tier.
+type Tier =
+  | unused   // in no settled file
+  | spare    // has more copies than settled files
+  | used_up  // still possible, as two files may have the same bytes and one copy between them
 
 type Search {
   plan: read Plan,
@@ -66,7 +74,7 @@ fn Search.sweep(edit self) -> Bool {
     for file in copy @block(block).files {
       @settle(file)
       for neighbor in @shared_blocks_of(file) {
-        @block(neighbor).have_spares_failed = false
+        @block(neighbor).failed_tiers = 0
         @enqueue(edit queue, neighbor)
       }
     }
@@ -84,83 +92,80 @@ fn Search.enqueue(edit self, edit queue: Heap<(F64, Size)>, block: Size) {
   queue.push((cost, block), is_cheaper)
 }
 
-// What one file can put in one block. `terms[n]` is what candidate n would XOR into the checksum.
-// `spare_terms` has the different ones of the contents that aren't used up, if any are left.
-type Options { candidates: List<Candidate>, terms: List<u64>, spare_terms: List<u64> }
-
-// Searches the spare contents first, since there are fewer, and then all of them, since two files
-// may have the same bytes and only one copy between them.
 fn Search.attempt(edit self, block: Size) -> State {
-  files = copy @block(block).files
-  if files.any(file => @candidate_count(file) == 0) { return :no_match }
+  if @block(block).files.any(file => @candidate_count(file) == 0) { return :no_match }
 
-  var options = List<Options>(), combinations = 1.0
-  for file in files {
-    next = @options(file, block)
-    combinations *= F64(next.spare_terms.size)
-    if combination.is_beyond_counting(combinations) { return :over_limit(Int.max_value()) }
-
-    options.push(next)
-  }
-
-  checksum = @plan.manifest.checksums[block]
-  var outcome = combination.Outcome.no_match
-  if not @block(block).have_spares_failed {
-    outcome = combination.find(options.map(each => each.spare_terms), checksum, @limit)
-  }
-
-  if outcome is :no_match {
-    @block(block).have_spares_failed = true
-    outcome = combination.find(options.map(each => distinct(each.terms)), checksum, @limit)
-  }
-
-  match outcome {
-    :no_match => :no_match
-    :over_limit(tries) => :over_limit(tries)
-    :found(picks) => {
-      for at, file in files { @narrowed[file] = options[at].with_term(picks[at]) }
-      :matched
+  var searched = List<List<u64>>()
+  for tier in Tier.all[@block(block).failed_tiers..] {
+    columns = @columns(block, tier) else return :over_limit(Int.max_value())
+    if columns != searched {
+      match combination.find(columns, @plan.manifest.checksums[block], @limit) {
+        :found(picks) => {
+          @narrow(block, picks)
+          return :matched
+        }
+        :over_limit(tries) => return :over_limit(tries)
+        :no_match => searched = columns
+      }
     }
+
+    @block(block).failed_tiers += 1
+  }
+
+  :no_match
+}
+
+// Returns the terms to try for each file in the block, or none if they're beyond any limit. A file
+// that has no candidate in this tier gets those of the first tier that it does have.
+fn Search.columns(self, block: Size, tier: Tier) -> List<List<u64>>? {
+  var columns = List<List<u64>>(), combinations = 1.0
+  for file in @block(block).files {
+    options = @options(file, block)
+    likeliest = options.min_by(option => @rank(option)) else panic("each file has a candidate")
+    last_rank = max(Int(tier), @rank(likeliest))
+
+    // Files with a common header or padding have equal terms, and trying one tries them all.
+    var terms = Set<u64>()
+    for option in options {
+      if @rank(option) <= last_rank { terms.add(option.term) }
+    }
+
+    combinations *= F64(terms.size)
+    if combination.is_beyond_counting(combinations) { return none }
+    columns.push(terms.keys())
+  }
+
+  columns
+}
+
+// Keeps every candidate that has the picked term, in any tier, for the file's other block to judge.
+fn Search.narrow(edit self, block: Size, picks: [u64]) {
+  for at, file in copy @block(block).files {
+    kept = @options(file, block).filter(option => option.term == picks[at])
+    @narrowed[file] = kept.map(option => option.candidate)
   }
 }
 
-fn Search.options(self, file: Size, block: Size) -> Options {
+// `term` is what the candidate's piece would XOR into one block's checksum.
+type Option { candidate: Candidate, term: u64 }
+
+fn Search.options(self, file: Size, block: Size) -> List<Option> {
   layout = @plan.manifest.layout
   piece = layout.piece(file, block)
   past_rest = Shift.by(layout.block_bytes(block).end - layout.file_bytes(file).start - piece.end)
-  candidates = if @narrowed.get(file) is some(kept) {
-    copy kept
-  } else {
-    @pool.candidates(@plan, file)
-  }
-
-  terms =
-    candidates.map(each => past_rest.apply(if piece.start == 0 { each.head } else { each.tail }))
-
-  var spare_terms = List<u64>()
-  for at, candidate in candidates {
-    if @is_spare(candidate.content) { spare_terms.push(terms[at]) }
-  }
-
-  spare_terms = distinct(if spare_terms.is_empty() { terms } else { spare_terms })
-  Options { candidates, terms, spare_terms }
+  candidates = (copy @narrowed.get(file)) else @pool.candidates(@plan, file)
+  candidates.map(candidate => {
+    sum = if piece.start == 0 { candidate.head } else { candidate.tail }
+    Option { candidate, term: past_rest.apply(sum) }
+  })
 }
 
-// Files with a common header or padding have equal pieces, and trying one of those tries them all.
-fn distinct(terms: [u64]) -> List<u64> { Set.of(terms).keys() }
+// Returns the position of the option's tier.
+fn Search.rank(self, option: Option) -> Int { Int(@tier_of(option.candidate.content)) }
 
-// This keeps every candidate with that piece, spare or not, for the file's other blocks to judge.
-fn Options.with_term(self, term: u64) -> List<Candidate> {
-  var kept = List<Candidate>()
-  for at, candidate in @candidates {
-    if @terms[at] == term { kept.push(candidate) }
-  }
-
-  kept
-}
-
-fn Search.is_spare(self, content: Size) -> Bool {
-  @uses[content] < @pool.contents[content].copies.size
+fn Search.tier_of(self, content: Size) -> Tier {
+  if @uses[content] == 0 { return :unused }
+  if @uses[content] < @pool.contents[content].copies.size { :spare } else { :used_up }
 }
 
 // Uses up a copy of the file's content, if all of its shared blocks have matched. Any sooner, a

@@ -38,6 +38,16 @@ test "a block comes under the limit as other blocks use up its candidates" {
   expect search(4, words(files), words(files), 31) == ("? ? ? ? 5 aaa 6 bbb 7 ccc 8 ddd", [0])
 }
 
+test "a second copy of each file doesn't make the search any longer" {
+  files = "1 2 3 4 5 aaa 6 bbb 7 ccc 8 ddd"
+  expect search(4, words(files), words("{files} {files}"), 32) == (Text(files), [])
+}
+
+test "a file that the job has twice is found among the spare copies" {
+  // The first block has no match among 1, 2 and 3, and all seven contents would take 98 tries.
+  expect_solved(4, "1 2 3 5 5 aaa 6 bbb 7 ccc 8 ddd", 32)
+}
+
 test "files that begin alike are told apart by their other blocks" {
   expect_solved(4, "x hhha hhhb hhhc", 100)
 }
