@@ -2,8 +2,8 @@
 import crc
 import sim
 import server/scenarios {
-  CommandResult, check_all_or_nothing, check_concurrent, main_host, read_file, remove_file,
-  run_command, write_file,
+  CommandResult, check_all_or_nothing, check_concurrent, main_host, read_file, read_file_bytes,
+  remove_file, run_command, write_file,
 }
 
 // In blocks of 4 bytes, this job is AAAA AABB BBBB cdDD DDDD.
@@ -260,5 +260,23 @@ test "a loose file that changes during the run never gets into the tree" with sc
       else => expect paths.is_empty()
         and result == refusal("\"loose/4\": it has changed since it was read")
     }
+  })
+}
+
+test "two different files with the same checksum leave their place unproven" with scenarios {
+  // Any bytes that are followed by their own CRC have the same CRC as any others that are.
+  twins = ["a", "b"].map(start => concat([start, crc.crc64(0, start).le_bytes()]))
+  scenarios.run(main, autostart: false, () => {
+    write_file("job/a", twins[0])
+    write_file("m", run_command("manifest job --block-size {each(9, 100)}").stdout)
+    for number, twin in twins { write_file("loose/{number}", twin) }
+    expect run_command(rebuild_command) == reported(1, """
+      unproven | a | different loose files have the same checksums
+      unused | loose/0
+      unused | loose/1
+      Confirmed 0 of 1 file.
+      """)
+
+    expect read_file_bytes("tree/a") is none
   })
 }

@@ -89,3 +89,12 @@ test "only right files are confirmed, and losses only hold back files that share
     }
   }
 }
+
+// This is the first open question in NOTES.md.
+test "if a loss takes away the only cheap start, the limit is named and is enough" {
+  // The blocks are aaab bbcc c, and only the last has a single file.
+  files: List<Text> = ["aaa", "bbb", "ccc"]
+  expect verdicts(files, files, 3) == [:confirmed, :confirmed, :confirmed]
+  expect verdicts(files, files[..2], 3)[0] == :over_limit(0, 4)
+  expect verdicts(files, files[..2], 4)[0] == :confirmed
+}

@@ -1,0 +1,64 @@
+#!/usr/bin/env python3
+"""Rebuilds a job of thousands of files, from a manifest that this script writes by itself."""
+import collections
+import lzma
+import os
+import random
+import subprocess
+
+BLOCK_SIZE = 4096
+rng = random.Random(1)
+
+
+def crc64(data):
+    """An xz stream's only block ends with its CRC-64, just before the index and the footer."""
+    stream = lzma.compress(data, check=lzma.CHECK_CRC64, preset=0)
+    index_size = (int.from_bytes(stream[-8:-4], "little") + 1) * 4
+    end = len(stream) - 12 - index_size
+    return int.from_bytes(stream[end - 8 : end], "little")
+
+
+# Plates with a common header, each with a small label, and then tiles that are all under a block.
+job = {}
+for number in range(1000):
+    job[f"plates/{number}.pat"] = bytes(9000) + rng.randbytes(11_001)
+    job[f"plates/{number}.label"] = rng.randbytes(40)
+for number in range(1000):
+    job[f"tiles/{number}.pat"] = rng.randbytes(1501)
+
+stream = b"".join(job.values())
+with open("manifest", "w") as manifest:
+    print(f"reblock manifest 1\nblock-size {BLOCK_SIZE}", file=manifest)
+    for path, contents in job.items():
+        print(f"file {len(contents)} {path}", file=manifest)
+    for start in range(0, len(stream), BLOCK_SIZE):
+        print(f"block {crc64(stream[start : start + BLOCK_SIZE]):016x}", file=manifest)
+    print("end", file=manifest)
+
+lost = set(rng.sample(list(job), 30))
+os.mkdir("loose")
+for number, path in enumerate(rng.sample(list(job), len(job))):
+    if path not in lost:
+        with open(f"loose/{number}", "wb") as file:
+            file.write(job[path])
+
+paths_by_block, start = collections.defaultdict(set), 0
+for path, contents in job.items():
+    end = start + len(contents)
+    for block in range(start // BLOCK_SIZE, (end - 1) // BLOCK_SIZE + 1):
+        paths_by_block[block].add(path)
+    start = end
+held_back = set().union(*(paths for paths in paths_by_block.values() if paths & lost))
+
+command = [os.environ["PROGRAM"], "rebuild", "manifest", "loose", "--out", "tree"]
+run = subprocess.run(command, capture_output=True, text=True)
+assert run.returncode == 1, (run.returncode, run.stderr, run.stdout[-300:])
+
+confirmed = {line.split("\t")[1] for line in run.stdout.splitlines() if line.startswith("confirmed")}
+assert confirmed >= set(job) - held_back, set(job) - held_back - confirmed
+assert not confirmed & lost, confirmed & lost
+for path, contents in job.items():
+    assert os.path.exists(f"tree/{path}") == (path in confirmed), path
+    if path in confirmed:
+        with open(f"tree/{path}", "rb") as file:
+            assert file.read() == contents, path
