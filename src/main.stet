@@ -1,6 +1,7 @@
 // The command line: its options, its messages and its exit codes.
 import cli
 import error
+import file_trees
 import io
 import sockets
 import system
@@ -12,11 +13,16 @@ import ./report
 import ./search { Limit }
 import ./tree
 
+// The only files that are ever written are those of the new tree, and each of those is added by a
+// function that requires it to be confirmed.
+claim never uses files except [files.read, tree.check_can_save, tree.save]
+claim never uses file_trees.TreeWriter.add_file except [tree.add_file]
+
 // Rebuilds a delivery tree from misnamed files, by the block checksums in its manifest.
 type Command =
   | manifest(tree: cli.File, ManifestOptions)  // print the manifest of an intact tree
   | check(manifest: cli.File, loose: Folders, CheckOptions)  // report what can be confirmed
-  | rebuild(manifest: cli.File, loose: Folders, RebuildOptions)  // also copy that to a new tree
+  | rebuild(manifest: cli.File, loose: Folders, RebuildOptions)  // copy confirmed files to a tree
 
 type Folders = List<cli.File> where it.size > 0
 
@@ -58,6 +64,14 @@ fn recover(manifest_file: cli.File, loose: [cli.File], limit: Limit) -> Recovery
 
 // Returns the exit code.
 fn print_report(outcome: Recovery) -> u8 {
+  claim if succeeds and result == success {
+    every verdict in outcome.findings.verdicts { verdict is :confirmed }
+  }
+
+  claim if succeeds and not outcome.findings.evidence.proposal.over_limit.is_empty() {
+    result == limit_reached and io.printed() is some(out) and out.ends_with(report.limit_notice)
+  }
+
   io.write_stdout(report.text(outcome))
   findings = outcome.findings
   if findings.has_reached_limit() { return limit_reached }

@@ -3,11 +3,13 @@ import ./names
 import ./recovery { Recovery }
 import ./verdict { Evidence, Findings }
 
-const limit_notice = "The search limit was reached. A higher --limit may confirm more files.\n"
+pub const limit_notice = "The search limit was reached. A higher --limit may confirm more files.\n"
 
 pub fn text(recovery: Recovery) -> Text {
   // When the search limit is reached, the report says so.
-  claim if recovery.findings.has_reached_limit() { result.ends_with(limit_notice) }
+  claim if not recovery.findings.evidence.proposal.over_limit.is_empty() {
+    result.ends_with(limit_notice)
+  }
 
   findings = recovery.findings
   confirmed = findings.confirmed_count()
