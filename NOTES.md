@@ -3,7 +3,7 @@
 ## Open questions
 - **Does "a missing file never prevents" outrank the search limit?** The search works outward, so a
   missing file takes away a starting point, and a block further on can then need more tries. If that
-  passes the limit, the limit wins: the report says so, and names the limit that would do.
+  passes the limit, the limit wins: the report says so, and how many tries that block needs.
 - **Should unproven files go in the tree?** They're left out, so that all that's in it can be
   delivered. The report names the closest loose file for each, for anyone who wants to risk it.
 - **Do manifests exist already?** SPEC.md gives no format and names no checksum, so the program has
@@ -16,3 +16,24 @@
 4. My loose files are never changed, and nothing is written outside the new tree.
 5. The tree holds just the confirmed files, with the very bytes that were checked. It appears whole
    or not at all, and replaces nothing.
+
+## Other rules
+- One loose file may fill several places, if the job has the same bytes more than once.
+- An empty file touches no block, so it's always confirmed, and needs no loose file.
+- A file is `missing` if no loose file has its size, or if it has blocks to itself and no loose file
+  is a best fit for those. A lost file that's too small for that, among others of its size, is
+  `unproven` along with the rest of its block, and ruling out all those others may reach the limit.
+- A damaged file is never confirmed, but its ends can still prove its neighbors, unless all the
+  blocks that it has to itself are damaged.
+- If different loose files fit one place with the same checksums, neither is confirmed. A block's
+  search stops at its first match, so it doesn't look for other combinations with that checksum.
+- Loose folders are searched to any depth. Links below them aren't followed.
+- A loose file that can't be read at first is skipped. One that was chosen, and then changes or
+  can't be read again, stops the run, and no tree is made.
+- A loose file is `unused` if its bytes are in no confirmed file, so spare copies aren't listed.
+- `--out` has to be new or an empty folder, in a folder that exists, and outside the loose folders.
+- The manifest has no permissions, times or empty folders. A rebuilt file follows the umask, but is
+  private or executable if its loose file was.
+- `manifest` refuses a tree that has a link, a pipe, a device or anything unreadable in it.
+- Blocks are numbered from 0.
+- A signal removes the unfinished tree. After a kill, the next rebuild to that `--out` removes it.
