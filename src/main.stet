@@ -53,6 +53,7 @@ const limit_reached: u8 = 3
 
 type BadManifest { path: Text, invalid: manifest.Invalid }
 type OutAmongLoose { folder: Text }
+type LooseInLeftover { folder: Text }
 
 fn recover(manifest_file: cli.File, loose: [cli.File], limit: Limit) -> Recovery {
   job = manifest.parse(io.read(manifest_file.path())) catch manifest.Invalid(invalid) {
@@ -82,6 +83,7 @@ fn rebuild(manifest_file: cli.File, loose: [cli.File], options: RebuildOptions) 
   out = options.out.path()
   for folder in loose {
     if io.is_within(out, folder.path()) { fail OutAmongLoose { folder: folder.text() } }
+    if tree.is_in_leftover(folder.path()) { fail LooseInLeftover { folder: folder.text() } }
   }
 
   tree.check_can_save(out)
@@ -115,6 +117,10 @@ fn main() -> u8 {
       OutAmongLoose { folder } => {
         io.report(could_not_run, "reblock: --out can't be inside the loose folder {folder}")
       }
+      LooseInLeftover { folder } => io.report(
+        could_not_run,
+        "reblock: {folder} is in an unfinished tree, which a rebuild may remove, so move it first",
+      )
       BadManifest { path, invalid } => {
         message = system.unquoted_line(invalid.problem.message)
         io.report(could_not_run, "reblock: {path}, line {invalid.line_number}: {message}")

@@ -211,6 +211,16 @@ test "rebuild replaces nothing, and doesn't write among the loose files" with sc
   })
 }
 
+test "loose files in the leftover of a killed rebuild are refused, not removed" with scenarios {
+  with_mishap(() => {
+    write_file(".partial-tree-of-tree/deep/copy", "AAAAAA")
+    folder = each(".partial-tree-of-tree", ".partial-tree-of-tree/deep")
+    expect run_command("rebuild m loose {folder} --out tree")
+      == refusal("{folder} is in an unfinished tree, which a rebuild may remove, so move it first")
+    expect read_file(".partial-tree-of-tree/deep/copy") == "AAAAAA"
+  })
+}
+
 // A read error makes a smaller tree on purpose, so disk errors are left to the next test.
 test "after a kill or a power cut, the tree is whole or isn't there" with scenarios {
   with_mishap(() => check_all_or_nothing(rebuild_command, except: [:error]))

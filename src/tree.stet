@@ -1,5 +1,6 @@
 // Writes the delivery tree. This is the only code that writes a file.
 import file_trees
+import io
 import system
 import ./recovery { Recovery }
 
@@ -13,6 +14,12 @@ const options = system.TreeOptions {
   allow_empty_target: true,
   allow_executable: true,
   mode: 0o666,
+}
+
+// Whether the folder is, or is below, the hidden one that a killed save leaves. The next save of
+// that tree removes it with all that's in it.
+pub fn is_in_leftover(folder: Path) -> Bool {
+  io.real_path(folder).split('/').any(name => name.starts_with(".partial-tree-of-"))
 }
 
 type Abandoned {}

@@ -1,5 +1,5 @@
 #!/usr/bin/env python3
-"""Sends SIGTERM while the tree is being written, and checks that nothing is left behind."""
+"""Stops a rebuild while the tree is being written, and checks what's left behind."""
 import os
 import signal
 import subprocess
@@ -17,11 +17,24 @@ def is_copying():
     return any("large" in files for folder, _, files in os.walk(".") if folder != "./job")
 
 
-rebuild = subprocess.Popen([program, "rebuild", "manifest", "job", "--out", "tree"])
-while not is_copying():
-    assert rebuild.poll() is None, "it ended before it began to copy"
-    time.sleep(0.001)
+def interrupt_rebuild(signal_number):
+    rebuild = subprocess.Popen([program, "rebuild", "manifest", "job", "--out", "tree"])
+    while not is_copying():
+        assert rebuild.poll() is None, "it ended before it began to copy"
+        time.sleep(0.001)
 
-rebuild.terminate()
-assert rebuild.wait() == -signal.SIGTERM, rebuild.returncode
+    rebuild.send_signal(signal_number)
+    assert rebuild.wait() == -signal_number, rebuild.returncode
+
+
+interrupt_rebuild(signal.SIGTERM)
 assert sorted(os.listdir(".")) == ["job", "manifest"], os.listdir(".")
+
+# A kill leaves the hidden folder. If it's given as a loose folder, even by a link, it has to stay.
+interrupt_rebuild(signal.SIGKILL)
+[leftover] = set(os.listdir(".")) - {"job", "manifest"}
+os.symlink(leftover, "link")
+for folder in [leftover, "link"]:
+    run = subprocess.run([program, "rebuild", "manifest", folder, "--out", "tree"], capture_output=True)
+    assert run.returncode == 2 and b"unfinished tree" in run.stderr, run
+    assert is_copying(), "a loose file was removed"
