@@ -15,12 +15,13 @@ pub fn is_beyond_counting(combinations: F64) -> Bool {
 }
 
 // A search that couldn't finish within `limit` tries isn't begun, so `no_match` is always certain.
-pub fn find(columns: [List<u64>], target: u64, limit: Int) -> Outcome {
+// Only tests pass `room`, the most XORs to store.
+pub fn find(columns: [List<u64>], target: u64, limit: Int, room: Int = max_stored) -> Outcome {
   claim if result is :over_limit(needed) { needed > limit }
 
   if columns.any(column => column.is_empty()) { return :no_match }
 
-  (stored, probed) = split(columns)
+  (stored, probed) = split(columns, room)
   tries = if stored.count == 1 { probed.count } else { stored.count.saturating_add(probed.count) }
   if tries > limit { return :over_limit(tries) }
 
@@ -45,7 +46,7 @@ pub fn find(columns: [List<u64>], target: u64, limit: Int) -> Outcome {
 type Side { members: List<Size> = [], count: Int = 1 }
 
 // Shares out the columns that offer a choice about evenly. The first side is the one to store.
-fn split(columns: [List<u64>]) -> (Side, Side) {
+fn split(columns: [List<u64>], room: Int) -> (Side, Side) {
   var choices = List.filled_by(columns.size, column => Size(column))
   choices.retain(column => columns[column].size > 1)
   choices.sort_by(column => -columns[column].size)
@@ -53,7 +54,7 @@ fn split(columns: [List<u64>]) -> (Side, Side) {
   var stored = Side {}, probed = Side {}
   for column in choices {
     size = columns[column].size
-    has_room = stored.count.saturating_mul(size) <= max_stored
+    has_room = stored.count.saturating_mul(size) <= room
     edit side = if has_room and stored.count < probed.count { stored } else { probed }
     side.members.push(column)
     side.count = side.count.saturating_mul(size)

@@ -22,7 +22,7 @@ test "it finds a match just when there is one" (numbers: Columns, target: Few) {
     reachable = reachable.flat_map(sum => column.map(value => sum ^ value))
   }
 
-  outcome = find(columns, u64(target), 1000)
+  outcome = find(columns, u64(target), 5000, room: each(1, 4, max_stored))
   if outcome is :found(picks) {
     expect picks.size == columns.size and xor_of(picks) == u64(target)
     for column, pick in picks { expect columns[column].has(pick) }
@@ -36,6 +36,15 @@ test "a hundred million combinations take twenty thousand tries" {
   picks = columns.map(column => column[99])
   expect find(columns, xor_of(picks), 20_000) == :found(picks)
   expect find(columns, xor_of(picks), 19_999) == :over_limit(20_000)
+}
+
+test "when no more can be stored, every combination is still found, in the tries that are named" {
+  columns = random_columns(5, 3) + [[7]]
+  picks = columns.map(column => column[each(0..column.size)])
+  (room, tries) = each((2, 243), (3, 3 + 81), (8, 3 + 81), (9, 9 + 27))
+  expect find(columns, xor_of(picks), tries, room) == :found(picks)
+  expect find(columns, xor_of(picks), tries - 1, room) == :over_limit(tries)
+  expect find(columns, ~xor_of(picks), tries, room) == :no_match
 }
 
 test "columns with no choice take one try between them" {
