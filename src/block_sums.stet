@@ -2,49 +2,108 @@
 import crc
 import ./layout { BlockSize }
 
-// A block's sum is none if any of its bytes were skipped.
+// `stream` is all that has gone by, with none for a byte that was skipped. Only claims can see it.
 pub type BlockSums {
-  block_size: BlockSize,
+  pub readonly block_size: BlockSize,
+  pub readonly stream: ProofOnly<List<u8?>> = proof_only([]),
   finished: List<u64?> = [],
   current: u64? = some(0),
   filled: Size = 0,  // how much of the current block has gone by
 }
   claim @filled < @block_size
+  claim @stream.size == @finished.size * @block_size + @filled
+  claim every block, sum in @finished { sum == checksum(block_in(@stream, @block_size, block)) }
+  claim @current == checksum(block_in(@stream, @block_size, @finished.size))
 
-pub fn BlockSums.new(block_size: BlockSize) -> BlockSums { BlockSums { block_size } }
+// Only `finish` can make one, so nobody has to take its sums on trust.
+pub type Summed {
+  pub readonly block_size: BlockSize,
+  pub readonly stream: ProofOnly<List<u8?>>,
+  pub readonly sums: List<u64?>,
+}
+  // Each block has a sum, which comes from just that block's bytes.
+  claim @sums.size == @stream.size.ceil_div(@block_size)
+  claim every block, sum in @sums { sum == checksum(block_in(@stream, @block_size, block)) }
+
+// The last block may be short.
+pub spec fn block_in(stream: [u8?], block_size: Int, block: Int) -> [u8?] {
+  start = (block * block_size).clamp(0, stream.size)
+  stream[start..(start + block_size).clamp(start, stream.size)]
+}
+
+// The CRC-64 of the bytes, or none if any of them was skipped.
+pub spec fn checksum(bytes: [u8?]) -> u64? {
+  if bytes.has(none) { none } else { crc.crc64_of(0, bytes.map(byte => byte else 0)) }
+}
+
+pub spec fn known(bytes: [u8]) -> [u8?] { bytes.map(byte => some(byte)) }
+
+pub spec fn unknown(size: Int) -> [u8?] { range_list(0, size).map(_ => none) }
+
+pub fn BlockSums.new(block_size: BlockSize) -> BlockSums {
+  claim result.block_size == block_size and result.stream.is_empty()
+
+  BlockSums { block_size }
+}
 
 pub fn BlockSums.add(edit self, bytes: [u8]) {
+  claim @stream == old @stream + known(bytes) and @block_size == old @block_size
+
   var rest = bytes
   while not rest.is_empty() {
+    invariant @stream + known(rest) == old @stream + known(bytes)
+
     count = min(rest.size, @block_size - @filled)
-    @current = @current.map(sum => crc.crc64(sum, rest[..count]))
-    @advance(count)
+    proof extended(block_in(@stream, @block_size, @finished.size), rest[..count])
+    sum = @current.map(earlier => crc.crc64(earlier, rest[..count]))
+    @advance(count, sum, proof_only(known(rest[..count])))
     rest = rest[count..]
   }
 }
 
 // Passes over bytes that aren't known, such as those of a missing file.
 pub fn BlockSums.skip(edit self, size: Size) {
+  claim @stream == old @stream + unknown(size) and @block_size == old @block_size
+
   var rest = size
   while rest > 0 {
+    invariant @stream + unknown(rest) == old @stream + unknown(size)
+
     count = min(rest, @block_size - @filled)
-    @current = none
-    @advance(count)
+    @advance(count, none, proof_only(unknown(count)))
     rest -= count
   }
 }
 
-pub fn BlockSums.finish(take self) -> List<u64?> {
-  if @filled > 0 { @finished.push(@current) }
-  @finished
+pub fn BlockSums.finish(take self) -> Summed {
+  claim result.stream == old @stream and result.block_size == old @block_size
+
+  var sums = take @finished
+  if @filled > 0 { sums.push(@current) }
+  Summed { block_size: @block_size, stream: @stream, sums }
 }
 
-fn BlockSums.advance(edit self, count: Size) {
+// Moves on by `count` bytes of the current block, which bring its checksum to `sum`.
+fn BlockSums.advance(edit self, count: Size, sum: u64?, bytes: ProofOnly<List<u8?>>) {
   require @filled + count <= @block_size
+  proved require bytes.size == count
+  proved require sum == checksum(block_in(@stream, @block_size, @finished.size) + bytes)
+  claim @stream == old @stream + bytes and @block_size == old @block_size
 
-  @filled += count
+  @stream = proof_only(@stream + bytes)
+  (@current, @filled) = (sum, @filled + count)
   if @filled == @block_size {
     @finished.push(@current)
     (@current, @filled) = (some(0), 0)
   }
+}
+
+proof fn extended(earlier: [u8?], more: [u8]) {
+  claim checksum(earlier + known(more)) == checksum(earlier).map(sum => crc.crc64_of(sum, more))
+
+  continued(0, earlier.map(byte => byte else 0), more)
+}
+
+proof fn continued(sum: u64, first: [u8], second: [u8]) {
+  claim crc.crc64_of(crc.crc64_of(sum, first), second) == crc.crc64_of(sum, first + second)
 }

@@ -5,7 +5,7 @@ type Step = add(List<u8>) | skip(Gap)
 test "the checksum is CRC-64/XZ" {
   var sums = BlockSums.new(100)
   sums.add("123456789")
-  expect sums.finish() == [some(0x995d_c9bb_df19_39fa)]
+  expect sums.finish().sums == [some(0x995d_c9bb_df19_39fa)]
 }
 
 test "it agrees with summing each block of the whole stream" (
@@ -32,5 +32,5 @@ test "it agrees with summing each block of the whole stream" (
     expected.push(if known.size == block.size { crc.crc64(0, known) } else { none })
   }
 
-  expect sums.finish() == expected
+  expect sums.finish().sums == expected
 }

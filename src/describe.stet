@@ -19,6 +19,6 @@ pub fn describe(tree: Path, block_size: BlockSize) -> Manifest {
   Manifest {
     layout,
     paths: listing.files.map(found => found.name),
-    checksums: sums.finish().map(sum => sum else panic("nothing was skipped")),
+    checksums: sums.finish().sums.map(sum => sum else panic("nothing was skipped")),
   }
 }

@@ -1,6 +1,6 @@
 // Takes a job from its loose files to its verdicts: survey, search, read again and judge.
 import io
-import ./block_sums { BlockSums }
+import ./block_sums { BlockSums, Summed }
 import ./fingerprint { Plan }
 import ./layout { Layout }
 import ./loose { Loose }
@@ -16,13 +16,13 @@ pub fn recover(take manifest: Manifest, take roots: List<io.Folder>, limit: Limi
   var loose = Loose.list(roots)
   pool = loose.survey(plan)
   proposal = search.propose(plan, pool, limit)
-  sums = read_sums(plan.manifest.layout, proposal, loose, pool)
-  findings = verdict.judge(Evidence { manifest: plan.manifest, proposal, sums })
+  summed = read_sums(plan.manifest.layout, proposal, loose, pool)
+  findings = verdict.judge(Evidence { manifest: plan.manifest, proposal, summed })
   Recovery { loose, pool, findings }
 }
 
 // This shares none of the search's arithmetic, so a slip there can't get a wrong file confirmed.
-fn read_sums(layout: Layout, proposal: Proposal, loose: Loose, pool: Pool) -> List<u64?> {
+fn read_sums(layout: Layout, proposal: Proposal, loose: Loose, pool: Pool) -> Summed {
   var sums = BlockSums.new(layout.block_size)
   for file, choice in proposal.choices {
     if choice is some(chosen) {

@@ -1,5 +1,6 @@
 // Decides what's confirmed. It takes nothing on trust from the search: it goes by the sums of the
 // proposed files' real bytes, laid end to end.
+import ./block_sums { Summed, block_in, checksum }
 import ./manifest { Manifest }
 import ./search { Proposal }
 
@@ -10,9 +11,11 @@ pub type Verdict =
   | over_limit(block: Size, tries: Int)
   | mismatch(block: Size)
 
-// `sums` has each block's checksum as it was read, or none if a file in it has no content.
-pub data Evidence { manifest: Manifest, proposal: Proposal, sums: List<u64?> }
-  where proposal.choices.size == manifest.paths.size, sums.size == manifest.checksums.size
+// `summed` has the proposed files' bytes as they were read, and each block's checksum.
+pub data Evidence { manifest: Manifest, proposal: Proposal, summed: Summed }
+  where proposal.choices.size == manifest.paths.size,
+    summed.block_size == manifest.layout.block_size,
+    summed.sums.size == manifest.checksums.size
 
 // Only `judge` can make one, so the report and the tree can't call any other file confirmed.
 pub type Findings { pub readonly evidence: Evidence, pub readonly verdicts: List<Verdict> }
@@ -28,9 +31,12 @@ pub type Findings { pub readonly evidence: Evidence, pub readonly verdicts: List
     if @evidence.all_blocks_check_out(file) and @evidence.is_decided(file) { verdict is :confirmed }
   }
 
+// Whether all the bytes of each of the file's blocks were read, and have the manifest's checksum.
 spec fn Evidence.all_blocks_check_out(self, file: Int) -> Bool {
-  every block in 0..@sums.size {
-    if @manifest.layout.touches(block, file) { @sums[block] == some(@manifest.checksums[block]) }
+  every block, expected in @manifest.checksums {
+    if @manifest.layout.touches(block, file) {
+      checksum(block_in(@summed.stream, @manifest.layout.block_size, block)) == some(expected)
+    }
   }
 }
 
@@ -38,7 +44,7 @@ spec fn Evidence.all_blocks_check_out(self, file: Int) -> Bool {
 spec fn Evidence.is_decided(self, file: Int) -> Bool {
   @proposal.choices.get(file) is some(some(choice))
     and not choice.has_rivals
-    and every block in 0..@sums.size {
+    and every block in 0..@manifest.checksums.size {
       if @manifest.layout.touches(block, file) { not @proposal.over_limit.has(block) }
     }
 }
@@ -74,7 +80,7 @@ fn Evidence.verdict(self, file: Size) -> Verdict {
 }
 
 pub fn Evidence.checks_out(self, block: Size) -> Bool {
-  @sums[block] == some(@manifest.checksums[block])
+  @summed.sums[block] == some(@manifest.checksums[block])
 }
 
 pub fn Findings.confirmed_count(self) -> Size { @verdicts.count(verdict => verdict is :confirmed) }

@@ -1,4 +1,3 @@
-import crc
 import ./block_sums { BlockSums }
 import ./fingerprint { Plan }
 import ./jobs { Pattern, SmallBlock }
@@ -16,7 +15,7 @@ fn solve(block_size: Size, files: [Text], loose: [Text], limit: Limit) -> (Findi
     chosen.push(bytes else "")
   }
 
-  (judge(Evidence { manifest: plan.manifest, proposal, sums: sums.finish() }), chosen)
+  (judge(Evidence { manifest: plan.manifest, proposal, summed: sums.finish() }), chosen)
 }
 
 fn verdicts(files: [Text], loose: [Text], limit: Limit = 1000) -> List<Verdict> {
@@ -46,8 +45,10 @@ test "a lucky guess isn't confirmed if its block wasn't searched" {
 
 test "a wrong proposal isn't confirmed" {
   proposal = Proposal { choices: [Choice { content: 0, has_rivals: false }], over_limit: Map() }
-  sums: List<u64?> = [crc.crc64(0, "abcd"), each(none, some(crc.crc64(0, "?")))]
-  evidence = Evidence { manifest: jobs.manifest_of(4, ["abcde"]), proposal, sums }
+  var sums = BlockSums.new(4)
+  sums.add("abcd")
+  if each(true, false) { sums.skip(1) } else { sums.add("?") }
+  evidence = Evidence { manifest: jobs.manifest_of(4, ["abcde"]), proposal, summed: sums.finish() }
   expect judge(evidence).verdicts == [:mismatch(1)]
 }
 
