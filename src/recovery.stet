@@ -5,7 +5,7 @@ import ./fingerprint { Plan }
 import ./layout { Layout }
 import ./loose { Loose }
 import ./manifest { Manifest }
-import ./pool { Pool }
+import ./pool { Content, Pool }
 import ./search { Limit, Proposal }
 import ./verdict { Evidence, Findings }
 
@@ -23,14 +23,45 @@ pub fn recover(take manifest: Manifest, take roots: List<io.Folder>, limit: Limi
 
 // This shares none of the search's arithmetic, so a slip there can't get a wrong file confirmed.
 fn read_sums(layout: Layout, proposal: Proposal, loose: Loose, pool: Pool) -> Summed {
+  require proposal.choices.size == layout.file_count()
+  claim if succeeds { verdict.is_laid_out(layout, proposal, result.stream) }
+
   var sums = BlockSums.new(layout.block_size)
   for file, choice in proposal.choices {
+    invariant sums.stream.size == layout.bounds[file]
+    invariant every earlier in 0..file {
+      verdict.is_in_place(layout, proposal, sums.stream, earlier)
+    }
+
+    size = layout.file_bytes(file).size()
     if choice is some(chosen) {
-      loose.read(pool.contents[chosen.content], chunk => sums.add(chunk))
+      add_content(edit sums, loose, pool.contents[chosen.content], size)
     } else {
-      sums.skip(layout.file_bytes(file).size())
+      sums.skip(size)
     }
   }
 
   sums.finish()
+}
+
+// Files of the wrong sizes could make up the right stream, as ab and c do for a and bc, so the
+// checksums alone wouldn't catch those.
+fn add_content(edit sums: BlockSums, loose: Loose, content: Content, size: Size) {
+  claim if succeeds { adds_known(old sums.stream, sums.stream, size) }
+
+  var added = 0
+  loose.read(content, chunk => {
+    invariant adds_known(old sums.stream, sums.stream, added)
+
+    sums.add(chunk)
+    added += chunk.size
+  })
+
+  if added != size { panic("a file's candidates all have its size") }
+}
+
+spec fn adds_known(before: [u8?], after: [u8?], count: Int) -> Bool {
+  before.is_prefix_of(after)
+    and after.size == before.size + count
+    and every at in before.size..after.size { after[at] is not none }
 }

@@ -1,6 +1,9 @@
 // Decides what's confirmed. It takes nothing on trust from the search: it goes by the sums of the
 // proposed files' real bytes, laid end to end.
+part proofs/verdict
+
 import ./block_sums { Summed, block_in, checksum }
+import ./layout { Layout }
 import ./manifest { Manifest }
 import ./search { Proposal }
 
@@ -20,10 +23,16 @@ pub data Evidence { manifest: Manifest, proposal: Proposal, summed: Summed }
 // Only `judge` can make one, so the report and the tree can't call any other file confirmed.
 pub type Findings { pub readonly evidence: Evidence, pub readonly verdicts: List<Verdict> }
   claim @verdicts.size == @evidence.manifest.paths.size
+  claim is_laid_out(@evidence.manifest.layout, @evidence.proposal, @evidence.summed.stream)
 
   // A file is called confirmed only when every block that touches it checks out.
   claim every file, verdict in @verdicts {
     if verdict is :confirmed { @evidence.all_blocks_check_out(file) }
+  }
+
+  // A file is confirmed only if a loose file was read for it, and for all that share its blocks.
+  claim every file, verdict in @verdicts {
+    if verdict is :confirmed { @evidence.has_all_neighbors(file) }
   }
 
   // Nothing but a file's own choice and its own blocks can keep it from being confirmed.
@@ -31,11 +40,35 @@ pub type Findings { pub readonly evidence: Evidence, pub readonly verdicts: List
     if @evidence.all_blocks_check_out(file) and @evidence.is_decided(file) { verdict is :confirmed }
   }
 
+// Whether the stream has the job's size, with bytes in the place of each file that has a choice,
+// and gaps in the place of each that hasn't.
+pub spec fn is_laid_out(layout: Layout, proposal: Proposal, stream: [u8?]) -> Bool {
+  stream.size == layout.total_size()
+    and every file in 0..layout.file_count() { is_in_place(layout, proposal, stream, file) }
+}
+
+pub spec fn is_in_place(layout: Layout, proposal: Proposal, stream: [u8?], file: Int) -> Bool {
+  every at in (layout.bounds.get(file) else 0)..(layout.bounds.get(file + 1) else 0) {
+    stream.get(at) is some(byte)
+      and (byte is not none) == (proposal.choices.get(file) is some(some(_)))
+  }
+}
+
 // Whether all the bytes of each of the file's blocks were read, and have the manifest's checksum.
 spec fn Evidence.all_blocks_check_out(self, file: Int) -> Bool {
   every block, expected in @manifest.checksums {
     if @manifest.layout.touches(block, file) {
       checksum(block_in(@summed.stream, @manifest.layout.block_size, block)) == some(expected)
+    }
+  }
+}
+
+spec fn Evidence.has_all_neighbors(self, file: Int) -> Bool {
+  every other, choice in @proposal.choices {
+    every block in 0..@manifest.checksums.size {
+      if @manifest.layout.touches(block, file) and @manifest.layout.touches(block, other) {
+        choice is not none
+      }
     }
   }
 }
@@ -50,9 +83,16 @@ spec fn Evidence.is_decided(self, file: Int) -> Bool {
 }
 
 pub fn judge(take evidence: Evidence) -> Findings {
+  proved require is_laid_out(evidence.manifest.layout, evidence.proposal, evidence.summed.stream)
   claim identical(result.evidence, old evidence)
 
   verdicts = List.filled_by(evidence.manifest.paths.size, file => evidence.verdict(file))
+  prove every file, verdict in verdicts {
+    if verdict is :confirmed { evidence.has_all_neighbors(file) }
+  } by {
+    good_blocks_have_no_gaps(evidence, file)
+  }
+
   Findings { evidence, verdicts }
 }
 
