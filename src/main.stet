@@ -70,7 +70,9 @@ fn print_report(outcome: Recovery) -> u8 {
   }
 
   claim if succeeds and not outcome.findings.evidence.proposal.over_limit.is_empty() {
-    result == limit_reached and io.printed() is some(out) and out.ends_with(report.limit_notice)
+    result == limit_reached
+      and io.printed() is some(out)
+      and out.ends_with(report.limit_notice + "\n")
   }
 
   io.write_stdout(report.text(outcome))

@@ -153,6 +153,21 @@ test "the report says when the search limit is reached, and what it would take" 
   })
 }
 
+test "no name can pass for a line of the report, in any field" with scenarios {
+  scenarios.run(main, autostart: false, () => {
+    write_file("job/a\nconfirmed\t%", "AAAAAA")
+    write_file("job/b", "BBBBBB")
+    write_file("m", run_command("manifest job --block-size 4").stdout)
+    write_file("loose/\nconfirmed", "BBBBBB")
+    expect run_command("check m loose") == reported(1, """
+      missing | a%0aconfirmed%09%25 | no loose file fits
+      unproven | b | block 1 needs the missing a%0aconfirmed%09%25 | closest: loose/%0aconfirmed, with 1 of 2 blocks good
+      unused | loose/%0aconfirmed
+      Confirmed 0 of 2 files.
+      """)
+  })
+}
+
 test "a loose file that can't be read is listed, and the rest go on" with scenarios {
   with_mishap(() => {
     main_host().edit_disk(disk => disk.denied = ["loose/5"])

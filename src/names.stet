@@ -3,6 +3,9 @@
 import system
 
 pub fn escape(name: Str) -> Text {
+  // No name can end its field or its line, and so pass for another.
+  claim not result.has('\t') and not result.has('\n')
+
   var spelling = ""
   for character in name.chars {
     if character == '%' or character.is_unsafe_to_print() {

@@ -1,30 +1,105 @@
 // The report: a line of tab-separated fields for each file, and then a summary.
+part proofs/report
+
 import ./names
 import ./recovery { Recovery }
-import ./verdict { Evidence, Findings }
+import ./verdict { Evidence, Findings, Verdict }
 
-pub const limit_notice = "The search limit was reached. A higher --limit may confirm more files.\n"
+pub const limit_notice = "The search limit was reached. A higher --limit may confirm more files."
 
 pub fn text(recovery: Recovery) -> Text {
-  // When the search limit is reached, the report says so.
-  claim if not recovery.findings.evidence.proposal.over_limit.is_empty() {
-    result.ends_with(limit_notice)
+  spec verdicts = recovery.findings.verdicts
+  spec paths = recovery.findings.evidence.manifest.paths
+  spec is_over_limit = not recovery.findings.evidence.proposal.over_limit.is_empty()
+
+  // Line n is about file n, and calls it confirmed if it is.
+  claim every file, verdict in verdicts {
+    result.parts('\n').get(file) is some(line)
+      and line.starts_with(status_of(verdict) + "\t" + names.escape(paths[file]) + "\t")
+  }
+
+  // No other line says that anything is confirmed, however the files are named.
+  claim every number, line in result.parts('\n') {
+    if line.starts_with("confirmed") { verdicts.get(number) is some(:confirmed) }
+  }
+
+  // One line gives the count, and it's right.
+  claim result.parts('\n').has(summary_of(verdicts))
+  claim every line in result.parts('\n') {
+    if line.starts_with("Confirmed") { line == summary_of(verdicts) }
+  }
+
+  // When the search limit is reached, the report says so, and at no other time.
+  claim if is_over_limit { result.ends_with(limit_notice + "\n") }
+  claim result.parts('\n').has(limit_notice) == is_over_limit
+
+  findings = recovery.findings
+  var lines = file_lines(recovery) + leftover_lines(recovery)
+  confirmed = findings.confirmed_count()
+  lines.push("Confirmed {confirmed.with_commas()} of {findings.verdicts.size.with_noun("file")}.")
+  if findings.has_reached_limit() { lines.push(limit_notice) }
+  joined(lines)
+}
+
+spec fn status_of(verdict: Verdict) -> [u8] {
+  match verdict {
+    :confirmed => "confirmed"
+    :missing => "missing"
+    :ambiguous | :over_limit(_, _) | :mismatch(_) => "unproven"
+  }
+}
+
+spec fn summary_of(verdicts: [Verdict]) -> [u8] {
+  confirmed = verdicts.count(verdict => verdict is :confirmed)
+  "Confirmed "
+    + decimal_with_commas(confirmed)
+    + " of "
+    + decimal_with_commas(verdicts.size)
+    + if verdicts.size == 1 { " file." } else { " files." }
+}
+
+fn joined(lines: [Text]) -> Text {
+  proved require every line in lines { not line.has('\n') }
+  claim result.parts('\n') == lines.map(line => line.bytes) + [[]]
+  claim if lines.last() is some(last) { result.ends_with(last + "\n") }
+
+  var text = ""
+  for at, line in lines {
+    invariant text.parts('\n') == lines[..at].map(line => line.bytes) + [[]]
+    invariant if at > 0 { text.ends_with(lines[at - 1] + "\n") }
+
+    proof add_line(text, line)
+    text.add("{line}\n")
+  }
+
+  text
+}
+
+// Every field is escaped here, so nothing else in this module has to think about names.
+fn line_of(status: Str, name: Str, details: [Text]) -> Text {
+  claim if not status.has('\n') { not result.has('\n') }
+  claim result.starts_with(
+    status + "\t" + names.escape(name) + if details.is_empty() { "" } else { "\t" }
+  )
+
+  var line = "{status}\t{names.escape(name)}"
+  for detail in details { line.add("\t{names.escape(detail)}") }
+  line
+}
+
+fn file_lines(recovery: Recovery) -> List<Text> {
+  spec paths = recovery.findings.evidence.manifest.paths
+  claim result.size == recovery.findings.verdicts.size
+  claim every file, verdict in recovery.findings.verdicts {
+    not result[file].has('\n')
+      and result[file].starts_with(status_of(verdict) + "\t" + names.escape(paths[file]) + "\t")
   }
 
   findings = recovery.findings
-  confirmed = findings.confirmed_count()
-  lines = file_lines(recovery) + leftover_lines(recovery)
-  summary = "Confirmed {confirmed.with_commas()} of {findings.verdicts.size.with_noun("file")}.\n"
-  lines + summary + if findings.has_reached_limit() { limit_notice } else { "" }
-}
-
-fn file_lines(recovery: Recovery) -> Text {
-  findings = recovery.findings
-  paths = findings.evidence.manifest.paths
   gaps = missing_files_by_block(findings)
   used = used_contents(findings)
 
-  var lines = ""
+  var lines = List<Text>()
   for file, verdict in findings.verdicts {
     (status, detail) = match verdict {
       :confirmed => {
@@ -37,27 +112,27 @@ fn file_lines(recovery: Recovery) -> Text {
         ("unproven", "over the search limit: block {block} needs at least {tries} tries")
       }
       :mismatch(block) => if gaps.get(block) is some(gap) {
-        ("unproven", "block {block} needs the missing {names.escape(paths[gap])}")
+        ("unproven", "block {block} needs the missing {findings.evidence.manifest.paths[gap]}")
       } else {
         ("unproven", "block {block} doesn't check out")
       }
     }
 
-    lines.add("{status}\t{names.escape(paths[file])}\t{detail}")
+    var details: List<Text> = [detail]
     if findings.evidence.proposal.choices[file] is some(choice)
         and not choice.has_rivals
         and not used.has(choice.content) {
-      lines.add("\tclosest: {source(recovery, choice.content)}, {score(findings.evidence, file)}")
+      details.push("closest: {source(recovery, choice.content)}, {score(findings.evidence, file)}")
     }
 
-    lines.add("\n")
+    lines.push(line_of(status, findings.evidence.manifest.paths[file], details))
   }
 
   lines
 }
 
 fn source(recovery: Recovery, content: Size) -> Text {
-  names.escape(recovery.loose.name(recovery.pool.contents[content].copies[0]))
+  recovery.loose.name(recovery.pool.contents[content].copies[0])
 }
 
 fn score(evidence: Evidence, file: Size) -> Text {
@@ -88,7 +163,11 @@ fn used_contents(findings: Findings) -> Set<Size> {
 }
 
 // Lists the loose files whose bytes are in no confirmed file, and then what couldn't be read.
-fn leftover_lines(recovery: Recovery) -> Text {
+fn leftover_lines(recovery: Recovery) -> List<Text> {
+  claim every line in result {
+    not line.has('\n') and (line.starts_with("unused\t") or line.starts_with("skipped\t"))
+  }
+
   loose = recovery.loose
   var is_used = List.filled(loose.files.size, false)
   for content in used_contents(recovery.findings) {
@@ -97,13 +176,13 @@ fn leftover_lines(recovery: Recovery) -> Text {
 
   has_empty_file = recovery.findings.evidence.manifest.layout.has_empty_file()
   skipped = Set.of(loose.skipped.map(e => e.path))
-  var lines = ""
+  var lines = List<Text>()
   for number, file in loose.files {
     if is_used[number] or (file.found.size == 0 and has_empty_file) { continue }
     name = loose.name(number)
-    if not skipped.has(name) { lines.add("unused\t{names.escape(name)}\n") }
+    if not skipped.has(name) { lines.push(line_of("unused", name, [])) }
   }
 
-  for e in loose.skipped { lines.add("skipped\t{names.escape(e.path)}\t{e.reason}\n") }
+  for e in loose.skipped { lines.push(line_of("skipped", e.path, ["{e.reason}"])) }
   lines
 }
