@@ -63,16 +63,17 @@ fn recover(manifest_file: cli.File, loose: [cli.File], limit: Limit) -> Recovery
   recovery.recover(job, loose.map(folder => io.Folder.open_to_read(folder.path())), limit)
 }
 
+// The exit code is 0 just if every file is confirmed, and 3 just if the search limit was reached.
+spec fn is_exit_code(code: u8, outcome: Recovery) -> Bool {
+  code is 0 | 1 | 3
+    and (code == 0) == outcome.findings.verdicts.all(verdict => verdict is :confirmed)
+    and (code == 3) == not outcome.findings.evidence.proposal.over_limit.is_empty()
+}
+
 // Returns the exit code.
 fn print_report(outcome: Recovery) -> u8 {
-  claim if succeeds and result == success {
-    every verdict in outcome.findings.verdicts { verdict is :confirmed }
-  }
-
-  claim if succeeds and not outcome.findings.evidence.proposal.over_limit.is_empty() {
-    result == limit_reached
-      and io.printed() is some(out)
-      and out.ends_with(report.limit_notice + "\n")
+  claim if succeeds {
+    io.printed() == report.text(outcome) and is_exit_code(result, outcome)
   }
 
   io.write_stdout(report.text(outcome))
@@ -98,6 +99,13 @@ fn rebuild(manifest_file: cli.File, loose: [cli.File], options: RebuildOptions) 
 }
 
 fn run(command: Command) -> u8 {
+  // Unless they fail, check and rebuild print the report on what they found, and nothing else.
+  claim if succeeds and command is not :manifest(_, _) {
+    any recovery.recover(_, _, _) returned outcome {
+      io.printed() == report.text(outcome) and is_exit_code(result, outcome)
+    }
+  }
+
   match command {
     :manifest(intact, options) => {
       io.write_stdout(describe.describe(intact.path(), options.block_size).text())
@@ -111,6 +119,9 @@ fn run(command: Command) -> u8 {
 }
 
 fn main() -> u8 {
+  claim every run(_) returned code { result == code }
+  claim if run failed _ { result == 2 }
+
   command = cli.read<Command>("reblock") catch e { return cli.report(e) }
   run(command) catch failure {
     match failure {

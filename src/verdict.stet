@@ -18,7 +18,8 @@ pub type Verdict =
 pub data Evidence { manifest: Manifest, proposal: Proposal, summed: Summed }
   where proposal.choices.size == manifest.paths.size,
     summed.block_size == manifest.layout.block_size,
-    summed.sums.size == manifest.checksums.size
+    summed.sums.size == manifest.checksums.size,
+    every block, _ in proposal.over_limit { block < manifest.checksums.size }
 
 // Only `judge` can make one, so the report and the tree can't call any other file confirmed.
 pub type Findings { pub readonly evidence: Evidence, pub readonly verdicts: List<Verdict> }
@@ -34,6 +35,18 @@ pub type Findings { pub readonly evidence: Evidence, pub readonly verdicts: List
   claim every file, verdict in @verdicts {
     if verdict is :confirmed { @evidence.has_all_neighbors(file) }
   }
+
+  // An empty file is always confirmed, and any other only if the search left no doubt about it.
+  claim every file, verdict in @verdicts {
+    if @evidence.is_empty_file(file) { verdict is :confirmed }
+  }
+  claim every file, verdict in @verdicts {
+    if verdict is :confirmed { @evidence.is_empty_file(file) or @evidence.is_decided(file) }
+  }
+
+  // Reaching the limit always leaves some file unconfirmed.
+  claim @evidence.proposal.over_limit.is_empty()
+    or any verdict in @verdicts { verdict is not :confirmed }
 
   // Nothing but a file's own choice and its own blocks can keep it from being confirmed.
   claim every file, verdict in @verdicts {
@@ -73,6 +86,10 @@ spec fn Evidence.has_all_neighbors(self, file: Int) -> Bool {
   }
 }
 
+spec fn Evidence.is_empty_file(self, file: Int) -> Bool {
+  @manifest.layout.bounds.get(file) == @manifest.layout.bounds.get(file + 1)
+}
+
 // Whether the search finished all of the file's blocks, and left it just one content.
 spec fn Evidence.is_decided(self, file: Int) -> Bool {
   @proposal.choices.get(file) is some(some(choice))
@@ -93,6 +110,7 @@ pub fn judge(take evidence: Evidence) -> Findings {
     good_blocks_have_no_gaps(evidence, file)
   }
 
+  proof limit_holds_a_file_back(evidence)
   Findings { evidence, verdicts }
 }
 
@@ -100,6 +118,8 @@ fn Evidence.verdict(self, file: Size) -> Verdict {
   require file < @manifest.paths.size
   claim if result is :confirmed { @all_blocks_check_out(file) }
   claim if @all_blocks_check_out(file) and @is_decided(file) { result is :confirmed }
+  claim if @is_empty_file(file) { result is :confirmed }
+  claim if result is :confirmed { @is_empty_file(file) or @is_decided(file) }
 
   blocks = @manifest.layout.blocks_of(file)
   if blocks.size() == 0 { return :confirmed }  // It's empty, so it needs no loose file.

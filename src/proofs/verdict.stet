@@ -37,3 +37,25 @@ proof fn gap_spoils_blocks(evidence: Evidence, file: Int) {
     prove block_in(stream, layout.block_size, block)[at - block * layout.block_size] is none
   }
 }
+
+proof fn limit_holds_a_file_back(evidence: Evidence) {
+  claim evidence.proposal.over_limit.is_empty() or any file in 0..evidence.manifest.paths.size {
+    not evidence.is_empty_file(file) and not evidence.is_decided(file)
+  }
+
+  if evidence.proposal.over_limit.entry_list().first() is some(entry) {
+    layout = evidence.manifest.layout
+    file = file_at(layout.bounds, entry.key * layout.block_size)
+    prove layout.touches(entry.key, file)
+    prove not evidence.is_empty_file(file) and not evidence.is_decided(file)
+  }
+}
+
+spec fn file_at(bounds: [Size], offset: Int) -> Int {
+  claim if bounds.size > 0 and bounds[0] <= offset < bounds[bounds.size - 1] {
+    0 <= result < bounds.size - 1 and bounds[result] <= offset < bounds[result + 1]
+  }
+
+  if bounds.size <= 2 or bounds[bounds.size - 2] <= offset { return bounds.size - 2 }
+  file_at(bounds[..bounds.size - 1], offset)
+}
