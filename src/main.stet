@@ -106,6 +106,15 @@ fn run(command: Command) -> u8 {
     }
   }
 
+  // A rebuild saves the very files that it reports, and the other commands write nothing.
+  claim if succeeds and command is :rebuild(_, _, _) {
+    any tree.save(_, saved) returned _ { io.printed() == report.text(saved) }
+  }
+
+  claim if command is not :rebuild(_, _, _) {
+    tree.save never called and tree.check_can_save never called
+  }
+
   match command {
     :manifest(intact, options) => {
       io.write_stdout(describe.describe(intact.path(), options.block_size).text())

@@ -2,6 +2,7 @@
 import file_trees
 import io
 import system
+import ./loose { Loose }
 import ./recovery { Recovery }
 
 // The manifest fixes how much is written, so the limits meant for strangers' archives are lifted.
@@ -31,6 +32,26 @@ pub fn check_can_save(out: Path) {
 
 // Copies the confirmed files to a hidden folder, syncs them, and renames the folder to `out`.
 pub fn save(out: Path, recovery: Recovery) {
+  spec verdicts = recovery.findings.verdicts
+  spec paths = recovery.findings.evidence.manifest.paths
+
+  // The tree gets the path of each confirmed file, and no other.
+  claim if succeeds {
+    every file, verdict in verdicts {
+      if verdict is :confirmed { is_added(paths[file]) }
+    }
+  }
+
+  claim before file_trees.TreeWriter.add_file(_, path, _, _) {
+    any file, verdict in verdicts { verdict is :confirmed and path == paths[file] }
+  }
+
+  // It only succeeds once that tree is in place.
+  claim file_trees.save_tree_with.calls.size <= 1
+  claim if succeeds {
+    any file_trees.save_tree_with(to, _, _) returned _ { to == out }
+  }
+
   findings = recovery.findings
   file_trees.save_tree_with(out, options, tree => {
     for file, verdict in findings.verdicts {
@@ -41,6 +62,16 @@ pub fn save(out: Path, recovery: Recovery) {
 
 fn add_file(edit tree: file_trees.TreeWriter, recovery: Recovery, file: Size) {
   proved require recovery.findings.verdicts.get(file) is some(:confirmed)
+  spec evidence = recovery.findings.evidence
+  claim if succeeds { is_added(evidence.manifest.paths[file]) }
+
+  // It's filled from the loose file that was judged in its place, and from no other.
+  claim before Loose.read(_, content, _) {
+    evidence.proposal.choices[file] is some(choice)
+      and content == recovery.pool.contents[choice.content]
+  }
+
+  claim if succeeds and evidence.proposal.choices[file] is not none { Loose.read returned _ }
 
   path = recovery.findings.evidence.manifest.paths[file]
   if recovery.findings.confirmed_content(file) is some(number) {
@@ -53,4 +84,8 @@ fn add_file(edit tree: file_trees.TreeWriter, recovery: Recovery, file: Size) {
   } else {
     tree.add_file(path, _ => {})
   }
+}
+
+spec fn is_added(path: Str) -> Bool {
+  any file_trees.TreeWriter.add_file(_, name, _, _) returned _ { name == path }
 }
