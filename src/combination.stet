@@ -17,13 +17,13 @@ pub fn is_beyond_counting(combinations: F64) -> Bool {
 // A search that couldn't finish within `limit` tries isn't begun, so `no_match` is always certain.
 // Only tests pass `room`, the most XORs to store.
 pub fn find(columns: [List<u64>], target: u64, limit: Int, room: Int = max_stored) -> Outcome {
-  claim if result is :over_limit(needed) { needed > limit }
+  claim if result is :over_limit(needed) { needed > limit or needed == Int.max_value() }
 
   if columns.any(column => column.is_empty()) { return :no_match }
 
   (stored, probed) = split(columns, room)
   tries = if stored.count == 1 { probed.count } else { stored.count.saturating_add(probed.count) }
-  if tries > limit { return :over_limit(tries) }
+  if tries > limit or tries == Int.max_value() { return :over_limit(tries) }
 
   var picks = columns.map(column => column[0]), wanted = target
   for column in columns {

@@ -51,6 +51,7 @@ test "columns with no choice take one try between them" {
   expect find([[1], [2], [4]], 7, 1) == :found([1, 2, 4])
 }
 
-test "a search too large to count is over the limit" {
-  expect find(random_columns(200, 3), 0, 1 << 62) == :over_limit(Int.max_value())
+test "a search too large to count is over any limit" {
+  limit = each(1 << 62, Int.max_value())
+  expect find(random_columns(200, 3), 0, limit) == :over_limit(Int.max_value())
 }
