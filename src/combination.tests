@@ -9,7 +9,7 @@ fn random_columns(count: Size, size: Size) -> List<List<u64>> {
   List.filled_by(count, _ => List.filled_by(size, _ => rng.next()))
 }
 
-fn xor_of(values: [u64]) -> u64 {
+fn plain_xor(values: [u64]) -> u64 {
   var total: u64 = 0
   for value in values { total ^= value }
   total
@@ -24,7 +24,7 @@ test "it finds a match just when there is one" (numbers: Columns, target: Few) {
 
   outcome = find(columns, u64(target), 5000, room: each(1, 4, max_stored))
   if outcome is :found(picks) {
-    expect picks.size == columns.size and xor_of(picks) == u64(target)
+    expect picks.size == columns.size and plain_xor(picks) == u64(target)
     for column, pick in picks { expect columns[column].has(pick) }
   } else {
     expect outcome == :no_match and not reachable.has(u64(target))
@@ -34,17 +34,17 @@ test "it finds a match just when there is one" (numbers: Columns, target: Few) {
 test "a hundred million combinations take twenty thousand tries" {
   columns = random_columns(4, 100)
   picks = columns.map(column => column[99])
-  expect find(columns, xor_of(picks), 20_000) == :found(picks)
-  expect find(columns, xor_of(picks), 19_999) == :over_limit(20_000)
+  expect find(columns, plain_xor(picks), 20_000) == :found(picks)
+  expect find(columns, plain_xor(picks), 19_999) == :over_limit(20_000)
 }
 
 test "when no more can be stored, every combination is still found, in the tries that are named" {
   columns = random_columns(5, 3) + [[7]]
   picks = columns.map(column => column[each(0..column.size)])
   (room, tries) = each((2, 243), (3, 3 + 81), (8, 3 + 81), (9, 9 + 27))
-  expect find(columns, xor_of(picks), tries, room) == :found(picks)
-  expect find(columns, xor_of(picks), tries - 1, room) == :over_limit(tries)
-  expect find(columns, ~xor_of(picks), tries, room) == :no_match
+  expect find(columns, plain_xor(picks), tries, room) == :found(picks)
+  expect find(columns, plain_xor(picks), tries - 1, room) == :over_limit(tries)
+  expect find(columns, ~plain_xor(picks), tries, room) == :no_match
 }
 
 test "columns with no choice take one try between them" {

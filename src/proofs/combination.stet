@@ -1,0 +1,183 @@
+part of combination
+
+spec fn column_at(columns: [List<u64>], column: Int) -> [u64] {
+  if 0 <= column < columns.size and columns[column].size > 0 { columns[column] } else { [0] }
+}
+
+// The members' values in the combination that has this number.
+spec fn digits(columns: [List<u64>], members: [Size], number: Int) -> [u64] {
+  claim result.size == members.size
+
+  if members.is_empty() { return [] }
+  values = column_at(columns, members[0])
+  [values[number.floor_mod(values.size)]]
+    + digits(columns, members[1..], number.floor_div(values.size))
+}
+
+spec fn Side.xor_at(self, columns: [List<u64>], number: Int) -> u64 {
+  xor_of(digits(columns, @members, number))
+}
+
+spec fn can_meet(columns: [List<u64>], stored: Side, probed: Side, wanted: u64) -> Bool {
+  any first in 0..stored.count {
+    any second in 0..probed.count {
+      stored.xor_at(columns, first) == wanted ^ probed.xor_at(columns, second)
+    }
+  }
+}
+
+spec fn combinations(columns: [List<u64>], members: [Size]) -> Int {
+  claim result >= 1
+
+  if members.is_empty() { return 1 }
+  column_at(columns, members[0]).size * combinations(columns, members[1..])
+}
+
+spec fn is_counted(columns: [List<u64>], side: Side) -> Bool {
+  side.count == min(combinations(columns, side.members), Int.max_value())
+}
+
+spec fn picked(picks: [u64], members: [Size]) -> [u64] {
+  members.map(column => picks.get(column) else 0)
+}
+
+// The value of each column that offers no choice, and 0 for the others.
+spec fn fixed(columns: [List<u64>]) -> [u64] {
+  columns.map(column => if column.size == 1 { column[0] } else { 0 })
+}
+
+spec fn are_distinct(members: [Size]) -> Bool {
+  every column in members { members.count_of(column) == 1 }
+}
+
+// Whether the members are the columns that offer a choice, once each.
+spec fn is_split(columns: [List<u64>], members: [Size]) -> Bool {
+  every column: Size {
+    members.count_of(column)
+      == if column < columns.size and columns[column].size > 1 { 1 } else { 0 }
+  }
+}
+
+proof fn sides_are_apart(columns: [List<u64>], stored: [Size], probed: [Size]) {
+  require is_split(columns, stored + probed)
+  claim are_distinct(stored) and are_distinct(probed)
+  claim every column in stored { column < columns.size and not probed.has(column) }
+  claim every column in probed { column < columns.size }
+}
+
+// Any match is among the combinations that the two sides try.
+proof fn a_match_meets(
+  columns: [List<u64>],
+  stored: Side,
+  probed: Side,
+  target: u64,
+  picks: [u64],
+) {
+  require is_split(columns, stored.members + probed.members) and is_match(columns, target, picks)
+  require stored.count == combinations(columns, stored.members)
+  require probed.count == combinations(columns, probed.members)
+  claim can_meet(columns, stored, probed, target ^ xor_of(fixed(columns)))
+
+  sides_are_apart(columns, stored.members, probed.members)
+  xor_splits(columns, stored.members, probed.members, picks)
+  has_a_number(columns, stored.members, picks)
+  has_a_number(columns, probed.members, picks)
+  prove stored.xor_at(columns, number_of(columns, stored.members, picks))
+    == (target ^ xor_of(fixed(columns)))
+      ^ probed.xor_at(columns, number_of(columns, probed.members, picks))
+}
+
+proof fn one_more_member(columns: [List<u64>], members: [Size], column: Size) {
+  claim combinations(columns, members + [column])
+    == combinations(columns, members) * column_at(columns, column).size
+
+  if not members.is_empty() { one_more_member(columns, members[1..], column) }
+}
+
+spec fn number_of(columns: [List<u64>], members: [Size], picks: [u64]) -> Int {
+  if members.is_empty() { return 0 }
+  values = column_at(columns, members[0])
+  (values.find(picks.get(members[0]) else 0) else 0)
+    + values.size * number_of(columns, members[1..], picks)
+}
+
+// No combination is left out of the numbering.
+proof fn has_a_number(columns: [List<u64>], members: [Size], picks: [u64]) {
+  require picks.size == columns.size
+  require every column in members { column < columns.size and columns[column].has(picks[column]) }
+  claim 0 <= number_of(columns, members, picks) < combinations(columns, members)
+  claim digits(columns, members, number_of(columns, members, picks)) == picked(picks, members)
+
+  if not members.is_empty() { has_a_number(columns, members[1..], picks) }
+}
+
+// The XOR of a combination is that of the columns with no choice, and of each side.
+proof fn xor_splits(columns: [List<u64>], stored: [Size], probed: [Size], picks: [u64]) {
+  require is_split(columns, stored + probed)
+  require picks.size == columns.size and every column, pick in picks { columns[column].has(pick) }
+  claim xor_of(picks)
+    == xor_of(fixed(columns)) ^ xor_of(picked(picks, stored)) ^ xor_of(picked(picks, probed))
+
+  prove are_distinct(stored + probed)
+  prove every column in stored + probed { column < picks.size }
+
+  xor_apart(picks, stored + probed)
+  prove zeroed(picks, stored + probed) == fixed(columns)
+  prove picked(picks, stored + probed) == picked(picks, stored) + picked(picks, probed)
+  xor_joins(picked(picks, stored), picked(picks, probed))
+}
+
+spec fn zeroed(picks: [u64], members: [Size]) -> [u64] {
+  claim result.size == picks.size
+  claim every column, pick in picks {
+    result[column] == if members.any(member => member == column) { 0 } else { pick }
+  }
+
+  if members.is_empty() { return picks }
+  rest = zeroed(picks, members[1..])
+  if members[0] < picks.size { rest.with_item_at(members[0], 0) } else { rest }
+}
+
+proof fn xor_apart(picks: [u64], members: [Size]) {
+  require are_distinct(members) and every column in members { column < picks.size }
+  claim xor_of(picks) == xor_of(zeroed(picks, members)) ^ xor_of(picked(picks, members))
+
+  if not members.is_empty() {
+    xor_apart(picks, members[1..])
+    xor_without(zeroed(picks, members[1..]), members[0])
+    prove not members[1..].has(members[0])
+    prove zeroed(picks, members[1..])[members[0]] == picks[members[0]]
+    prove zeroed(picks, members) == zeroed(picks, members[1..]).with_item_at(members[0], 0)
+    prove picked(picks, members)[1..] == picked(picks, members[1..])
+    prove xor_of(picked(picks, members)) == picks[members[0]] ^ xor_of(picked(picks, members[1..]))
+  }
+}
+
+proof fn xor_without(values: [u64], at: Int) {
+  require 0 <= at < values.size
+  claim xor_of(values.with_item_at(at, 0)) == xor_of(values) ^ values[at]
+
+  if at > 0 {
+    xor_without(values[1..], at - 1)
+    prove values.with_item_at(at, 0)[1..] == values[1..].with_item_at(at - 1, 0)
+  } else {
+    prove values.with_item_at(at, 0)[1..] == values[1..]
+  }
+}
+
+proof fn xor_joins(first: [u64], second: [u64]) {
+  claim xor_of(first + second) == xor_of(first) ^ xor_of(second)
+
+  if not first.is_empty() {
+    xor_joins(first[1..], second)
+    prove (first + second)[1..] == first[1..] + second
+  }
+}
+
+proof fn first_digit(columns: [List<u64>], members: [Size], number: Int) {
+  require members.size > 0 and number >= 0
+
+  spec values = column_at(columns, members[0])
+  claim xor_of(digits(columns, members, number))
+    == values[number % values.size] ^ xor_of(digits(columns, members[1..], number / values.size))
+}
