@@ -70,17 +70,35 @@ pub fn Layout.blocks_of(self, file: Size) -> Span {
   Span { start: bytes.start / @block_size, end: bytes.end.ceil_div(@block_size) }
 }
 
+pub spec fn Layout.files_touching(self, block: Int) -> [Int] {
+  claim every file in result { @touches(block, file) }
+  claim every at, file in result {
+    every earlier in 0..at { result[earlier] < file }
+  }
+
+  range_list(0, @file_count()).filter(file => @touches(block, file))
+}
+
 // Returns the files that the block touches, in order.
 pub fn Layout.files_in(self, block: Size) -> List<Size> {
   require block < @block_count()
+  claim result.map(file => Int(file)) == @files_touching(block)
 
   bytes = @block_bytes(block)
   var files = List<Size>(), file = @bounds.partition_point(bound => bound <= bytes.start) - 1
   while @bounds[file] < bytes.end {
+    invariant 0 <= file <= @file_count()
+    invariant every later in file + 1..@bounds.size { @bounds[later] > bytes.start }
+    invariant files.map(each => Int(each))
+      == range_list(0, file).filter(each => @touches(block, each))
+
     if @file_bytes(file).size() > 0 { files.push(file) }
     file += 1
   }
 
+  proof range_list_join(0, file, @file_count())
+  prove every later in file..@file_count() { not @touches(block, later) }
+  prove range_list(file, @file_count()).filter(each => @touches(block, each)).is_empty()
   files
 }
 
@@ -98,6 +116,13 @@ pub fn Layout.piece(self, file: Size, block: Size) -> Span {
 // without knowing any other.
 pub fn Layout.is_inner(self, file: Size, block: Size) -> Bool {
   @piece(file, block).size() == @block_size
+}
+
+// Whether the block isn't an inner block of any file.
+pub spec fn Layout.is_shared(self, block: Int) -> Bool {
+  every file in 0..@file_count() {
+    block * @block_size < @bounds[file] or @bounds[file + 1] < (block + 1) * @block_size
+  }
 }
 
 // Returns the file's pieces in its first and last blocks, which may be the same one.

@@ -54,6 +54,9 @@ pub fn Pool.add(edit self, loose_number: Size, take print: Fingerprint) {
 // A file with inner blocks gets the contents that match those best, and any other file gets every
 // content of its size. An empty file gets none.
 pub fn Pool.contents_for(self, plan: Plan, file: Size) -> [Size] {
+  require file < plan.manifest.paths.size
+  claim never panics
+
   layout = plan.manifest.layout
   if layout.has_inner_block(file) {
     (@best_by_file.get(file) else return []).contents
@@ -64,6 +67,8 @@ pub fn Pool.contents_for(self, plan: Plan, file: Size) -> [Size] {
 
 // Returns a candidate for each of `contents_for`.
 pub fn Pool.candidates(self, plan: Plan, file: Size) -> List<Candidate> {
+  claim result.map(candidate => candidate.content) == @contents_for(plan, file)
+
   contents = @contents_for(plan, file)
   if contents.is_empty() { return [] }
   (head, tail) = plan.manifest.layout.head_and_tail(file)

@@ -12,6 +12,17 @@ import ./verdict { Evidence, Findings }
 pub data Recovery { loose: Loose, pool: Pool, findings: Findings }
 
 pub fn recover(take manifest: Manifest, take roots: List<io.Folder>, limit: Limit) -> Recovery {
+  // The findings are about this manifest, and have all that the search recorded.
+  claim if succeeds {
+    identical(result.findings.evidence.manifest, old manifest)
+      and any search.propose(plan, pool, given) returned proposal {
+        identical(plan.manifest, old manifest)
+          and identical(pool, result.pool)
+          and given == limit
+          and identical(proposal, result.findings.evidence.proposal)
+      }
+  }
+
   plan = Plan.new(manifest)
   var loose = Loose.list(roots)
   pool = loose.survey(plan)

@@ -7,9 +7,14 @@
 //
 // A block that doesn't match narrows nothing, and the limit is for each block. So a missing file
 // neither misleads the search of other blocks nor uses up their tries.
+part proofs/search
+
 import ./combination
 import ./fingerprint { Plan }
+import ./layout { Layout }
+import ./manifest { Manifest }
 import ./pool { Candidate, Pool }
+import ./search_rules { is_fairly_narrowed, is_matched, is_ruled_out, left_for, offered }
 import ./shift { Shift }
 
 pub type Limit = Int where it >= 1
@@ -18,14 +23,49 @@ pub type Limit = Int where it >= 1
 pub data Choice { content: Size, has_rivals: Bool }
 
 // `choices` has an item for each file. `over_limit` has the tries that each such block would take.
-pub data Proposal { choices: List<Choice?>, over_limit: Map<Size, Int> }
+// Only claims can see `narrowed`, which has the candidates of the files in matched blocks.
+pub data Proposal {
+  choices: List<Choice?>,
+  over_limit: Map<Size, Int>,
+  narrowed: ProofOnly<Map<Size, List<Candidate>>> = proof_only(Map()),
+}
 
 pub fn propose(plan: Plan, pool: Pool, limit: Limit) -> Proposal {
+  spec manifest = plan.manifest
+  spec left = search_rules.left_after(plan, pool, result.narrowed)
+
+  // It gives up on no block without recording it.
+  claim every block in 0..manifest.layout.block_count() {
+    if manifest.layout.is_shared(block) and not result.over_limit.has(block) {
+      is_matched(manifest, left, block) or is_ruled_out(manifest, left, block)
+    }
+  }
+
+  claim every _, tries in result.over_limit { tries > limit or tries == Int.max_value() }
+
+  // Only a match takes candidates away, so a missing file can't.
+  claim every file in 0..manifest.paths.size {
+    is_fairly_narrowed(manifest, left, file, offered(plan, pool, file))
+  }
+
+  claim result.choices.size == manifest.paths.size
+  claim every file, choice in result.choices { is_choice_from(choice, left_for(left, file)) }
+
   var search = Search.new(plan, pool, limit)
 
   // Each match leaves fewer unused contents, which may bring any block under the limit.
-  while search.sweep() {}
+  while search.sweep() {
+    invariant search.is_sound() and search.is_about(plan, pool, limit)
+  }
+
   search.proposal()
+}
+
+// Whether the choice is the first of the candidates, and any others are its rivals.
+pub spec fn is_choice_from(choice: Choice?, candidates: [Candidate]) -> Bool {
+  if candidates.first() is some(first) {
+    choice == Choice { content: first.content, has_rivals: candidates.size > 1 }
+  }
 }
 
 type State = waiting | matched | no_match | over_limit(Int)
@@ -49,22 +89,61 @@ type Search {
 }
 
 fn Search.new(plan: Plan, pool: Pool, limit: Limit) -> Search {
+  claim result.is_sound() and result.is_about(plan, pool, limit)
+
   layout = plan.manifest.layout
-  var search = Search { plan, pool, limit, uses: List.filled(pool.contents.size, 0) }
-  for block in 0..layout.block_count() {
-    files = layout.files_in(block)
-    if not layout.is_inner(files[0], block) { search.blocks[block] = SharedBlock { files } }
+  uses = List.filled(pool.contents.size, 0)
+  var search = Search { plan, pool, limit, blocks: shared_blocks(layout), uses }
+
+  for file in 0..layout.file_count() {
+    invariant search.is_sound() and search.is_about(plan, pool, limit)
+
+    search.settle(file)
   }
 
-  for file in 0..layout.file_count() { search.settle(file) }
   search
+}
+
+fn shared_blocks(layout: Layout) -> Map<Size, SharedBlock> {
+  claim every block in 0..layout.block_count() {
+    if layout.is_shared(block) { result.has(block) }
+  }
+
+  claim every block, shared in result {
+    lists_files(layout, block, shared.files)
+      and shared.state is :waiting
+      and shared.failed_tiers == 0
+  }
+
+  var blocks = Map<Size, SharedBlock>()
+  for block in 0..layout.block_count() {
+    files = layout.files_in(block)
+    if not layout.is_inner(files[0], block) { blocks[block] = SharedBlock { files } }
+  }
+
+  blocks
 }
 
 // Tries each undecided block, cheapest first. Returns whether any of them matched.
 fn Search.sweep(edit self) -> Bool {
+  proved require @is_sound()
+  claim @is_sound() and @is_about(old @plan, old @pool, old @limit)
+  claim every _, shared in @blocks { shared.state is not :waiting }
+
   var queue = Heap<(F64, Size)>(), has_matched = false
-  for block in @blocks.keys() { @enqueue(edit queue, block) }
+  blocks = @blocks.keys()
+  for at, block in blocks {
+    invariant @is_sound() and @is_about(old @plan, old @pool, old @limit)
+    invariant every each, shared in @blocks {
+      shared.state is not :waiting or is_queued(queue, each) or blocks[at..].has(each)
+    }
+
+    @enqueue(edit queue, block)
+  }
+
   while queue.pop(is_cheaper) is some((_, block)) {
+    invariant @is_sound() and @is_about(old @plan, old @pool, old @limit) and @has_queued_all(queue)
+
     if @block(block).state is not :waiting { continue }
     state = @attempt(block)
     @block(block).state = state
@@ -72,8 +151,16 @@ fn Search.sweep(edit self) -> Bool {
 
     has_matched = true
     for file in copy @block(block).files {
+      invariant @is_sound()
+        and @is_about(old @plan, old @pool, old @limit)
+        and @has_queued_all(queue)
+
       @settle(file)
       for neighbor in @shared_blocks_of(file) {
+        invariant @is_sound()
+          and @is_about(old @plan, old @pool, old @limit)
+          and @has_queued_all(queue)
+
         @block(neighbor).failed_tiers = 0
         @enqueue(edit queue, neighbor)
       }
@@ -86,6 +173,15 @@ fn Search.sweep(edit self) -> Bool {
 fn is_cheaper(a: (F64, Size), b: (F64, Size)) -> Bool { a < b }
 
 fn Search.enqueue(edit self, edit queue: Heap<(F64, Size)>, block: Size) {
+  proved require @is_sound()
+  claim @is_sound() and @is_about(old @plan, old @pool, old @limit)
+  claim every each, shared in @blocks {
+    if shared.state is :waiting {
+      is_queued(queue, each)
+        or (each != block and (old self).is_waiting(each) and not is_queued(old queue, each))
+    }
+  }
+
   if @block(block).state is :matched | :no_match { return }
   @block(block).state = :waiting
   cost = @block(block).files.sum(file => F64(max(@candidate_count(file), 1)).ln())
@@ -93,10 +189,20 @@ fn Search.enqueue(edit self, edit queue: Heap<(F64, Size)>, block: Size) {
 }
 
 fn Search.attempt(edit self, block: Size) -> State {
+  proved require @is_sound() and @is_waiting(block)
+  claim @is_sound_if(block, result) and @is_about(old @plan, old @pool, old @limit)
+  claim @has_same_states(old self) and result is not :waiting
+
   if @block(block).files.any(file => @candidate_count(file) == 0) { return :no_match }
 
   var searched = List<List<u64>>()
-  for tier in Tier.all[@block(block).failed_tiers..] {
+  spec first = @block(block).failed_tiers
+  for at, tier in Tier.all[@block(block).failed_tiers..] {
+    invariant @is_about(old @plan, old @pool, old @limit) and @has_same_states(old self)
+    invariant @is_sound_if(block, if first + at < 3 { :waiting } else { :no_match })
+    invariant @blocks[block].failed_tiers == first + at
+    invariant searched.is_empty() or has_no_match(searched, @plan.manifest.checksums[block])
+
     columns = @columns(block, tier) else return :over_limit(Int.max_value())
     if columns != searched {
       match combination.find(columns, @plan.manifest.checksums[block], @limit) {
@@ -109,6 +215,10 @@ fn Search.attempt(edit self, block: Size) -> State {
       }
     }
 
+    prove if tier is :used_up { is_ruled_out(@plan.manifest, @left(), block) } by {
+      rules_out(self, block, searched)
+    }
+
     @block(block).failed_tiers += 1
   }
 
@@ -118,38 +228,83 @@ fn Search.attempt(edit self, block: Size) -> State {
 // Returns the terms to try for each file in the block, or none if they're beyond any limit. A file
 // that has no candidate in this tier gets those of the first tier that it does have.
 fn Search.columns(self, block: Size, tier: Tier) -> List<List<u64>>? {
-  var columns = List<List<u64>>(), combinations = 1.0
-  for file in @block(block).files {
-    options = @options(file, block)
-    likeliest = options.min_by(option => @rank(option)) else panic("each file has a candidate")
-    last_rank = max(Int(tier), @rank(likeliest))
+  proved require @is_sound() and @blocks.has(block)
+  claim if result is some(found) { @are_columns(block, found, tier is :used_up) }
 
-    // Files with a common header or padding have equal terms, and trying one tries them all.
-    var terms = Set<u64>()
-    for option in options {
-      if @rank(option) <= last_rank { terms.add(option.term) }
+  var columns = List<List<u64>>(), combinations = 1.0
+  for at, file in @block(block).files {
+    invariant columns.size == at
+    invariant every done in 0..at {
+      @is_column(@blocks[block].files[done], block, columns[done], tier is :used_up)
     }
 
+    terms = @column(file, block, tier)
     combinations *= F64(terms.size)
     if combination.is_beyond_counting(combinations) { return none }
-    columns.push(terms.keys())
+    columns.push(terms)
   }
 
   columns
 }
 
+fn Search.column(self, file: Size, block: Size, tier: Tier) -> List<u64> {
+  proved require @plan.manifest.layout.touches(block, file)
+  claim @is_column(file, block, result, tier is :used_up)
+
+  options = @options(file, block)
+  likeliest = options.min_by(option => @rank(option)) else panic("each file has a candidate")
+  last_rank = max(Int(tier), @rank(likeliest))
+
+  // Files with a common header or padding have equal terms, and trying one tries them all.
+  var terms = Set<u64>()
+  for at, option in options {
+    invariant every term in terms {
+      any each in options { each.term == term }
+    }
+
+    invariant if tier is :used_up {
+      every done in 0..at { terms.has(options[done].term) }
+    }
+
+    if @rank(option) <= last_rank { terms.add(option.term) }
+  }
+
+  terms.keys()
+}
+
 // Keeps every candidate that has the picked term, in any tier, for the file's other block to judge.
 fn Search.narrow(edit self, block: Size, picks: [u64]) {
-  for at, file in copy @block(block).files {
+  spec layout = (old @plan).manifest.layout
+  proved require @is_sound() and @blocks.has(block)
+  proved require search_rules.can_give(layout, @left(), block, picks)
+    and @plan.manifest.checksums[block] == combination.xor_of(picks)
+  claim @is_sound() and is_matched(@plan.manifest, @left(), block)
+  claim identical(self, Search { ..old self, narrowed: @narrowed })
+
+  files = copy @block(block).files
+  for at, file in files {
+    invariant identical(self, Search { ..old self, narrowed: @narrowed })
+    invariant is_narrowed_up_to(layout, (old self).left(), @left(), block, picks, at)
+
     kept = @options(file, block).filter(option => option.term == picks[at])
-    @narrowed[file] = kept.map(option => option.candidate)
+    candidates = kept.map(option => option.candidate)
+    prove keeps_term(layout, left_for((old self).left(), file), candidates, file, block, picks[at])
+    @narrowed[file] = candidates
   }
+
+  proof stays_sound(old self, self, block, picks)
 }
 
 // `term` is what the candidate's piece would XOR into one block's checksum.
 type Option { candidate: Candidate, term: u64 }
 
 fn Search.options(self, file: Size, block: Size) -> List<Option> {
+  proved require @plan.manifest.layout.touches(block, file)
+  claim result.map(option => option.candidate) == left_for(@left(), file)
+  claim every option in result {
+    option.term == search_rules.term(@plan.manifest.layout, file, block, option.candidate)
+  }
+
   layout = @plan.manifest.layout
   piece = layout.piece(file, block)
   past_rest = Shift.by(layout.block_bytes(block).end - layout.file_bytes(file).start - piece.end)
@@ -188,6 +343,8 @@ fn Search.candidate_count(self, file: Size) -> Size {
 }
 
 fn Search.choice(self, file: Size) -> Choice? {
+  claim is_choice_from(result, left_for(@left(), file))
+
   content = if @narrowed.get(file) is some(kept) {
     kept[0].content
   } else {
@@ -198,13 +355,24 @@ fn Search.choice(self, file: Size) -> Choice? {
 }
 
 fn Search.proposal(self) -> Proposal {
+  claim identical(result.narrowed, @narrowed) and result.choices.size == @plan.manifest.paths.size
+  claim every block, shared in @blocks {
+    if shared.state is :over_limit(_) { result.over_limit.has(block) }
+  }
+
+  claim every block, tries in result.over_limit {
+    @blocks.get(block)?.state == some(State.over_limit(tries))
+  }
+
+  claim every file, choice in result.choices { is_choice_from(choice, left_for(@left(), file)) }
+
   var over_limit = Map<Size, Int>()
   for block, shared in @blocks {
     if shared.state is :over_limit(tries) { over_limit[block] = tries }
   }
 
   choices = List.filled_by(@plan.manifest.paths.size, file => @choice(file))
-  Proposal { choices, over_limit }
+  Proposal { choices, over_limit, narrowed: proof_only(@narrowed) }
 }
 
 fn Search.block(self, block: Size) -> edit SharedBlock {

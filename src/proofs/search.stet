@@ -1,0 +1,253 @@
+part of search
+
+spec fn Search.is_about(self, plan: Plan, pool: Pool, limit: Limit) -> Bool {
+  identical(@plan, plan) and identical(@pool, pool) and @limit == limit
+}
+
+spec fn Search.is_sound(self) -> Bool {
+  @has_sound_candidates()
+    and every block, shared in @blocks { @is_sound_block(block, shared, shared.state) }
+}
+
+// Whether it would be sound if this block had this state.
+spec fn Search.is_sound_if(self, changed: Size, state: State) -> Bool {
+  @has_sound_candidates() and every block, shared in @blocks {
+    @is_sound_block(block, shared, if block == changed { state } else { shared.state })
+  }
+}
+
+spec fn Search.has_same_states(self, earlier: Search) -> Bool {
+  every block: Size {
+    @blocks.get(block)?.state == earlier.blocks.get(block)?.state
+  }
+}
+
+spec fn Search.left(self) -> [List<Candidate>] { search_rules.left_after(@plan, @pool, @narrowed) }
+
+spec fn Search.has_sound_candidates(self) -> Bool {
+  (every block in 0..@plan.manifest.layout.block_count() {
+    if @plan.manifest.layout.is_shared(block) { @blocks.has(block) }
+  })
+    and every file in 0..@plan.manifest.paths.size {
+      is_fairly_narrowed(@plan.manifest, @left(), file, offered(@plan, @pool, file))
+    }
+}
+
+spec fn Search.is_sound_block(self, block: Size, shared: SharedBlock, state: State) -> Bool {
+  lists_files(@plan.manifest.layout, block, shared.files) and match state {
+    :waiting => shared.failed_tiers < 3
+    :over_limit(tries) => shared.failed_tiers < 3 and (tries > @limit or tries == Int.max_value())
+    :matched => is_matched(@plan.manifest, @left(), block)
+    :no_match => is_ruled_out(@plan.manifest, @left(), block)
+  }
+}
+
+spec fn lists_files(layout: Layout, block: Size, files: [Size]) -> Bool {
+  block < layout.block_count()
+    and files.size > 0
+    and files.map(file => Int(file)) == layout.files_touching(block)
+}
+
+spec fn Search.is_waiting(self, block: Size) -> Bool {
+  @blocks.get(block) is some(shared) and shared.state is :waiting
+}
+
+spec fn is_queued(queue: Heap<(F64, Size)>, block: Size) -> Bool {
+  any item in queue.items() { item.1 == block }
+}
+
+spec fn Search.has_queued_all(self, queue: Heap<(F64, Size)>) -> Bool {
+  every block, shared in @blocks { shared.state is not :waiting or is_queued(queue, block) }
+}
+
+spec fn Search.are_columns(self, block: Size, columns: [List<u64>], has_all: Bool) -> Bool {
+  files = @plan.manifest.layout.files_touching(block)
+  columns.size == files.size
+    and every at, file in files { @is_column(file, block, columns[at], has_all) }
+}
+
+spec fn Search.is_column(self, file: Int, block: Size, column: [u64], has_all: Bool) -> Bool {
+  layout = @plan.manifest.layout
+  (every term in column {
+    search_rules.has_term(layout, left_for(@left(), file), file, block, term)
+  })
+    and (not has_all or every candidate in left_for(@left(), file) {
+      column.has(search_rules.term(layout, file, block, candidate))
+    })
+}
+
+spec fn has_no_match(columns: [List<u64>], target: u64) -> Bool {
+  every picks: List<u64> { not combination.is_match(columns, target, picks) }
+}
+
+proof fn rules_out(search: Search, block: Size, columns: [List<u64>]) {
+  spec manifest = search.plan.manifest
+
+  require block < manifest.checksums.size and search.are_columns(block, columns, true)
+  require has_no_match(columns, manifest.checksums[block])
+
+  claim is_ruled_out(manifest, search.left(), block)
+
+  prove every terms: List<u64> {
+    if search_rules.can_give(manifest.layout, search.left(), block, terms) {
+      manifest.checksums[block] != combination.xor_of(terms)
+    }
+  } by {
+    prove not combination.is_match(columns, manifest.checksums[block], terms)
+  }
+}
+
+// Whether `after` has just those of `before` that have the term.
+spec fn keeps_term(
+  layout: Layout,
+  before: [Candidate],
+  after: [Candidate],
+  file: Int,
+  block: Int,
+  pick: u64,
+) -> Bool {
+  (every kept in after {
+    before.has(kept) and search_rules.term(layout, file, block, kept) == pick
+  })
+    and every candidate in before {
+      search_rules.term(layout, file, block, candidate) != pick or after.has(candidate)
+    }
+}
+
+spec fn is_narrowed_up_to(
+  layout: Layout,
+  before: [List<Candidate>],
+  after: [List<Candidate>],
+  block: Int,
+  picks: [u64],
+  count: Int,
+) -> Bool {
+  files = layout.files_touching(block)
+  0 <= count <= files.size
+    and picks.size == files.size
+    and after.size == before.size
+    and (every at in 0..count {
+      keeps_term(
+        layout,
+        left_for(before, files[at]),
+        left_for(after, files[at]),
+        files[at],
+        block,
+        picks[at],
+      )
+    })
+    and every file, candidates in before {
+      after[file] == candidates or any at in 0..count { files[at] == file }
+    }
+}
+
+// Whether no file has gained a candidate, or lost its last.
+spec fn shrinks(before: [List<Candidate>], after: [List<Candidate>]) -> Bool {
+  after.size == before.size and every file, candidates in before {
+    (candidates.is_empty() or not after[file].is_empty())
+      and every kept in after[file] { candidates.has(kept) }
+  }
+}
+
+proof fn shrinking_keeps_outcome(
+  manifest: Manifest,
+  before: [List<Candidate>],
+  after: [List<Candidate>],
+  block: Int,
+) {
+  require shrinks(before, after)
+  claim if is_matched(manifest, before, block) { is_matched(manifest, after, block) }
+  claim if is_ruled_out(manifest, before, block) { is_ruled_out(manifest, after, block) }
+
+  prove every terms: List<u64> {
+    if search_rules.must_give(manifest.layout, before, block, terms) {
+      search_rules.must_give(manifest.layout, after, block, terms)
+    }
+  }
+
+  prove every terms: List<u64> {
+    if search_rules.can_give(manifest.layout, after, block, terms) {
+      search_rules.can_give(manifest.layout, before, block, terms)
+    }
+  }
+}
+
+proof fn narrowing_matches(
+  manifest: Manifest,
+  before: [List<Candidate>],
+  after: [List<Candidate>],
+  block: Size,
+  picks: List<u64>,
+) {
+  require search_rules.can_give(manifest.layout, before, block, picks)
+    and manifest.checksums.get(block) == combination.xor_of(picks)
+  require is_narrowed_up_to(manifest.layout, before, after, block, picks, picks.size)
+  claim shrinks(before, after) and is_matched(manifest, after, block)
+
+  prove search_rules.must_give(manifest.layout, after, block, picks)
+}
+
+proof fn narrowing_is_fair(
+  manifest: Manifest,
+  before: [List<Candidate>],
+  after: [List<Candidate>],
+  block: Size,
+  picks: [u64],
+  file: Int,
+  all: [Candidate],
+) {
+  require shrinks(before, after)
+    and is_matched(manifest, after, block)
+    and block < manifest.checksums.size
+  require is_narrowed_up_to(manifest.layout, before, after, block, picks, picks.size)
+  require is_fairly_narrowed(manifest, before, file, all)
+  claim is_fairly_narrowed(manifest, after, file, all)
+
+  prove every candidate in left_for(before, file) {
+    left_for(after, file).has(candidate)
+      or search_rules.disagrees(manifest, after, file, block, candidate)
+  }
+
+  prove every other in 0..manifest.checksums.size {
+    every candidate in all {
+      if search_rules.disagrees(manifest, before, file, other, candidate) {
+        search_rules.disagrees(manifest, after, file, other, candidate)
+      }
+    }
+  } by {
+    shrinking_keeps_outcome(manifest, before, after, other)
+  }
+}
+
+proof fn stays_sound(before: Search, after: Search, block: Size, picks: List<u64>) {
+  spec manifest = before.plan.manifest
+
+  require before.is_sound()
+  require identical(after, Search { ..before, narrowed: after.narrowed })
+  require search_rules.can_give(manifest.layout, before.left(), block, picks)
+    and manifest.checksums.get(block) == combination.xor_of(picks)
+  require is_narrowed_up_to(manifest.layout, before.left(), after.left(), block, picks, picks.size)
+
+  claim after.is_sound() and is_matched(manifest, after.left(), block)
+
+  narrowing_matches(manifest, before.left(), after.left(), block, picks)
+  prove every file in 0..manifest.paths.size {
+    is_fairly_narrowed(manifest, after.left(), file, offered(after.plan, after.pool, file))
+  } by {
+    narrowing_is_fair(
+      manifest,
+      before.left(),
+      after.left(),
+      block,
+      picks,
+      file,
+      offered(after.plan, after.pool, file),
+    )
+  }
+
+  prove every other, shared in after.blocks {
+    after.is_sound_block(other, shared, shared.state)
+  } by {
+    shrinking_keeps_outcome(manifest, before.left(), after.left(), other)
+  }
+}

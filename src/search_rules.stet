@@ -1,0 +1,121 @@
+// The terms in which the search's claims are stated. None of this runs.
+//
+// `left[file]` has the candidates that the search has kept for that file.
+import ./combination { xor_of }
+import ./fingerprint { Plan }
+import ./layout { Layout }
+import ./manifest { Manifest }
+import ./pool { Candidate, Pool }
+import ./shift { Shift }
+
+// Whether whichever candidates are left, they give the block its checksum.
+pub spec fn is_matched(manifest: Manifest, left: [List<Candidate>], block: Int) -> Bool {
+  any terms: List<u64> {
+    manifest.checksums.get(block) == xor_of(terms)
+      and must_give(manifest.layout, left, block, terms)
+  }
+}
+
+// Whether no combination of the candidates that are left gives the block its checksum.
+pub spec fn is_ruled_out(manifest: Manifest, left: [List<Candidate>], block: Int) -> Bool {
+  every terms: List<u64> {
+    if can_give(manifest.layout, left, block, terms) {
+      manifest.checksums.get(block) != xor_of(terms)
+    }
+  }
+}
+
+// Whether the file has kept all that it was offered, but for those that disagree with a match.
+pub spec fn is_fairly_narrowed(
+  manifest: Manifest,
+  left: [List<Candidate>],
+  file: Int,
+  offered: [Candidate],
+) -> Bool {
+  (every kept in left_for(left, file) { offered.has(kept) }) and every candidate in offered {
+    left_for(left, file).has(candidate) or any block in 0..manifest.checksums.size {
+      disagrees(manifest, left, file, block, candidate)
+    }
+  }
+}
+
+pub spec fn disagrees(
+  manifest: Manifest,
+  left: [List<Candidate>],
+  file: Int,
+  block: Int,
+  candidate: Candidate,
+) -> Bool {
+  manifest.layout.touches(block, file)
+    and is_matched(manifest, left, block)
+    and not has_term(
+      manifest.layout,
+      left_for(left, file),
+      file,
+      block,
+      term(manifest.layout, file, block, candidate),
+    )
+}
+
+// Whether each of the block's files has a candidate with its one of these terms.
+pub spec fn can_give(layout: Layout, left: [List<Candidate>], block: Int, terms: [u64]) -> Bool {
+  files = layout.files_touching(block)
+  terms.size == files.size and every at, file in files {
+    has_term(layout, left_for(left, file), file, block, terms[at])
+  }
+}
+
+// Whether they also have no others.
+pub spec fn must_give(layout: Layout, left: [List<Candidate>], block: Int, terms: [u64]) -> Bool {
+  can_give(layout, left, block, terms) and every at, file in layout.files_touching(block) {
+    every candidate in left_for(left, file) { term(layout, file, block, candidate) == terms[at] }
+  }
+}
+
+pub spec fn has_term(
+  layout: Layout,
+  candidates: [Candidate],
+  file: Int,
+  block: Int,
+  wanted: u64,
+) -> Bool {
+  any candidate in candidates { term(layout, file, block, candidate) == wanted }
+}
+
+// What the candidate's piece XORs into the block's checksum: its sum, shifted past the rest.
+pub spec fn term(layout: Layout, file: Int, block: Int, candidate: Candidate) -> u64 {
+  opaque
+
+  if not layout.touches(block, file) { return 0 }
+  begins_here = layout.bounds[file] >= block * layout.block_size
+  block_end = min((block + 1) * layout.block_size, layout.total_size())
+  Shift.by(max(block_end - layout.bounds[file + 1], 0))
+    .apply(if begins_here { candidate.head } else { candidate.tail })
+}
+
+pub spec fn left_for(left: [List<Candidate>], file: Int) -> [Candidate] {
+  if 0 <= file < left.size { left[file] } else { [] }
+}
+
+pub spec fn left_after(
+  plan: Plan,
+  pool: Pool,
+  narrowed: Map<Size, List<Candidate>>,
+) -> [List<Candidate>] {
+  opaque
+
+  claim result.size == plan.manifest.paths.size
+  claim every file in 0..result.size {
+    result[file] == (narrowed.get(file) else offered(plan, pool, file))
+  }
+
+  range_list(0, plan.manifest.paths.size)
+    .map(file => narrowed.get(file) else offered(plan, pool, file))
+}
+
+// The candidates that the pool has for the file.
+pub spec fn offered(plan: Plan, pool: Pool, file: Int) -> [Candidate] {
+  if file < 0 or file >= plan.manifest.paths.size { return [] }
+  if pool.candidates(plan, file) returns all { return all }
+  []
+}
