@@ -61,6 +61,47 @@ pub fn propose(plan: Plan, pool: Pool, limit: Limit) -> Proposal {
   search.proposal()
 }
 
+// A missing file doesn't keep a block that it isn't in from being solved. `right` has what each
+// file's candidate would be. Nothing is asked of the files outside this block, except that no other
+// block has matched by luck.
+pub proof fn losses_elsewhere_do_no_harm(
+  plan: Plan,
+  pool: Pool,
+  limit: Limit,
+  right: [Candidate],
+  block: Size,
+) {
+  spec manifest = plan.manifest
+
+  require right.size == manifest.paths.size and block < manifest.checksums.size
+  require manifest.layout.is_shared(block)
+    and search_rules.has_right_files(plan, pool, right, block)
+
+  claim if propose(plan, pool, limit) returns proposal {
+    left = search_rules.left_after(plan, pool, proposal.narrowed)
+    if search_rules.has_no_lucky_match(manifest, left, right) {
+      proposal.over_limit.has(block) or search_rules.is_solved(manifest.layout, left, right, block)
+    }
+  }
+
+  if propose(plan, pool, limit) returns proposal {
+    left = search_rules.left_after(plan, pool, proposal.narrowed)
+    if search_rules.has_no_lucky_match(manifest, left, right) {
+      prove every file in manifest.layout.files_touching(block) {
+        left_for(left, file).has(right[file])
+      }
+
+      prove search_rules.can_give(
+        manifest.layout,
+        left,
+        block,
+        search_rules.terms_of(manifest.layout, right, block),
+      )
+      prove not is_ruled_out(manifest, left, block)
+    }
+  }
+}
+
 // Whether the choice is the first of the candidates, and any others are its rivals.
 pub spec fn is_choice_from(choice: Choice?, candidates: [Candidate]) -> Bool {
   if candidates.first() is some(first) {

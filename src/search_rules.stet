@@ -57,6 +57,47 @@ pub spec fn disagrees(
     )
 }
 
+// Whether the block's files are all among the loose ones, and do give it its checksum.
+pub spec fn has_right_files(plan: Plan, pool: Pool, right: [Candidate], block: Int) -> Bool {
+  layout = plan.manifest.layout
+  plan.manifest.checksums.get(block) == xor_of(terms_of(layout, right, block))
+    and every file in layout.files_touching(block) {
+      right.get(file) is some(candidate) and offered(plan, pool, file).has(candidate)
+    }
+}
+
+// Whether each match has the right files' terms.
+pub spec fn has_no_lucky_match(
+  manifest: Manifest,
+  left: [List<Candidate>],
+  right: [Candidate],
+) -> Bool {
+  every block in 0..manifest.checksums.size {
+    every file, candidate in right { not disagrees(manifest, left, file, block, candidate) }
+  }
+}
+
+// Whether each of the block's files still has its right candidate, and none with another term.
+pub spec fn is_solved(
+  layout: Layout,
+  left: [List<Candidate>],
+  right: [Candidate],
+  block: Int,
+) -> Bool {
+  must_give(layout, left, block, terms_of(layout, right, block))
+    and every file in layout.files_touching(block) {
+      right.get(file) is some(candidate) and left_for(left, file).has(candidate)
+    }
+}
+
+pub spec fn terms_of(layout: Layout, right: [Candidate], block: Int) -> [u64] {
+  layout.files_touching(block).map(file => if right.get(file) is some(candidate) {
+    term(layout, file, block, candidate)
+  } else {
+    0
+  })
+}
+
 // Whether each of the block's files has a candidate with its one of these terms.
 pub spec fn can_give(layout: Layout, left: [List<Candidate>], block: Int, terms: [u64]) -> Bool {
   files = layout.files_touching(block)
