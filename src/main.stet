@@ -17,6 +17,8 @@ import ./tree
 // function that requires it to be confirmed.
 claim never uses files except [files.read, tree.check_can_save, tree.save]
 claim never uses file_trees.TreeWriter.add_file except [tree.add_file]
+claim never uses tree.check_can_save except [rebuild]
+claim never uses tree.save except [rebuild]
 
 // Rebuilds a delivery tree from misnamed files, by the block checksums in its manifest.
 type Command =
@@ -83,8 +85,14 @@ fn print_report(outcome: Recovery) -> u8 {
 }
 
 fn rebuild(manifest_file: cli.File, loose: [cli.File], options: RebuildOptions) -> u8 {
+  // Nothing is written until each loose folder is known to be out of the way.
+  claim before tree.check_can_save(to) { to == options.out.path() and are_safe(loose, to) }
+  claim before tree.save(to, _) { to == options.out.path() and are_safe(loose, to) }
+
   out = options.out.path()
-  for folder in loose {
+  for at, folder in loose {
+    invariant are_safe(loose[..at], out)
+
     if io.is_within(out, folder.path()) { fail OutAmongLoose { folder: folder.text() } }
     if tree.is_in_leftover(folder.path()) { fail LooseInLeftover { folder: folder.text() } }
   }
@@ -96,6 +104,14 @@ fn rebuild(manifest_file: cli.File, loose: [cli.File], options: RebuildOptions) 
   // undo.
   _ = sockets.until_signal([:int, :term, :hup], 30s, () => tree.save(out, outcome))
   print_report(outcome)
+}
+
+spec fn are_safe(loose: [cli.File], out: Path) -> Bool {
+  every folder in loose {
+    (any io.is_within(inner, outer) returned is_within {
+      inner == out and outer == folder.path() and not is_within
+    }) and any tree.is_in_leftover(asked) returned is_in { asked == folder.path() and not is_in }
+  }
 }
 
 fn run(command: Command) -> u8 {

@@ -37,12 +37,23 @@ pub fn Manifest.text(self) -> Text {
 }
 
 pub fn parse(bytes: [u8]) -> Manifest {
+  // No path can lead out of the tree, and no two files have the same one.
+  claim if succeeds {
+    every path in result.paths {
+      names.is_plain_path(path) and result.paths.count_of(path) == 1
+    }
+  }
+
   var lines = Lines { rest: bytes }
   if lines.next() != header { lines.reject(:not_a_manifest) }
   block_size = parse_block_size(lines.next()) else lines.reject(:bad_block_size)
 
   var line = lines.next(), paths = List<Text>(), sizes = List<Size>(), taken = TakenPaths {}
   while line.starts_with("file") {
+    invariant every path in paths {
+      names.is_plain_path(path) and paths.count_of(path) == 1 and taken.files.has(path)
+    }
+
     (size, path) = parse_file(line) else lines.reject(:bad_file)
     if not names.is_plain_path(path) { lines.reject(:bad_path) }
     if not taken.add(path) { lines.reject(:clashing_path) }
@@ -98,6 +109,9 @@ type TakenPaths { files: Set<Text> = Set(), folders: Set<Text> = Set() }
 
 // Returns false if one tree can't hold both this file and the earlier ones.
 fn TakenPaths.add(edit self, path: Str) -> Bool {
+  claim if result { @files.has(path) and not (old @files).has(path) }
+  claim every earlier in old @files { @files.has(earlier) }
+
   if @files.has(path) or @folders.has(path) { return false }
   @files.add(path)
 
