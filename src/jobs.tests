@@ -39,3 +39,29 @@ pub fn Pattern.text(self) -> Text {
 
   text
 }
+
+pub type Fate = kept | copied | lost | damaged(bit: PatternSize)
+
+// Returns the loose files.
+pub fn after_mishap(job: [(Pattern, Fate)], strays: [Pattern]) -> List<Text> {
+  var loose = strays.map(pattern => pattern.text())
+  for (pattern, fate) in reverse job {
+    match fate {
+      :kept => loose.push(pattern.text())
+      :copied => loose.grow_by(2, pattern.text())
+      :lost => {}
+      :damaged(bit) => loose.push(Pattern { ..pattern, bits: pattern.bits ^ (1 << bit) }.text())
+    }
+  }
+
+  loose
+}
+
+// Says whether the file has bytes in the same block as one that isn't among the loose files.
+pub fn is_near_a_loss(block_size: Int, files: [Text], loose: [Text], file: Size) -> Bool {
+  var owners = List<Size>()
+  for owner, bytes in files { owners.grow_by(bytes.size, owner) }
+  owners.chunks(block_size).any(block => {
+    block.has(file) and block.any(owner => not loose.has(files[owner]))
+  })
+}

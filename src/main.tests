@@ -5,6 +5,7 @@ import server/scenarios {
   CommandResult, check_all_or_nothing, check_concurrent, main_host, read_file, read_file_bytes,
   remove_file, run_command, write_file,
 }
+import ./jobs { Fate, Pattern, SmallBlock }
 
 // In blocks of 4 bytes, this job is AAAA AABB BBBB cdDD DDDD.
 const job: List<(Text, Text)> = [
@@ -269,12 +270,12 @@ test "two rebuilds at once act as if one ran after the other" with scenarios {
 
 test "a loose file that changes during the run never gets into the tree" with scenarios {
   with_mishap(() => {
-    operation = each(1..=400)
+    (operation, changed) = (each(1..=400), each("BB?BBB", "BBBBB", "BBBBBBB"))
     (result, change) = sim.pause_at_file_operation(
       operation,
       1m,
       () => run_command(rebuild_command),
-      _ => write_file("loose/4", "BB?BBB"),
+      _ => write_file("loose/4", changed),
     )
 
     if operation == 400 { expect change is none }  // So no operation was left out.
@@ -282,8 +283,12 @@ test "a loose file that changes during the run never gets into the tree" with sc
     match result.exit_code {
       0 => expect paths.size == job.size
       1 => expect paths == ["notes/c", "notes/d", "notes/empty", "z.pat"]
-      else => expect paths.is_empty()
-        and result == refusal("\"loose/4\": it has changed since it was read")
+      else => {
+        // The library calls a file busy if it gets shorter in the middle of a read.
+        is_cut_short = changed.size < 6 and result == refusal("\"loose/4\": it's busy")
+        expect paths.is_empty()
+        expect is_cut_short or result == refusal("\"loose/4\": it has changed since it was read")
+      }
     }
   })
 }
@@ -303,5 +308,55 @@ test "two different files with the same checksum leave their place unproven" wit
       """)
 
     expect read_file_bytes("tree/a") is none
+  })
+}
+
+type SmallJob = List<(Pattern, Fate)> where it.size <= 8
+
+test "on any job, the tree, the report and the exit code agree with the real files" (
+  block_size: SmallBlock,
+  fates: SmallJob,
+  strays: List<Pattern>,
+  is_limited: Bool,
+) with scenarios {
+  files = fates.map(((pattern, _)) => pattern.text())
+  loose = jobs.after_mishap(fates, strays)
+  limit = if is_limited { 3 } else { 1000 }
+  scenarios.run(main, autostart: false, () => {
+    write_file("m", jobs.manifest_of(block_size, files).text())
+    write_file("loose/stray", "longer than any file")
+    for number, contents in loose { write_file("loose/{number}", contents) }
+    result = run_command("{rebuild_command} --limit {limit}")
+    lines = result.stdout.lines()
+
+    var confirmed = 0, is_over_limit = false
+    for file, contents in files {
+      [status, path, detail, ..] = lines[file].split('\t').list() else panic("it has three fields")
+      expect path == "f{file}"
+      if status == "confirmed" {
+        confirmed += 1
+        expect read_file("tree/{path}") == contents
+        expect if contents.is_empty() { detail == "(empty)" } else { read_file(detail) == contents }
+      } else {
+        expect read_file("tree/{path}") is none
+        if detail.starts_with("over the search limit") {
+          is_over_limit = true
+        } else {
+          expect jobs.is_near_a_loss(block_size, files, loose, file)
+        }
+      }
+    }
+
+    // A file with a block that's known to be wrong doesn't name the limit, even if it reached it.
+    has_notice = lines.last() == report.limit_notice
+    expect if is_limited {
+      has_notice or not is_over_limit
+    } else {
+      not has_notice and not is_over_limit
+    }
+
+    expect lines.has("Confirmed {confirmed} of {files.size.with_noun("file")}.")
+    expect result.exit_code == if has_notice { 3 } else { Int(confirmed < files.size) }
+    for number, contents in loose { expect read_file("loose/{number}") == contents }
   })
 }

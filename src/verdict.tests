@@ -1,6 +1,6 @@
 import ./block_sums { BlockSums }
 import ./fingerprint { Plan }
-import ./jobs { Pattern, SmallBlock }
+import ./jobs { Fate, Pattern, SmallBlock }
 import ./search { Choice, Limit }
 
 // Returns the findings, and the bytes that were chosen for each file.
@@ -52,40 +52,21 @@ test "a wrong proposal isn't confirmed" {
   expect judge(evidence).verdicts == [:mismatch(1)]
 }
 
-type Fate = kept | copied | lost | damaged(bit: jobs.PatternSize)
-
-// Says whether two files have bytes in the same block, from their sizes alone.
-fn share_a_block(block_size: Int, files: [Text], first: Size, second: Size) -> Bool {
-  var owners = List<Size>()
-  for file, bytes in files { owners.grow_by(bytes.size, file) }
-  owners.chunks(block_size).any(block => block.has(first) and block.has(second))
-}
-
 test "only right files are confirmed, and losses only hold back files that share a block" (
   block_size: SmallBlock,
   job: List<(Pattern, Fate)>,
   strays: List<Pattern>,
 ) {
   files = job.map(((pattern, _)) => pattern.text())
-  var loose = strays.map(pattern => pattern.text())
-  for (pattern, fate) in reverse job {
-    match fate {
-      :kept => loose.push(pattern.text())
-      :copied => loose.grow_by(2, pattern.text())
-      :lost => {}
-      :damaged(bit) => loose.push(Pattern { ..pattern, bits: pattern.bits ^ (1 << bit) }.text())
-    }
-  }
-
+  loose = jobs.after_mishap(job, strays)
   limit = each(1, 4, 1000)  // No block here has as many as 1000 combinations.
   (findings, chosen) = solve(block_size, files, loose, limit)
   over_limit = findings.evidence.proposal.over_limit
   if limit == 1000 { expect over_limit.is_empty() }
 
-  absent = List.filled_by(files.size, file => Size(file)).filter(file => not loose.has(files[file]))
   for file, verdict in findings.verdicts {
     if verdict is :confirmed { expect chosen[file] == files[file] }
-    if not absent.any(other => share_a_block(block_size, files, file, other)) {
+    if not jobs.is_near_a_loss(block_size, files, loose, file) {
       expect verdict is :confirmed or (verdict is :over_limit(block, _) and over_limit.has(block))
     }
   }
