@@ -54,7 +54,6 @@ pub fn BlockSums.add(edit self, bytes: [u8]) {
     invariant @stream + known(rest) == old @stream + known(bytes)
 
     count = min(rest.size, @block_size - @filled)
-    proof extended(block_in(@stream, @block_size, @finished.size), rest[..count])
     sum = @current.map(earlier => crc.crc64(earlier, rest[..count]))
     @advance(count, sum, proof_only(known(rest[..count])))
     rest = rest[count..]
@@ -96,14 +95,4 @@ fn BlockSums.advance(edit self, count: Size, sum: u64?, bytes: ProofOnly<List<u8
     @finished.push(@current)
     (@current, @filled) = (some(0), 0)
   }
-}
-
-proof fn extended(earlier: [u8?], more: [u8]) {
-  claim checksum(earlier + known(more)) == checksum(earlier).map(sum => crc.crc64_of(sum, more))
-
-  continued(0, earlier.map(byte => byte else 0), more)
-}
-
-proof fn continued(sum: u64, first: [u8], second: [u8]) {
-  claim crc.crc64_of(crc.crc64_of(sum, first), second) == crc.crc64_of(sum, first + second)
 }

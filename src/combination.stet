@@ -51,7 +51,6 @@ pub fn find(columns: [List<u64>], target: u64, limit: Int, room: Int = max_store
   }
 
   prove wanted == target ^ xor_of(fixed(columns))
-  proof sides_are_apart(columns, stored.members, probed.members)
   (partner, number) = meet(columns, stored, probed, wanted) else {
     prove every other: List<u64> {
       if is_match(columns, target, other) { false }
@@ -91,6 +90,7 @@ fn meet(columns: [List<u64>], stored: Side, probed: Side, wanted: u64) -> (Int, 
   }
 
   for number in 0..probed.count {
+    // None of the earlier ones has a partner.
     invariant every earlier in 0..number {
       not numbers_by_xor.has(wanted ^ probed.xor_at(columns, earlier))
     }
@@ -118,7 +118,6 @@ fn split(columns: [List<u64>], room: Int) -> (Side, Side) {
   var stored = Side {}, probed = Side {}
   for at, column in choices {
     invariant is_permutation(stored.members + probed.members, choices[..at])
-    invariant is_counted(columns, stored) and is_counted(columns, probed)
 
     size = columns[column].size
     has_room = stored.count.saturating_mul(size) <= room
@@ -143,7 +142,6 @@ fn Side.pick(self, columns: [List<u64>], number: Int, edit picks: List<u64>) {
 
   var rest = number
   for at, column in @members {
-    invariant rest >= 0 and picks.size == columns.size
     invariant picked(picks, @members[..at]) + digits(columns, @members[at..], rest)
       == digits(columns, @members, number)
     invariant every each, pick in picks {

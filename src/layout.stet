@@ -87,8 +87,6 @@ pub fn Layout.files_in(self, block: Size) -> List<Size> {
   bytes = @block_bytes(block)
   var files = List<Size>(), file = @bounds.partition_point(bound => bound <= bytes.start) - 1
   while @bounds[file] < bytes.end {
-    invariant 0 <= file <= @file_count()
-    invariant every later in file + 1..@bounds.size { @bounds[later] > bytes.start }
     invariant files.map(each => Int(each))
       == range_list(0, file).filter(each => @touches(block, each))
 

@@ -90,9 +90,7 @@ fn rebuild(manifest_file: cli.File, loose: [cli.File], options: RebuildOptions) 
   claim before tree.save(to, _) { to == options.out.path() and are_safe(loose, to) }
 
   out = options.out.path()
-  for at, folder in loose {
-    invariant are_safe(loose[..at], out)
-
+  for folder in loose {
     if io.is_within(out, folder.path()) { fail OutAmongLoose { folder: folder.text() } }
     if tree.is_in_leftover(folder.path()) { fail LooseInLeftover { folder: folder.text() } }
   }

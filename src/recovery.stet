@@ -40,9 +40,6 @@ fn read_sums(layout: Layout, proposal: Proposal, loose: Loose, pool: Pool) -> Su
   var sums = BlockSums.new(layout.block_size)
   for file, choice in proposal.choices {
     invariant sums.stream.size == layout.bounds[file]
-    invariant every earlier in 0..file {
-      verdict.is_in_place(layout, proposal, sums.stream, earlier)
-    }
 
     size = layout.file_bytes(file).size()
     if choice is some(chosen) {

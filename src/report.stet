@@ -64,10 +64,7 @@ fn joined(lines: [Text]) -> Text {
   claim if lines.last() is some(last) { result.ends_with(last + "\n") }
 
   var text = ""
-  for at, line in lines {
-    invariant text.parts('\n') == lines[..at].map(line => line.bytes) + [[]]
-    invariant if at > 0 { text.ends_with(lines[at - 1] + "\n") }
-
+  for line in lines {
     proof add_line(text, line)
     text.add("{line}\n")
   }

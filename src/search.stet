@@ -136,11 +136,7 @@ fn Search.new(plan: Plan, pool: Pool, limit: Limit) -> Search {
   uses = List.filled(pool.contents.size, 0)
   var search = Search { plan, pool, limit, blocks: shared_blocks(layout), uses }
 
-  for file in 0..layout.file_count() {
-    invariant search.is_sound() and search.is_about(plan, pool, limit)
-
-    search.settle(file)
-  }
+  for file in 0..layout.file_count() { search.settle(file) }
 
   search
 }

@@ -58,13 +58,6 @@ spec fn is_split(columns: [List<u64>], members: [Size]) -> Bool {
   }
 }
 
-proof fn sides_are_apart(columns: [List<u64>], stored: [Size], probed: [Size]) {
-  require is_split(columns, stored + probed)
-  claim are_distinct(stored) and are_distinct(probed)
-  claim every column in stored { column < columns.size and not probed.has(column) }
-  claim every column in probed { column < columns.size }
-}
-
 // Any match is among the combinations that the two sides try.
 proof fn a_match_meets(
   columns: [List<u64>],
@@ -78,7 +71,6 @@ proof fn a_match_meets(
   require probed.count == combinations(columns, probed.members)
   claim can_meet(columns, stored, probed, target ^ xor_of(fixed(columns)))
 
-  sides_are_apart(columns, stored.members, probed.members)
   xor_splits(columns, stored.members, probed.members, picks)
   has_a_number(columns, stored.members, picks)
   has_a_number(columns, probed.members, picks)
@@ -118,9 +110,6 @@ proof fn xor_splits(columns: [List<u64>], stored: [Size], probed: [Size], picks:
   claim xor_of(picks)
     == xor_of(fixed(columns)) ^ xor_of(picked(picks, stored)) ^ xor_of(picked(picks, probed))
 
-  prove are_distinct(stored + probed)
-  prove every column in stored + probed { column < picks.size }
-
   xor_apart(picks, stored + probed)
   prove zeroed(picks, stored + probed) == fixed(columns)
   prove picked(picks, stored + probed) == picked(picks, stored) + picked(picks, probed)
@@ -145,10 +134,8 @@ proof fn xor_apart(picks: [u64], members: [Size]) {
   if not members.is_empty() {
     xor_apart(picks, members[1..])
     xor_without(zeroed(picks, members[1..]), members[0])
-    prove not members[1..].has(members[0])
     prove zeroed(picks, members[1..])[members[0]] == picks[members[0]]
     prove zeroed(picks, members) == zeroed(picks, members[1..]).with_item_at(members[0], 0)
-    prove picked(picks, members)[1..] == picked(picks, members[1..])
     prove xor_of(picked(picks, members)) == picks[members[0]] ^ xor_of(picked(picks, members[1..]))
   }
 }
@@ -157,12 +144,7 @@ proof fn xor_without(values: [u64], at: Int) {
   require 0 <= at < values.size
   claim xor_of(values.with_item_at(at, 0)) == xor_of(values) ^ values[at]
 
-  if at > 0 {
-    xor_without(values[1..], at - 1)
-    prove values.with_item_at(at, 0)[1..] == values[1..].with_item_at(at - 1, 0)
-  } else {
-    prove values.with_item_at(at, 0)[1..] == values[1..]
-  }
+  if at > 0 { xor_without(values[1..], at - 1) }
 }
 
 proof fn xor_joins(first: [u64], second: [u64]) {
@@ -171,6 +153,10 @@ proof fn xor_joins(first: [u64], second: [u64]) {
   if not first.is_empty() {
     xor_joins(first[1..], second)
     prove (first + second)[1..] == first[1..] + second
+
+    // These two keep the proof quick.
+    prove xor_of(first + second) == first[0] ^ xor_of(first[1..] + second)
+    prove xor_of(first) == first[0] ^ xor_of(first[1..])
   }
 }
 

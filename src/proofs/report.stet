@@ -6,9 +6,5 @@ proof fn add_line(text: [u8], line: [u8]) {
   claim (text + line + "\n").parts('\n')
     == text.parts('\n')[..text.parts('\n').size - 1] + [line, []]
 
-  parts_join(text + line, '\n', [])
-  if not text.is_empty() {
-    parts_join(text[..text.size - 1], '\n', line)
-    parts_join(text[..text.size - 1], '\n', [])
-  }
+  if not text.is_empty() { parts_join(text[..text.size - 1], '\n', line) }
 }

@@ -87,14 +87,6 @@ proof fn rules_out(search: Search, block: Size, columns: [List<u64>]) {
   require has_no_match(columns, manifest.checksums[block])
 
   claim is_ruled_out(manifest, search.left(), block)
-
-  prove every terms: List<u64> {
-    if search_rules.can_give(manifest.layout, search.left(), block, terms) {
-      manifest.checksums[block] != combination.xor_of(terms)
-    }
-  } by {
-    prove not combination.is_match(columns, manifest.checksums[block], terms)
-  }
 }
 
 // Whether `after` has just those of `before` that have the term.

@@ -47,7 +47,6 @@ proof fn limit_holds_a_file_back(evidence: Evidence) {
     layout = evidence.manifest.layout
     file = file_at(layout.bounds, entry.key * layout.block_size)
     prove layout.touches(entry.key, file)
-    prove not evidence.is_empty_file(file) and not evidence.is_decided(file)
   }
 }
 
