@@ -38,6 +38,12 @@ test "a block comes under the limit as other blocks use up its candidates" {
   expect search(4, words(files), words(files), 31) == ("? ? ? ? 5 aaa 6 bbb 7 ccc 8 ddd", [0])
 }
 
+test "a block that was over the limit is tried again after later matches" {
+  // The blocks are aab caa ba. The first is tried before the others have used up its candidates.
+  files = "aa b ca ab a"
+  expect search(3, words(files), words(files), 4) == (Text(files), [])
+}
+
 test "a second copy of each file doesn't make the search any longer" {
   files = "1 2 3 4 5 aaa 6 bbb 7 ccc 8 ddd"
   expect search(4, words(files), words("{files} {files}"), 32) == (Text(files), [])
