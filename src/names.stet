@@ -25,6 +25,8 @@ pub fn unescape(spelling: Str) -> Text? {
 
 // Whether the path names something below a folder, in the only way that it can be spelled.
 pub fn is_plain_path(path: Str) -> Bool {
+  claim if result { not path.starts_with("/") and not path.parts('/').has("..") }
+
   not path.has(0) and path.split('/').all(name => name is not "" | "." | "..")
 }
 
