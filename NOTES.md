@@ -27,6 +27,8 @@
   blocks that it has to itself are damaged.
 - If different loose files fit one place with the same checksums, neither is confirmed. A block's
   search stops at its first match, so it doesn't look for other combinations with that checksum.
+- A search whose tries are too many to count is over any limit. The report gives the largest
+  64-bit number for it.
 - Loose folders are searched to any depth. Links below them aren't followed.
 - A loose file that can't be read at first is skipped. One that was chosen, and then changes or
   can't be read again, stops the run, and no tree is made.
