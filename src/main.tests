@@ -1,5 +1,6 @@
 // These tests run the real main on a simulated machine.
 import crc
+import random
 import sim
 import server/scenarios {
   CommandResult, check_all_or_nothing, check_concurrent, main_host, read_file, read_file_bytes,
@@ -323,6 +324,24 @@ test "two different files with the same checksum leave their place unproven" wit
       """)
 
     expect read_file_bytes("tree/a") is none
+  })
+}
+
+// Most of this CRC's bits can't tell apart two places that are 32,767 bytes from each other.
+test "files whose block checks out in several orders aren't delivered in any" with scenarios {
+  var rng = random.new(1), expected = ""
+  scenarios.run(main, autostart: false, () => {
+    for number in 0..10 {
+      contents = List.filled_by(32_767, _ => u8(rng.below(256)))
+      write_file("job/{number}", contents)
+      write_file("loose/{9 - number}", contents)
+      expected.add("unproven | {number} | several combinations of loose files fit block 0\n")
+    }
+
+    for number in 0..10 { expected.add("unused | loose/{number}\n") }
+    write_file("m", run_command("manifest job --block-size 1048576").stdout)
+    expect run_command(rebuild_command) == reported(1, expected + "Confirmed 0 of 10 files.")
+    for number in 0..10 { expect read_file_bytes("tree/{number}") is none }
   })
 }
 
