@@ -30,6 +30,14 @@ pub spec fn xor_of(values: [u64]) -> u64 {
 // Only tests pass `room`, the most XORs to store.
 pub fn find(columns: [List<u64>], target: u64, limit: Int, room: Int = max_stored) -> Outcome {
   claim if result is :found(picks) { is_match(columns, target, picks) }
+
+  // It never chooses between two matches.
+  claim if result is :found(picks) {
+    every other: List<u64> {
+      if is_match(columns, target, other) { other == picks }
+    }
+  }
+
   claim if result is :no_match {
     every picks: List<u64> { not is_match(columns, target, picks) }
   }

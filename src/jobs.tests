@@ -65,3 +65,17 @@ pub fn is_near_a_loss(block_size: Int, files: [Text], loose: [Text], file: Size)
     block.has(file) and block.any(owner => not loose.has(files[owner]))
   })
 }
+
+pub const disguise_size = 65
+
+// Changes the bytes from `start` on, so that any block that has the whole change keeps its
+// checksum. It flips a byte's lowest bit for each term of the CRC's polynomial.
+pub fn disguised(stream: Str, start: Size) -> Text {
+  polynomial: u64 = 0xc96c_5795_d787_0f42
+  var bytes = copy stream.bytes
+  bytes[start] ^= 1
+  for term in 0..64 { bytes[start + 1 + term] ^= u8((polynomial >> term) & 1) }
+  bytes.into_text() else panic("it's still ASCII")
+}
+
+expect crc.crc64(0, disguised("o".repeat(70), each(0..=5))) == crc.crc64(0, "o".repeat(70))

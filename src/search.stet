@@ -315,6 +315,15 @@ fn Search.narrow(edit self, block: Size, picks: [u64]) {
   proved require @is_sound() and @blocks.has(block)
   proved require search_rules.can_give(layout, @left(), block, picks)
     and @plan.manifest.checksums[block] == combination.xor_of(picks)
+
+  // Putting unused contents in any of the picks' places never gives another match.
+  proved require every terms: List<u64> {
+    if @is_variation(block, picks, terms)
+        and @plan.manifest.checksums[block] == combination.xor_of(terms) {
+      terms == picks
+    }
+  }
+
   claim @is_sound() and is_matched(@plan.manifest, @left(), block)
   claim identical(self, Search { ..old self, narrowed: @narrowed })
 

@@ -1,3 +1,4 @@
+import random
 import ./block_sums { BlockSums }
 import ./fingerprint { Plan }
 import ./jobs { Fate, Pattern, SmallBlock }
@@ -70,6 +71,53 @@ test "only right files are confirmed, and losses only hold back files that share
       expect verdict is :confirmed or (verdict is :over_limit(block, _) and over_limit.has(block))
     }
   }
+}
+
+table FileKind | size: Size {
+  label        | 30
+  tile         | 45
+  plate        | 140
+}
+
+type FileKinds = List<FileKind> where 3 <= it.size <= 8
+type WideBlock = Int where 70 <= it <= 130
+type Starts = List<u16> where it.size <= 2
+
+test "wrong files that fit the checksums are never confirmed, and hold back no other block" (
+  block_size: WideBlock,
+  kinds: FileKinds,
+  disguises: Starts,
+  are_decoys_first: Bool,
+) {
+  var rng = random.new(1), stream = ""
+  for _ in 0..kinds.sum(kind => kind.size) { stream.push('a' + u8(rng.below(26))) }
+  layout = Layout.of(block_size, kinds.map(kind => kind.size)) else panic("it's small")
+  files = cut_into_files(layout, stream)
+
+  var decoys = List<Text>(), doubtful_blocks = List<Int>()
+  for disguise in disguises {
+    start = Int(disguise) % (stream.size - jobs.disguise_size + 1)
+    twins = cut_into_files(layout, jobs.disguised(stream, start))
+    decoys.extend(twins.filter(twin => not files.has(twin)))
+    if start % block_size + jobs.disguise_size <= block_size {
+      doubtful_blocks.push(start / block_size)
+    }
+  }
+
+  loose = if are_decoys_first { decoys + files } else { files + decoys }
+  (findings, chosen) = solve(block_size, files, loose, 1_000_000)
+  for file, verdict in findings.verdicts {
+    blocks = layout.blocks_of(file)
+    is_in_doubt = doubtful_blocks.any(block => blocks.start <= block < blocks.end)
+    if verdict is :confirmed { expect chosen[file] == files[file] } else { expect is_in_doubt }
+  }
+}
+
+fn cut_into_files(layout: Layout, stream: Str) -> List<Text> {
+  List.filled_by(
+    layout.file_count(),
+    file => Text(stream[layout.bounds[file]..layout.bounds[file + 1]]),
+  )
 }
 
 // This is the first open question in NOTES.md.

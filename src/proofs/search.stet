@@ -76,6 +76,19 @@ spec fn Search.is_column(self, file: Int, block: Size, column: [u64], has_all: B
     })
 }
 
+// Whether each term is the picked one, or that of a candidate that's in no settled file.
+spec fn Search.is_variation(self, block: Size, picks: [u64], terms: [u64]) -> Bool {
+  layout = @plan.manifest.layout
+  files = layout.files_touching(block)
+  terms.size == files.size and every at, file in files {
+    picks.get(at) == terms[at] or any candidate in left_for(@left(), file) {
+      @is_unused(candidate) and search_rules.term(layout, file, block, candidate) == terms[at]
+    }
+  }
+}
+
+spec fn Search.is_unused(self, candidate: Candidate) -> Bool { @uses.get(candidate.content) == 0 }
+
 spec fn has_no_match(columns: [List<u64>], target: u64) -> Bool {
   every picks: List<u64> { not combination.is_match(columns, target, picks) }
 }
