@@ -25,8 +25,9 @@
   `unproven` along with the rest of its block, and ruling out all those others may reach the limit.
 - A damaged file is never confirmed, but its ends can still prove its neighbors, unless all the
   blocks that it has to itself are damaged.
-- If different loose files fit one place with the same checksums, neither is confirmed. A block's
-  search stops at its first match, so it doesn't look for other combinations with that checksum.
+- If different loose files fit one place with the same checksums, neither is confirmed.
+- If several combinations fit a block, and other blocks don't rule out all but one, none of its files
+  is confirmed.
 - A search whose tries are too many to count is over any limit. The report gives the largest
   64-bit number for it.
 - Loose folders are searched to any depth. Links below them aren't followed.

@@ -7,8 +7,9 @@ part proofs/combination
 // This bounds memory. Once it's reached, the other side takes on the rest of the work.
 const max_stored = 1 << 22
 
-// `over_limit` holds the tries that the search would take, or the largest Int if they're more.
-pub type Outcome = found(List<u64>) | no_match | over_limit(Int)
+// `found` is the only match. `over_limit` holds the tries that the search would take, or the
+// largest Int if they're more.
+pub type Outcome = found(List<u64>) | several | no_match | over_limit(Int)
 
 // Whether any columns with this many combinations would take more tries than an Int can count.
 pub fn is_beyond_counting(combinations: F64) -> Bool {
@@ -22,12 +23,27 @@ pub spec fn is_match(columns: [List<u64>], target: u64, picks: [u64]) -> Bool {
     and xor_of(picks) == target
 }
 
+pub spec fn has_two_matches(columns: [List<u64>], target: u64) -> Bool {
+  any first: List<u64> {
+    any second: List<u64> {
+      first != second and is_match(columns, target, first) and is_match(columns, target, second)
+    }
+  }
+}
+
+pub spec fn has_no_repeats(columns: [List<u64>]) -> Bool {
+  every column in columns {
+    every value in column { column.count_of(value) == 1 }
+  }
+}
+
 pub spec fn xor_of(values: [u64]) -> u64 {
   if values.is_empty() { 0 } else { values[0] ^ xor_of(values[1..]) }
 }
 
 // A search that couldn't finish within `limit` tries isn't begun, so `no_match` is always certain.
-// Only tests pass `room`, the most XORs to store.
+// A number that a column has twice counts as two choices. Only tests pass `room`, the most XORs to
+// store.
 pub fn find(columns: [List<u64>], target: u64, limit: Int, room: Int = max_stored) -> Outcome {
   claim if result is :found(picks) { is_match(columns, target, picks) }
 
@@ -37,6 +53,9 @@ pub fn find(columns: [List<u64>], target: u64, limit: Int, room: Int = max_store
       if is_match(columns, target, other) { other == picks }
     }
   }
+
+  // It only says that there are several if there are.
+  claim if result is :several and has_no_repeats(columns) { has_two_matches(columns, target) }
 
   claim if result is :no_match {
     every picks: List<u64> { not is_match(columns, target, picks) }
@@ -59,55 +78,102 @@ pub fn find(columns: [List<u64>], target: u64, limit: Int, room: Int = max_store
   }
 
   prove wanted == target ^ xor_of(fixed(columns))
-  (partner, number) = meet(columns, stored, probed, wanted) else {
-    prove every other: List<u64> {
-      if is_match(columns, target, other) { false }
-    } by {
-      a_match_meets(columns, stored, probed, target, other)
+  meetings = meet(columns, stored, probed, wanted)
+  prove every other: List<u64> {
+    if is_match(columns, target, other) {
+      meetings.size > 1 or meetings.has(meeting_of(columns, stored, probed, other))
+    }
+  } by {
+    a_match_meets(columns, stored, probed, target, other)
+  }
+
+  (partner, number) = meetings.first() else return :no_match
+  if meetings.size > 1 {
+    prove if has_no_repeats(columns) { has_two_matches(columns, target) } by {
+      two_meetings_differ(columns, stored, probed, target, meetings[0], meetings[1])
     }
 
-    return :no_match
+    return :several
   }
 
   stored.pick(columns, partner, edit picks)
   probed.pick(columns, number, edit picks)
   prove picked(picks, stored.members) == digits(columns, stored.members, partner)
   proof xor_splits(columns, stored.members, probed.members, picks)
+  prove every other: List<u64> {
+    if is_match(columns, target, other) { other == picks }
+  } by {
+    has_a_number(columns, stored.members, other)
+    has_a_number(columns, probed.members, other)
+    sides_decide(columns, stored.members, probed.members, picks, other)
+  }
+
   :found(picks)
 }
 
-// Returns the numbers of a combination from each side that have the wanted XOR between them.
-fn meet(columns: [List<u64>], stored: Side, probed: Side, wanted: u64) -> (Int, Int)? {
-  claim if result is some((first, second)) {
-    first >= 0
-      and second >= 0
-      and stored.xor_at(columns, first) == wanted ^ probed.xor_at(columns, second)
+// The numbers of a stored combination and a probed one.
+type Meeting = (Int, Int)
+
+// Returns the combinations that have the wanted XOR between them. It stops once it has two.
+fn meet(columns: [List<u64>], stored: Side, probed: Side, wanted: u64) -> List<Meeting> {
+  claim every meeting in result { is_meeting(columns, stored, probed, wanted, meeting) }
+  claim if result.size > 1 { result[0] != result[1] }
+  claim result.size > 1 or every first in 0..stored.count {
+    every second in 0..probed.count {
+      if is_meeting(columns, stored, probed, wanted, (first, second)) {
+        result.has((first, second))
+      }
+    }
   }
 
-  claim if result is none { not can_meet(columns, stored, probed, wanted) }
-
-  var numbers_by_xor = Map<u64, Int>()
+  var numbers_by_xor = Map<u64, Int>(), repeats_by_xor = Map<u64, Int>()
   for number in 0..stored.count {
     invariant every xor, earlier in numbers_by_xor {
-      earlier >= 0 and xor == stored.xor_at(columns, earlier)
+      0 <= earlier < number and xor == stored.xor_at(columns, earlier)
     }
 
-    invariant every earlier in 0..number { numbers_by_xor.has(stored.xor_at(columns, earlier)) }
+    invariant every xor, earlier in repeats_by_xor {
+      0 <= earlier < number
+        and xor == stored.xor_at(columns, earlier)
+        and numbers_by_xor.get(xor) is some(first)
+        and first != earlier
+    }
 
-    numbers_by_xor[stored.xor(columns, number)] = number
-  }
-
-  for number in 0..probed.count {
-    // None of the earlier ones has a partner.
     invariant every earlier in 0..number {
-      not numbers_by_xor.has(wanted ^ probed.xor_at(columns, earlier))
+      numbers_by_xor.get(stored.xor_at(columns, earlier)) == earlier
+        or repeats_by_xor.has(stored.xor_at(columns, earlier))
     }
 
-    partner = numbers_by_xor.get(wanted ^ probed.xor(columns, number)) else continue
-    return (partner, number)
+    xor = stored.xor(columns, number)
+    if numbers_by_xor.has(xor) {
+      repeats_by_xor[xor] = number
+    } else {
+      numbers_by_xor[xor] = number
+    }
   }
 
-  none
+  var meetings = List<Meeting>()
+  for number in 0..probed.count {
+    invariant meetings.size <= 1 and every meeting in meetings {
+      is_meeting(columns, stored, probed, wanted, meeting) and meeting.1 < number
+    }
+
+    invariant every first in 0..stored.count {
+      every second in 0..number {
+        if is_meeting(columns, stored, probed, wanted, (first, second)) {
+          meetings.has((first, second))
+        }
+      }
+    }
+
+    needed = wanted ^ probed.xor(columns, number)
+    partner = numbers_by_xor.get(needed) else continue
+    meetings.push((partner, number))
+    if repeats_by_xor.get(needed) is some(repeat) { meetings.push((repeat, number)) }
+    if meetings.size > 1 { break }
+  }
+
+  meetings
 }
 
 // Some of the columns. Their `count` combinations are numbered with a digit for each column.

@@ -15,7 +15,7 @@ fn plain_xor(values: [u64]) -> u64 {
   total
 }
 
-test "it finds a match just when there is one" (numbers: Columns, target: Few) {
+test "it finds a match just when there is exactly one" (numbers: Columns, target: Few) {
   columns = numbers.map(column => column.map(number => u64(number)))
   var reachable: List<u64> = [0]
   for column in columns {
@@ -23,11 +23,13 @@ test "it finds a match just when there is one" (numbers: Columns, target: Few) {
   }
 
   outcome = find(columns, u64(target), 5000, room: each(1, 4, max_stored))
+  matches = reachable.count(sum => sum == u64(target))
   if outcome is :found(picks) {
+    expect matches == 1
     expect picks.size == columns.size and plain_xor(picks) == u64(target)
     for column, pick in picks { expect columns[column].has(pick) }
   } else {
-    expect outcome == :no_match and not reachable.has(u64(target))
+    expect matches != 1 and outcome == if matches == 0 { Outcome.no_match } else { :several }
   }
 }
 

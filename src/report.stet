@@ -45,7 +45,7 @@ spec fn status_of(verdict: Verdict) -> [u8] {
   match verdict {
     :confirmed => "confirmed"
     :missing => "missing"
-    :ambiguous | :over_limit(_, _) | :mismatch(_) => "unproven"
+    :ambiguous | :contested(_) | :over_limit(_, _) | :mismatch(_) => "unproven"
   }
 }
 
@@ -105,6 +105,7 @@ fn file_lines(recovery: Recovery) -> List<Text> {
       }
       :missing => ("missing", "no loose file fits")
       :ambiguous => ("unproven", "different loose files have the same checksums")
+      :contested(block) => ("unproven", "several combinations of loose files fit block {block}")
       :over_limit(block, tries) => {
         ("unproven", "over the search limit: block {block} needs at least {tries} tries")
       }

@@ -6,7 +6,8 @@
 // cheaper, and so the search works outward.
 //
 // A block that doesn't match narrows nothing, and the limit is for each block. So a missing file
-// neither misleads the search of other blocks nor uses up their tries.
+// neither misleads the search of other blocks nor uses up their tries. A block that several
+// combinations fit narrows nothing either, and waits for other matches to leave it just one.
 part proofs/search
 
 import ./combination
@@ -22,12 +23,18 @@ pub type Limit = Int where it >= 1
 // `has_rivals` says that other contents fit just as well.
 pub data Choice { content: Size, has_rivals: Bool }
 
-// `choices` has an item for each file. `over_limit` has the tries that each such block would take.
+// `choices` has an item for each file. `over_limit` has the tries that each such block would take,
+// and `contested` has the blocks that several combinations fit.
 // Only claims can see `narrowed`, which has the candidates of the files in matched blocks.
 pub data Proposal {
   choices: List<Choice?>,
   over_limit: Map<Size, Int>,
+  contested: Set<Size> = Set(),
   narrowed: ProofOnly<Map<Size, List<Candidate>>> = proof_only(Map()),
+}
+
+pub spec fn Proposal.leaves_open(self, block: Int) -> Bool {
+  @over_limit.has(block) or @contested.has(block)
 }
 
 pub fn propose(plan: Plan, pool: Pool, limit: Limit) -> Proposal {
@@ -36,12 +43,15 @@ pub fn propose(plan: Plan, pool: Pool, limit: Limit) -> Proposal {
 
   // It gives up on no block without recording it.
   claim every block in 0..manifest.layout.block_count() {
-    if manifest.layout.is_shared(block) and not result.over_limit.has(block) {
+    if manifest.layout.is_shared(block) and not result.leaves_open(block) {
       is_matched(manifest, left, block) or is_ruled_out(manifest, left, block)
     }
   }
 
   claim every _, tries in result.over_limit { tries > limit or tries == Int.max_value() }
+  claim every block in result.contested {
+    search_rules.is_contested(manifest, search_rules.all_offered(plan, pool), block)
+  }
 
   // Only a match takes candidates away, so a missing file can't.
   claim every file in 0..manifest.paths.size {
@@ -80,7 +90,7 @@ pub proof fn losses_elsewhere_do_no_harm(
   claim if propose(plan, pool, limit) returns proposal {
     left = search_rules.left_after(plan, pool, proposal.narrowed)
     if search_rules.has_no_lucky_match(manifest, left, right) {
-      proposal.over_limit.has(block) or search_rules.is_solved(manifest.layout, left, right, block)
+      proposal.leaves_open(block) or search_rules.is_solved(manifest.layout, left, right, block)
     }
   }
 
@@ -109,7 +119,7 @@ pub spec fn is_choice_from(choice: Choice?, candidates: [Candidate]) -> Bool {
   }
 }
 
-type State = waiting | matched | no_match | over_limit(Int)
+type State = waiting | matched | no_match | contested | over_limit(Int)
 
 // `failed_tiers` saves a later sweep from repeating the searches that found nothing.
 type SharedBlock { files: List<Size>, state: State = :waiting, failed_tiers: Size = 0 }
@@ -244,8 +254,18 @@ fn Search.attempt(edit self, block: Size) -> State {
     if columns != searched {
       match combination.find(columns, @plan.manifest.checksums[block], @limit) {
         :found(picks) => {
+          prove every terms: List<u64> {
+            if @is_variation(block, picks, terms) {
+              terms.size == columns.size and every place, term in terms { columns[place].has(term) }
+            }
+          }
+
           @narrow(block, picks)
           return :matched
+        }
+        :several => {
+          proof contests(self, block, columns)
+          return :contested
         }
         :over_limit(tries) => return :over_limit(tries)
         :no_match => searched = columns
@@ -299,8 +319,8 @@ fn Search.column(self, file: Size, block: Size, tier: Tier) -> List<u64> {
       any each in options { each.term == term }
     }
 
-    invariant if tier is :used_up {
-      every done in 0..at { terms.has(options[done].term) }
+    invariant every done in 0..at {
+      if tier is :used_up or @is_unused(options[done].candidate) { terms.has(options[done].term) }
     }
 
     if @rank(option) <= last_rank { terms.add(option.term) }
@@ -406,19 +426,24 @@ fn Search.proposal(self) -> Proposal {
     if shared.state is :over_limit(_) { result.over_limit.has(block) }
   }
 
+  claim every block: Size {
+    result.contested.has(block) == (@blocks.get(block)?.state == some(State.contested))
+  }
+
   claim every block, tries in result.over_limit {
     @blocks.get(block)?.state == some(State.over_limit(tries))
   }
 
   claim every file, choice in result.choices { is_choice_from(choice, left_for(@left(), file)) }
 
-  var over_limit = Map<Size, Int>()
+  var over_limit = Map<Size, Int>(), contested = Set<Size>()
   for block, shared in @blocks {
     if shared.state is :over_limit(tries) { over_limit[block] = tries }
+    if shared.state is :contested { contested.add(block) }
   }
 
   choices = List.filled_by(@plan.manifest.paths.size, file => @choice(file))
-  Proposal { choices, over_limit, narrowed: proof_only(@narrowed) }
+  Proposal { choices, over_limit, contested, narrowed: proof_only(@narrowed) }
 }
 
 fn Search.block(self, block: Size) -> edit SharedBlock {

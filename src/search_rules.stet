@@ -25,6 +25,19 @@ pub spec fn is_ruled_out(manifest: Manifest, left: [List<Candidate>], block: Int
   }
 }
 
+// Whether two different combinations of the candidates give the block its checksum.
+pub spec fn is_contested(manifest: Manifest, left: [List<Candidate>], block: Int) -> Bool {
+  any first: List<u64> {
+    any second: List<u64> {
+      first != second and fits(manifest, left, block, first) and fits(manifest, left, block, second)
+    }
+  }
+}
+
+pub spec fn fits(manifest: Manifest, left: [List<Candidate>], block: Int, terms: [u64]) -> Bool {
+  can_give(manifest.layout, left, block, terms) and manifest.checksums.get(block) == xor_of(terms)
+}
+
 // Whether the file has kept all that it was offered, but for those that disagree with a match.
 pub spec fn is_fairly_narrowed(
   manifest: Manifest,
@@ -152,6 +165,15 @@ pub spec fn left_after(
 
   range_list(0, plan.manifest.paths.size)
     .map(file => narrowed.get(file) else offered(plan, pool, file))
+}
+
+pub spec fn all_offered(plan: Plan, pool: Pool) -> [List<Candidate>] {
+  opaque
+
+  claim result.size == plan.manifest.paths.size
+  claim every file in 0..result.size { result[file] == offered(plan, pool, file) }
+
+  range_list(0, plan.manifest.paths.size).map(file => offered(plan, pool, file))
 }
 
 // The candidates that the pool has for the file.

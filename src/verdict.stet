@@ -9,8 +9,9 @@ import ./search { Proposal }
 
 pub type Verdict =
   | confirmed
-  | missing    // no loose file fits
-  | ambiguous  // its blocks check out with more than one content
+  | missing                 // no loose file fits
+  | ambiguous               // its blocks check out with more than one content
+  | contested(block: Size)  // several combinations of contents fit the block
   | over_limit(block: Size, tries: Int)
   | mismatch(block: Size)
 
@@ -42,6 +43,13 @@ pub type Findings { pub readonly evidence: Evidence, pub readonly verdicts: List
   }
   claim every file, verdict in @verdicts {
     if verdict is :confirmed { @evidence.is_empty_file(file) or @evidence.is_decided(file) }
+  }
+
+  // A block that several combinations fit confirms no file.
+  claim every file, verdict in @verdicts {
+    every block in @evidence.proposal.contested {
+      if @evidence.manifest.layout.touches(block, file) { verdict is not :confirmed }
+    }
   }
 
   // Reaching the limit always leaves some file unconfirmed.
@@ -95,7 +103,7 @@ spec fn Evidence.is_decided(self, file: Int) -> Bool {
   @proposal.choices.get(file) is some(some(choice))
     and not choice.has_rivals
     and every block in 0..@manifest.checksums.size {
-      if @manifest.layout.touches(block, file) { not @proposal.over_limit.has(block) }
+      if @manifest.layout.touches(block, file) { not @proposal.leaves_open(block) }
     }
 }
 
@@ -131,6 +139,8 @@ fn Evidence.verdict(self, file: Size) -> Verdict {
   for block in blocks.start..blocks.end {
     if @proposal.over_limit.get(block) is some(tries) {
       unfinished = :over_limit(block, tries)
+    } else if @proposal.contested.has(block) {
+      unfinished = unfinished else :contested(block)
     } else if not @checks_out(block) {
       return :mismatch(block)
     }

@@ -73,6 +73,18 @@ test "only right files are confirmed, and losses only hold back files that share
   }
 }
 
+test "a block that two combinations fit is decided once the next block rules one out" {
+  // The first block has a label and most of a plate, and the second has the rest and two labels.
+  stream = "a".repeat(30) + "b".repeat(80) + "c".repeat(15) + "d".repeat(15)
+  layout = Layout.of(70, [30, 80, 15, 15]) else panic("it's small")
+  files = cut_into_files(layout, stream)
+  twins = cut_into_files(layout, jobs.disguised(stream, 0))
+  decoys: List<Text> = [twins[0], twins[1][..79] + "?"]
+  (findings, chosen) = solve(70, files, decoys + files, 1000)
+  expect findings.confirmed_count() == 4 and chosen == files
+  expect solve(70, files, decoys + files[..3], 1000).0.verdicts[0] == :contested(0)
+}
+
 table FileKind | size: Size {
   label        | 30
   tile         | 45

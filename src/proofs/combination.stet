@@ -18,12 +18,16 @@ spec fn Side.xor_at(self, columns: [List<u64>], number: Int) -> u64 {
   xor_of(digits(columns, @members, number))
 }
 
-spec fn can_meet(columns: [List<u64>], stored: Side, probed: Side, wanted: u64) -> Bool {
-  any first in 0..stored.count {
-    any second in 0..probed.count {
-      stored.xor_at(columns, first) == wanted ^ probed.xor_at(columns, second)
-    }
-  }
+spec fn is_meeting(
+  columns: [List<u64>],
+  stored: Side,
+  probed: Side,
+  wanted: u64,
+  numbers: (Int, Int),
+) -> Bool {
+  0 <= numbers.0 < stored.count
+    and 0 <= numbers.1 < probed.count
+    and stored.xor_at(columns, numbers.0) == wanted ^ probed.xor_at(columns, numbers.1)
 }
 
 spec fn combinations(columns: [List<u64>], members: [Size]) -> Int {
@@ -58,6 +62,10 @@ spec fn is_split(columns: [List<u64>], members: [Size]) -> Bool {
   }
 }
 
+spec fn meeting_of(columns: [List<u64>], stored: Side, probed: Side, picks: [u64]) -> (Int, Int) {
+  (number_of(columns, stored.members, picks), number_of(columns, probed.members, picks))
+}
+
 // Any match is among the combinations that the two sides try.
 proof fn a_match_meets(
   columns: [List<u64>],
@@ -69,7 +77,13 @@ proof fn a_match_meets(
   require is_split(columns, stored.members + probed.members) and is_match(columns, target, picks)
   require stored.count == combinations(columns, stored.members)
   require probed.count == combinations(columns, probed.members)
-  claim can_meet(columns, stored, probed, target ^ xor_of(fixed(columns)))
+  claim is_meeting(
+    columns,
+    stored,
+    probed,
+    target ^ xor_of(fixed(columns)),
+    meeting_of(columns, stored, probed, picks),
+  )
 
   xor_splits(columns, stored.members, probed.members, picks)
   has_a_number(columns, stored.members, picks)
@@ -77,6 +91,121 @@ proof fn a_match_meets(
   prove stored.xor_at(columns, number_of(columns, stored.members, picks))
     == (target ^ xor_of(fixed(columns)))
       ^ probed.xor_at(columns, number_of(columns, probed.members, picks))
+}
+
+// Two combinations that agree on both sides are the same.
+proof fn sides_decide(columns: [List<u64>], stored: [Size], probed: [Size], a: [u64], b: [u64]) {
+  require is_split(columns, stored + probed)
+  require a.size == columns.size and every column, pick in a { columns[column].has(pick) }
+  require b.size == columns.size and every column, pick in b { columns[column].has(pick) }
+  require picked(a, stored) == picked(b, stored) and picked(a, probed) == picked(b, probed)
+  claim a == b
+
+  prove every at, column in stored {
+    a[column] == b[column] and picked(a, stored)[at] == a[column]
+  }
+
+  prove every at, column in probed {
+    a[column] == b[column] and picked(a, probed)[at] == a[column]
+  }
+
+  prove every column in 0..columns.size { a[column] == b[column] }
+}
+
+// The combination of all the columns that has these numbers on the two sides.
+spec fn picks_at(columns: [List<u64>], stored: Side, probed: Side, numbers: (Int, Int)) -> [u64] {
+  members = stored.members + probed.members
+  values = digits(columns, stored.members, numbers.0) + digits(columns, probed.members, numbers.1)
+  range_list(0, columns.size)
+    .map(column => if members.find_where(each => each == column) is some(at) {
+      values[at]
+    } else {
+      column_at(columns, column)[0]
+    })
+}
+
+proof fn a_meeting_matches(
+  columns: [List<u64>],
+  stored: Side,
+  probed: Side,
+  target: u64,
+  numbers: (Int, Int),
+) {
+  spec picks = picks_at(columns, stored, probed, numbers)
+
+  require is_split(columns, stored.members + probed.members)
+  require every column in columns { column.size > 0 }
+  require is_meeting(columns, stored, probed, target ^ xor_of(fixed(columns)), numbers)
+
+  claim is_match(columns, target, picks)
+  claim picked(picks, stored.members) == digits(columns, stored.members, numbers.0)
+  claim picked(picks, probed.members) == digits(columns, probed.members, numbers.1)
+
+  members = stored.members + probed.members
+  values = digits(columns, stored.members, numbers.0) + digits(columns, probed.members, numbers.1)
+  digits_are_in_columns(columns, stored.members, numbers.0)
+  digits_are_in_columns(columns, probed.members, numbers.1)
+  prove every at, column in members { column < columns.size and columns[column].has(values[at]) }
+  prove every at, column in members { members.find_where(each => each == column) == at }
+  prove every at, column in members { picks[column] == values[at] }
+  prove every column, pick in picks { columns[column].has(pick) }
+  prove picked(picks, stored.members) == digits(columns, stored.members, numbers.0)
+  prove every at, column in probed.members { members[stored.members.size + at] == column }
+  prove picked(picks, probed.members) == digits(columns, probed.members, numbers.1)
+  xor_splits(columns, stored.members, probed.members, picks)
+}
+
+proof fn digits_are_in_columns(columns: [List<u64>], members: [Size], number: Int) {
+  claim every at, column in members {
+    column_at(columns, column).has(digits(columns, members, number)[at])
+  }
+
+  if not members.is_empty() {
+    size = column_at(columns, members[0]).size
+    digits_are_in_columns(columns, members[1..], number.floor_div(size))
+  }
+}
+
+// No combination has two numbers.
+proof fn numbers_differ(columns: [List<u64>], members: [Size], a: Int, b: Int) {
+  require has_no_repeats(columns)
+  require 0 <= a < combinations(columns, members) and 0 <= b < combinations(columns, members)
+  claim if digits(columns, members, a) == digits(columns, members, b) { a == b }
+
+  if not members.is_empty() {
+    values = column_at(columns, members[0])
+    size = values.size
+    numbers_differ(columns, members[1..], a.floor_div(size), b.floor_div(size))
+    prove digits(columns, members, a)[1..] == digits(columns, members[1..], a.floor_div(size))
+    prove digits(columns, members, b)[1..] == digits(columns, members[1..], b.floor_div(size))
+    (i, j) = (a.floor_mod(size), b.floor_mod(size))
+    if i != j and values[i] == values[j] { count_of_repeated(values, min(i, j), max(i, j)) }
+  }
+}
+
+proof fn two_meetings_differ(
+  columns: [List<u64>],
+  stored: Side,
+  probed: Side,
+  target: u64,
+  a: (Int, Int),
+  b: (Int, Int),
+) {
+  spec wanted = target ^ xor_of(fixed(columns))
+
+  require is_split(columns, stored.members + probed.members) and has_no_repeats(columns)
+  require every column in columns { column.size > 0 }
+  require is_counted(columns, stored) and is_counted(columns, probed)
+  require is_meeting(columns, stored, probed, wanted, a)
+  require is_meeting(columns, stored, probed, wanted, b) and a != b
+
+  claim has_two_matches(columns, target)
+
+  a_meeting_matches(columns, stored, probed, target, a)
+  a_meeting_matches(columns, stored, probed, target, b)
+  numbers_differ(columns, stored.members, a.0, b.0)
+  numbers_differ(columns, probed.members, a.1, b.1)
+  prove picks_at(columns, stored, probed, a) != picks_at(columns, stored, probed, b)
 }
 
 proof fn one_more_member(columns: [List<u64>], members: [Size], column: Size) {

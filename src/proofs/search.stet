@@ -37,6 +37,8 @@ spec fn Search.is_sound_block(self, block: Size, shared: SharedBlock, state: Sta
   lists_files(@plan.manifest.layout, block, shared.files) and match state {
     :waiting => shared.failed_tiers < 3
     :over_limit(tries) => shared.failed_tiers < 3 and (tries > @limit or tries == Int.max_value())
+    :contested => shared.failed_tiers < 3
+      and search_rules.is_contested(@plan.manifest, search_rules.all_offered(@plan, @pool), block)
     :matched => is_matched(@plan.manifest, @left(), block)
     :no_match => is_ruled_out(@plan.manifest, @left(), block)
   }
@@ -70,10 +72,13 @@ spec fn Search.is_column(self, file: Int, block: Size, column: [u64], has_all: B
   layout = @plan.manifest.layout
   (every term in column {
     search_rules.has_term(layout, left_for(@left(), file), file, block, term)
+      and column.count_of(term) == 1
   })
-    and (not has_all or every candidate in left_for(@left(), file) {
-      column.has(search_rules.term(layout, file, block, candidate))
-    })
+    and every candidate in left_for(@left(), file) {
+      if has_all or @is_unused(candidate) {
+        column.has(search_rules.term(layout, file, block, candidate))
+      }
+    }
 }
 
 // Whether each term is the picked one, or that of a candidate that's in no settled file.
@@ -100,6 +105,23 @@ proof fn rules_out(search: Search, block: Size, columns: [List<u64>]) {
   require has_no_match(columns, manifest.checksums[block])
 
   claim is_ruled_out(manifest, search.left(), block)
+}
+
+proof fn contests(search: Search, block: Size, columns: [List<u64>]) {
+  spec manifest = search.plan.manifest
+  spec all = search_rules.all_offered(search.plan, search.pool)
+
+  require search.has_sound_candidates()
+  require block < manifest.checksums.size and search.are_columns(block, columns, false)
+  require combination.has_two_matches(columns, manifest.checksums[block])
+
+  claim search_rules.is_contested(manifest, all, block)
+
+  prove every terms: List<u64> {
+    if combination.is_match(columns, manifest.checksums[block], terms) {
+      search_rules.fits(manifest, all, block, terms)
+    }
+  }
 }
 
 // Whether `after` has just those of `before` that have the term.
