@@ -85,6 +85,17 @@ test "a block that two combinations fit is decided once the next block rules one
   expect solve(70, files, decoys + files[..3], 1000).0.verdicts[0] == :contested(0)
 }
 
+test "a match among unused files isn't taken while a spare copy gives another" {
+  // The job has the same label in both blocks, and the second block is solved first.
+  label = "a".repeat(30)
+  stream = label + "b".repeat(40) + label
+  layout = Layout.of(70, [30, 40, 30]) else panic("it's small")
+  files = cut_into_files(layout, stream)
+  decoys = cut_into_files(layout, jobs.disguised(stream, 0))[..2]
+  expect solve(70, files, files + decoys, 1000).0.verdicts
+    == [:contested(0), :contested(0), :confirmed]
+}
+
 table FileKind | size: Size {
   label        | 30
   tile         | 45
