@@ -96,10 +96,13 @@ test "a match among unused files isn't taken while a spare copy gives another" {
     == [:contested(0), :contested(0), :confirmed]
 }
 
-table FileKind | size: Size {
-  label        | 30
-  tile         | 45
-  plate        | 140
+// A job's blank files of one size are all the same, and each has its own loose copy.
+table FileKind | size: Size | is_blank: Bool {
+  label        | 30         | false
+  tile         | 45         | false
+  plate        | 140        | false
+  blank_label  | 30         | true
+  blank_tile   | 45         | true
 }
 
 type FileKinds = List<FileKind> where 3 <= it.size <= 8
@@ -113,7 +116,12 @@ test "wrong files that fit the checksums are never confirmed, and hold back no o
   are_decoys_first: Bool,
 ) {
   var rng = random.new(1), stream = ""
-  for _ in 0..kinds.sum(kind => kind.size) { stream.push('a' + u8(rng.below(26))) }
+  for kind in kinds {
+    for _ in 0..kind.size {
+      stream.push(if kind.is_blank { ' ' } else { 'a' + u8(rng.below(26)) })
+    }
+  }
+
   layout = Layout.of(block_size, kinds.map(kind => kind.size)) else panic("it's small")
   files = cut_into_files(layout, stream)
 
@@ -122,8 +130,13 @@ test "wrong files that fit the checksums are never confirmed, and hold back no o
     start = Int(disguise) % (stream.size - jobs.disguise_size + 1)
     twins = cut_into_files(layout, jobs.disguised(stream, start))
     decoys.extend(twins.filter(twin => not files.has(twin)))
-    if start % block_size + jobs.disguise_size <= block_size {
-      doubtful_blocks.push(start / block_size)
+
+    // The same decoys also fit wherever else the job has the same bytes.
+    for at in 0..=stream.size - jobs.disguise_size {
+      is_same = stream[at..].starts_with(stream[start..start + jobs.disguise_size])
+      if is_same and at % block_size + jobs.disguise_size <= block_size {
+        doubtful_blocks.push(at / block_size)
+      }
     }
   }
 
