@@ -66,8 +66,8 @@ pub fn find(columns: [List<u64>], target: u64, limit: Int, room: Int = max_store
   if columns.any(column => column.is_empty()) { return :no_match }
 
   (stored, probed) = split(columns, room)
-  tries = if stored.count == 1 { probed.count } else { stored.count.saturating_add(probed.count) }
-  if tries > limit or tries == Int.max_value() { return :over_limit(tries) }
+  tries = tries_for(stored, probed)
+  if is_too_many(tries, limit) { return :over_limit(tries) }
 
   var picks = columns.map(column => column[0]), wanted = target
   for at, column in columns {
@@ -110,6 +110,18 @@ pub fn find(columns: [List<u64>], target: u64, limit: Int, room: Int = max_store
 
   :found(picks)
 }
+
+// Whether `find` would search these columns.
+pub fn is_within_limit(columns: [List<u64>], limit: Int) -> Bool {
+  (stored, probed) = split(columns, max_stored)
+  not is_too_many(tries_for(stored, probed), limit)
+}
+
+fn tries_for(stored: Side, probed: Side) -> Int {
+  if stored.count == 1 { probed.count } else { stored.count.saturating_add(probed.count) }
+}
+
+fn is_too_many(tries: Int, limit: Int) -> Bool { tries > limit or tries == Int.max_value() }
 
 // The numbers of a stored combination and a probed one.
 type Meeting = (Int, Int)

@@ -137,6 +137,7 @@ type Search {
   blocks: Map<Size, SharedBlock> = Map(),
   narrowed: Map<Size, List<Candidate>> = Map(),  // for the files that are in a matched block
   uses: List<Int>,                               // how many settled files have each content
+  has_copies: Bool,                              // whether any content could ever be spare
 }
 
 fn Search.new(plan: Plan, pool: Pool, limit: Limit) -> Search {
@@ -144,7 +145,8 @@ fn Search.new(plan: Plan, pool: Pool, limit: Limit) -> Search {
 
   layout = plan.manifest.layout
   uses = List.filled(pool.contents.size, 0)
-  var search = Search { plan, pool, limit, blocks: shared_blocks(layout), uses }
+  has_copies = pool.contents.any(content => content.copies.size > 1)
+  var search = Search { plan, pool, limit, blocks: shared_blocks(layout), uses, has_copies }
 
   for file in 0..layout.file_count() { search.settle(file) }
 
@@ -250,7 +252,7 @@ fn Search.attempt(edit self, block: Size) -> State {
     invariant @blocks[block].failed_tiers == first + at
     invariant searched.is_empty() or has_no_match(searched, @plan.manifest.checksums[block])
 
-    columns = @columns(block, tier) else return :over_limit(Int.max_value())
+    columns = @columns_to_search(block, tier) else return :over_limit(Int.max_value())
     if columns != searched {
       match combination.find(columns, @plan.manifest.checksums[block], @limit) {
         :found(picks) => {
@@ -280,6 +282,22 @@ fn Search.attempt(edit self, block: Size) -> State {
   }
 
   :no_match
+}
+
+// If the right combination has a spare content, a wrong one could be the only match among the
+// unused. So the spare ones are only left out where they'd put the search over the limit.
+fn Search.columns_to_search(self, block: Size, tier: Tier) -> List<List<u64>>? {
+  proved require @is_sound() and @blocks.has(block)
+  claim if result is some(found) { @are_columns(block, found, tier is :used_up) }
+
+  if tier is :unused
+      and @has_copies
+      and @columns(block, :spare) is some(wider)
+      and combination.is_within_limit(wider, @limit) {
+    return wider
+  }
+
+  @columns(block, tier)
 }
 
 // Returns the terms to try for each file in the block, or none if they're beyond any limit. A file

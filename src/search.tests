@@ -44,7 +44,7 @@ test "a block that was over the limit is tried again after later matches" {
   expect search(3, words(files), words(files), 4) == (Text(files), [])
 }
 
-test "a second copy of each file doesn't make the search any longer" {
+test "a second copy of each file doesn't put the search over the limit" {
   files = "1 2 3 4 5 aaa 6 bbb 7 ccc 8 ddd"
   expect search(4, words(files), words("{files} {files}"), 32) == (Text(files), [])
 }
