@@ -38,3 +38,12 @@ for folder in [leftover, "link"]:
     run = subprocess.run([program, "rebuild", "manifest", folder, "--out", "tree"], capture_output=True)
     assert run.returncode == 2 and b"unfinished tree" in run.stderr, run
     assert is_copying(), "a loose file was removed"
+
+# So does a manifest that was put there.
+[unfinished] = [folder for folder, _, files in os.walk(leftover) if "large" in files]
+os.rename("manifest", f"{unfinished}/manifest")
+os.symlink(f"{unfinished}/manifest", "linked")
+for path in [f"{unfinished}/manifest", "linked"]:
+    run = subprocess.run([program, "rebuild", path, "job", "--out", "tree"], capture_output=True)
+    assert os.path.exists(path), "the manifest was removed"
+    assert run.returncode == 2 and b"unfinished tree" in run.stderr, run
