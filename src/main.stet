@@ -85,9 +85,14 @@ fn print_report(outcome: Recovery) -> u8 {
 }
 
 fn rebuild(manifest_file: cli.File, loose: [cli.File], options: RebuildOptions) -> u8 {
-  // Nothing is written until each loose folder is known to be out of the way.
-  claim before tree.check_can_save(to) { to == options.out.path() and are_safe(loose, to) }
-  claim before tree.save(to, _) { to == options.out.path() and are_safe(loose, to) }
+  // Nothing is written until all that's given to be read is known to be out of the way.
+  claim before tree.check_can_save(to) {
+    to == options.out.path() and are_safe(manifest_file, loose, to)
+  }
+
+  claim before tree.save(to, _) {
+    to == options.out.path() and are_safe(manifest_file, loose, to)
+  }
 
   out = options.out.path()
   for folder in loose {
@@ -104,12 +109,16 @@ fn rebuild(manifest_file: cli.File, loose: [cli.File], options: RebuildOptions) 
   print_report(outcome)
 }
 
-spec fn are_safe(loose: [cli.File], out: Path) -> Bool {
-  every folder in loose {
-    (any io.is_within(inner, outer) returned is_within {
+spec fn are_safe(manifest_file: cli.File, loose: [cli.File], out: Path) -> Bool {
+  is_in_no_leftover(manifest_file) and every folder in loose {
+    is_in_no_leftover(folder) and any io.is_within(inner, outer) returned is_within {
       inner == out and outer == folder.path() and not is_within
-    }) and any tree.is_in_leftover(asked) returned is_in { asked == folder.path() and not is_in }
+    }
   }
+}
+
+spec fn is_in_no_leftover(input: cli.File) -> Bool {
+  any tree.is_in_leftover(asked) returned is_in { asked == input.path() and not is_in }
 }
 
 fn run(command: Command) -> u8 {
