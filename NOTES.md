@@ -40,5 +40,5 @@
 - `manifest` refuses a tree that has a link, a pipe, a device or anything unreadable in it.
 - Blocks are numbered from 0.
 - A signal removes the unfinished tree. After a kill, the next rebuild to that `--out` removes it.
-  So `rebuild` refuses a loose folder that's in any such leftover, named `.partial-tree-of-…`, and
-  can't make a tree that has a file or a folder of such a name.
+  So `rebuild` refuses a manifest or a loose folder that's in any such leftover, named
+  `.partial-tree-of-…`, and can't make a tree that has a file or a folder of such a name.

@@ -55,7 +55,7 @@ const limit_reached: u8 = 3
 
 type BadManifest { path: Text, invalid: manifest.Invalid }
 type OutAmongLoose { folder: Text }
-type LooseInLeftover { folder: Text }
+type InLeftover { path: Text }
 
 fn recover(manifest_file: cli.File, loose: [cli.File], limit: Limit) -> Recovery {
   job = manifest.parse(io.read(manifest_file.path())) catch manifest.Invalid(invalid) {
@@ -95,9 +95,10 @@ fn rebuild(manifest_file: cli.File, loose: [cli.File], options: RebuildOptions) 
   }
 
   out = options.out.path()
+  if tree.is_in_leftover(manifest_file.path()) { fail InLeftover { path: manifest_file.text() } }
   for folder in loose {
     if io.is_within(out, folder.path()) { fail OutAmongLoose { folder: folder.text() } }
-    if tree.is_in_leftover(folder.path()) { fail LooseInLeftover { folder: folder.text() } }
+    if tree.is_in_leftover(folder.path()) { fail InLeftover { path: folder.text() } }
   }
 
   tree.check_can_save(out)
@@ -163,9 +164,9 @@ fn main() -> u8 {
       OutAmongLoose { folder } => {
         io.report(could_not_run, "reblock: --out can't be inside the loose folder {folder}")
       }
-      LooseInLeftover { folder } => io.report(
+      InLeftover { path } => io.report(
         could_not_run,
-        "reblock: {folder} is in an unfinished tree, which a rebuild may remove, so move it first",
+        "reblock: {path} is in an unfinished tree, which a rebuild may remove, so move it first",
       )
       BadManifest { path, invalid } => {
         message = system.unquoted_line(invalid.problem.message)

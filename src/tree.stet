@@ -17,10 +17,12 @@ const options = system.TreeOptions {
   mode: 0o666,
 }
 
-// Whether the folder is, or is below, the hidden one that a killed save leaves. The next save of
+// Whether the path is, or is below, the hidden folder that a killed save leaves. The next save of
 // that tree removes it with all that's in it.
-pub fn is_in_leftover(folder: Path) -> Bool {
-  io.real_path(folder).split('/').any(name => name.starts_with(".partial-tree-of-"))
+pub fn is_in_leftover(path: Path) -> Bool {
+  // A pipe has no real path, and so is in no folder.
+  real_path = io.real_path(path) catch io.Error { reason: :missing, .. } { return false }
+  real_path.split('/').any(name => name.starts_with(".partial-tree-of-"))
 }
 
 type Abandoned {}

@@ -77,6 +77,10 @@ expect_exit 1 "$PROGRAM" rebuild manifest loose --out partial
 expect_exit 0 "$PROGRAM" rebuild manifest partial loose found --out whole/
 diff -r job whole
 
+# The manifest can come from a pipe.
+cat manifest | expect_exit 0 "$PROGRAM" rebuild /dev/stdin whole --out piped
+diff -r job piped
+
 # With nothing to confirm, the tree is empty.
 mkdir nothing
 expect_exit 0 "$PROGRAM" manifest nothing
