@@ -300,10 +300,8 @@ test "a loose file that changes during the run never gets into the tree" with sc
       0 => expect paths.size == job.size
       1 => expect paths == ["notes/c", "notes/d", "notes/empty", "z.pat"]
       else => {
-        // The library calls a file busy if it gets shorter in the middle of a read.
-        is_cut_short = changed.size < 6 and result == refusal("\"loose/4\": it's busy")
         expect paths.is_empty()
-        expect is_cut_short or result == refusal("\"loose/4\": it has changed since it was read")
+        expect result == refusal("\"loose/4\": it has changed since it was read")
       }
     }
   })
