@@ -34,7 +34,10 @@ pub fn read<E>(folder: io.Folder, found: Found, each: fn([u8]) fails E) fails E 
     size += chunk.size
     if size > found.size { fail file.error(:changed) }
     each(chunk)
-  }))
+  })) catch io.Error(e) {
+    // The library calls a file busy if it gets shorter in the middle of a read.
+    fail if e.reason is :busy and file.size() < found.size { file.error(:changed) } else { e }
+  }
 
   if size < found.size { fail file.error(:changed) }
 }
