@@ -44,6 +44,14 @@ test "a block that was over the limit is tried again after later matches" {
   expect search(3, words(files), words(files), 4) == (Text(files), [])
 }
 
+test "a tier that had no match is tried again once a neighbor is known" {
+  // The last blocks are 12ppppx and yPPPQQQ. The first has no match among the unused, since xy is
+  // by then a spare copy, and it's over the limit with the spare 3, 4 and 5.
+  settled = "3 ssssss 4 ssssss 5 ssssss aaa pppp bbb pppp ccc pppp ddd pppp xy fffff"
+  files = "{settled} 1 2 pppp xy PPP QQQ"
+  expect search(7, words(files), words("{files} 3 4 5 zz"), 8) == (Text(files), [])
+}
+
 test "a second copy of each file doesn't put the search over the limit" {
   files = "1 2 3 4 5 aaa 6 bbb 7 ccc 8 ddd"
   expect search(4, words(files), words("{files} {files}"), 32) == (Text(files), [])
