@@ -130,6 +130,15 @@ fn run(command: Command) -> u8 {
     }
   }
 
+  // The search has the limit that the user gave.
+  claim before recovery.recover(_, _, limit) {
+    match command {
+      :manifest(_, _) => false
+      :check(_, _, options) => limit == options.limit
+      :rebuild(_, _, options) => limit == options.limit
+    }
+  }
+
   // A rebuild saves the very files that it reports, and the other commands write nothing.
   claim if succeeds and command is :rebuild(_, _, _) {
     any tree.save(_, saved) returned _ { io.printed() == report.text(saved) }

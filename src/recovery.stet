@@ -37,6 +37,16 @@ fn read_sums(layout: Layout, proposal: Proposal, loose: Loose, pool: Pool) -> Su
   require proposal.choices.size == layout.file_count()
   claim if succeeds { verdict.is_laid_out(layout, proposal, result.stream) }
 
+  // What's read into a file's place is the content that was chosen for it.
+  claim before add_content(sums, _, content, size) {
+    any file, choice in proposal.choices {
+      sums.stream.size == layout.bounds[file]
+        and size == layout.bounds[file + 1] - layout.bounds[file]
+        and choice is some(chosen)
+        and pool.contents.get(chosen.content) == content
+    }
+  }
+
   var sums = BlockSums.new(layout.block_size)
   for file, choice in proposal.choices {
     invariant sums.stream.size == layout.bounds[file]
@@ -56,6 +66,7 @@ fn read_sums(layout: Layout, proposal: Proposal, loose: Loose, pool: Pool) -> Su
 // checksums alone wouldn't catch those.
 fn add_content(edit sums: BlockSums, loose: Loose, content: Content, size: Size) {
   claim if succeeds { adds_known(old sums.stream, sums.stream, size) }
+  claim before Loose.read(_, given, _) { given == content }
 
   var added = 0
   loose.read(content, chunk => {
