@@ -88,9 +88,6 @@ proof fn a_match_meets(
   xor_splits(columns, stored.members, probed.members, picks)
   has_a_number(columns, stored.members, picks)
   has_a_number(columns, probed.members, picks)
-  prove stored.xor_at(columns, number_of(columns, stored.members, picks))
-    == (target ^ xor_of(fixed(columns)))
-      ^ probed.xor_at(columns, number_of(columns, probed.members, picks))
 }
 
 // Two combinations that agree on both sides are the same.
@@ -100,16 +97,6 @@ proof fn sides_decide(columns: [List<u64>], stored: [Size], probed: [Size], a: [
   require b.size == columns.size and every column, pick in b { columns[column].has(pick) }
   require picked(a, stored) == picked(b, stored) and picked(a, probed) == picked(b, probed)
   claim a == b
-
-  prove every at, column in stored {
-    a[column] == b[column] and picked(a, stored)[at] == a[column]
-  }
-
-  prove every at, column in probed {
-    a[column] == b[column] and picked(a, probed)[at] == a[column]
-  }
-
-  prove every column in 0..columns.size { a[column] == b[column] }
 }
 
 // The combination of all the columns that has these numbers on the two sides.
@@ -146,11 +133,8 @@ proof fn a_meeting_matches(
   digits_are_in_columns(columns, stored.members, numbers.0)
   digits_are_in_columns(columns, probed.members, numbers.1)
   prove every at, column in members { column < columns.size and columns[column].has(values[at]) }
-  prove every at, column in members { members.find_where(each => each == column) == at }
   prove every at, column in members { picks[column] == values[at] }
-  prove every column, pick in picks { columns[column].has(pick) }
   prove picked(picks, stored.members) == digits(columns, stored.members, numbers.0)
-  prove every at, column in probed.members { members[stored.members.size + at] == column }
   prove picked(picks, probed.members) == digits(columns, probed.members, numbers.1)
   xor_splits(columns, stored.members, probed.members, picks)
 }
@@ -176,8 +160,6 @@ proof fn numbers_differ(columns: [List<u64>], members: [Size], a: Int, b: Int) {
     values = column_at(columns, members[0])
     size = values.size
     numbers_differ(columns, members[1..], a.floor_div(size), b.floor_div(size))
-    prove digits(columns, members, a)[1..] == digits(columns, members[1..], a.floor_div(size))
-    prove digits(columns, members, b)[1..] == digits(columns, members[1..], b.floor_div(size))
     (i, j) = (a.floor_mod(size), b.floor_mod(size))
     if i != j and values[i] == values[j] { count_of_repeated(values, min(i, j), max(i, j)) }
   }
@@ -205,7 +187,6 @@ proof fn two_meetings_differ(
   a_meeting_matches(columns, stored, probed, target, b)
   numbers_differ(columns, stored.members, a.0, b.0)
   numbers_differ(columns, probed.members, a.1, b.1)
-  prove picks_at(columns, stored, probed, a) != picks_at(columns, stored, probed, b)
 }
 
 proof fn one_more_member(columns: [List<u64>], members: [Size], column: Size) {
@@ -281,7 +262,6 @@ proof fn xor_joins(first: [u64], second: [u64]) {
 
   if not first.is_empty() {
     xor_joins(first[1..], second)
-    prove (first + second)[1..] == first[1..] + second
 
     // These two keep the proof quick.
     prove xor_of(first + second) == first[0] ^ xor_of(first[1..] + second)

@@ -5,6 +5,4 @@ proof fn add_line(text: [u8], line: [u8]) {
   require not line.has('\n')
   claim (text + line + "\n").parts('\n')
     == text.parts('\n')[..text.parts('\n').size - 1] + [line, []]
-
-  if not text.is_empty() { parts_join(text[..text.size - 1], '\n', line) }
 }
