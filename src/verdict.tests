@@ -1,3 +1,4 @@
+import crc
 import random
 import ./block_sums { BlockSums }
 import ./fingerprint { Plan }
@@ -115,6 +116,19 @@ test "wrong files that fit the checksums are never confirmed, and hold back no o
   disguises: Starts,
   are_decoys_first: Bool,
 ) {
+  expect_no_decoy_confirmed(block_size, kinds, disguises, are_decoys_first)
+}
+
+test "decoys of a repeated file can fit a block that they weren't made for" {
+  expect_no_decoy_confirmed(70, [:label, :blank_tile, :blank_tile, :blank_tile], [25, 0], false)
+}
+
+fn expect_no_decoy_confirmed(
+  block_size: WideBlock,
+  kinds: [FileKind],
+  disguises: [u16],
+  are_decoys_first: Bool,
+) {
   var rng = random.new(1), stream = ""
   for kind in kinds {
     for _ in 0..kind.size {
@@ -124,29 +138,42 @@ test "wrong files that fit the checksums are never confirmed, and hold back no o
 
   layout = Layout.of(block_size, kinds.map(kind => kind.size)) else panic("it's small")
   files = cut_into_files(layout, stream)
-
-  var decoys = List<Text>(), doubtful_blocks = List<Int>()
-  for disguise in disguises {
+  decoys = disguises.flat_map(disguise => {
     start = Int(disguise) % (stream.size - jobs.disguise_size + 1)
-    twins = cut_into_files(layout, jobs.disguised(stream, start))
-    decoys.extend(twins.filter(twin => not files.has(twin)))
-
-    // The same decoys also fit wherever else the job has the same bytes.
-    for at in 0..=stream.size - jobs.disguise_size {
-      is_same = stream[at..].starts_with(stream[start..start + jobs.disguise_size])
-      if is_same and at % block_size + jobs.disguise_size <= block_size {
-        doubtful_blocks.push(at / block_size)
-      }
-    }
-  }
+    cut_into_files(layout, jobs.disguised(stream, start)).filter(twin => not files.has(twin))
+  })
 
   loose = if are_decoys_first { decoys + files } else { files + decoys }
   (findings, chosen) = solve(block_size, files, loose, 1_000_000)
   for file, verdict in findings.verdicts {
-    blocks = layout.blocks_of(file)
-    is_in_doubt = doubtful_blocks.any(block => blocks.start <= block < blocks.end)
-    if verdict is :confirmed { expect chosen[file] == files[file] } else { expect is_in_doubt }
+    if verdict is :confirmed {
+      expect chosen[file] == files[file]
+    } else {
+      blocks = layout.blocks_of(file)
+      expect any block in blocks.start..blocks.end { is_in_doubt(layout, files, decoys, block) }
+    }
   }
+}
+
+// Says whether some of the decoys give the block other bytes with the same checksum.
+fn is_in_doubt(layout: Layout, files: [Text], decoys: [Text], block: Size) -> Bool {
+  var versions: List<Text> = [""]  // The first is the right one.
+  for file in layout.files_in(block) {
+    piece = layout.piece(file, block)
+    var pieces = List<Text>()
+    for bytes in [files[file]] + decoys.filter(decoy => looks_like(decoy, files[file])) {
+      pieces.push_unique(Text(bytes[piece.start..piece.end]))
+    }
+
+    versions = versions.flat_map(start => pieces.map(rest => start + rest))
+  }
+
+  versions[1..].any(version => crc.crc64(0, version) == crc.crc64(0, versions[0]))
+}
+
+// A disguise changes only the lowest bits.
+fn looks_like(decoy: Str, file: Str) -> Bool {
+  decoy.bytes.map(byte => byte >> 1) == file.bytes.map(byte => byte >> 1)
 }
 
 fn cut_into_files(layout: Layout, stream: Str) -> List<Text> {
