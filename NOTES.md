@@ -4,8 +4,20 @@
 - **Does "a missing file never prevents" outrank the search limit?** The search works outward, so a
   missing file takes away a starting point, and a block further on can then need more tries. If that
   passes the limit, the limit wins: the report says so, and how many tries that block needs.
+  This happens at the defaults: a small file and then 400 of 16 KiB are all confirmed, but with one
+  lost near each end, only 32 are. The alternative is to run past the limit.
+- **Is this checksum strong enough?** CRC-64/XZ hardly tells apart places that are a multiple of
+  32,767 bytes from each other. Such a block can be left unproven with all its files there, and if
+  a file that it has twice is lost, wrong files can fit it. A SHA-256 beside each block's CRC would
+  settle both, but it needs new manifests, and SPEC.md asks for a simple checksum.
+- **May a match stand if spare copies weren't searched?** Where trying the spare copies of placed
+  files would pass the limit, the only match among the other files is accepted, and the limit isn't
+  reported. The alternative is to call the block over the limit, and then a backup folder could
+  make a job fail that succeeds without it.
+- **Should a rebuild go on if a chosen file can't be read again?** It stops and makes no tree, even
+  if there's another copy. On a failing disk, it might be better to carry on without that file.
 - **Should unproven files go in the tree?** They're left out, so that all that's in it can be
-  delivered. The report names the closest loose file for each, for anyone who wants to risk it.
+  delivered. Where one loose file fits best, the report names it, for anyone who wants to risk it.
 - **Do manifests exist already?** SPEC.md gives no format and names no checksum, so the program has
   a text format of its own, with CRC-64, and a command that writes it.
 
@@ -23,11 +35,10 @@
 - A file is `missing` if no loose file has its size, or if it has blocks to itself and no loose file
   is a best fit for those. A lost file that's too small for that, among others of its size, is
   `unproven` along with the rest of its block, and ruling out all those others may reach the limit.
-- A damaged file is never confirmed, but its ends can still prove its neighbors, unless all the
-  blocks that it has to itself are damaged.
+- A damaged file is never confirmed, but its ends can still prove its neighbors. They don't if all
+  the blocks that it has to itself are damaged, if it fits another place better, or if another loose
+  file fits its place better.
 - If different loose files fit one place with the same checksums, neither is confirmed.
-- If several combinations fit a block, and other blocks don't rule out all but one, none of its files
-  is confirmed.
 - A search whose tries are too many to count is over any limit. The report gives the largest
   64-bit number for it.
 - Loose folders are searched to any depth. Links below them aren't followed.
@@ -38,6 +49,7 @@
 - The manifest has no permissions, times or empty folders. A rebuilt file follows the umask, but is
   private or executable if its loose file was.
 - `manifest` refuses a tree that has a link, a pipe, a device or anything unreadable in it.
+- `manifest` lists all that's in the tree, so a manifest that's saved there lists itself, as empty.
 - Blocks are numbered from 0.
 - A signal removes the unfinished tree. After a kill, the next rebuild to that `--out` removes it.
   So `rebuild` refuses a manifest or a loose folder that's in any such leftover, named
