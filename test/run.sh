@@ -31,6 +31,14 @@ mkfifo special/pipe
 expect_exit 2 "$PROGRAM" manifest special
 expect_text err special/pipe
 
+# A manifest that's saved in its own job doesn't list itself, but does list another empty file.
+mkdir own
+printf AAAAAA > own/a
+: > own/empty
+(cd own && "$PROGRAM" manifest . > job.manifest)
+listed=$(grep '^file' own/job.manifest | tr '\n' ,)
+test "$listed" = 'file 6 a,file 0 empty,' || { echo "the manifest has $listed"; exit 1; }
+
 # Odd names survive the trip, and so do permissions.
 mkdir -p job/.git "job/a b/deep" loose/sub
 head -c 70000 /dev/urandom > "job/a b/deep/50%"
