@@ -28,6 +28,7 @@
 4. My loose files are never changed, and nothing is written outside the new tree.
 5. The tree holds just the confirmed files, with the very bytes that were checked. It appears whole
    or not at all, and replaces nothing.
+6. A manifest is the same whether I redirect it to a new file inside its job or outside it.
 
 ## Other rules
 - One loose file may fill several places, if the job has the same bytes more than once.
@@ -49,7 +50,7 @@
 - The manifest has no permissions, times or empty folders. A rebuilt file follows the umask, but is
   private or executable if its loose file was.
 - `manifest` refuses a tree that has a link, a pipe, a device or anything unreadable in it.
-- `manifest` lists all that's in the tree, so a manifest that's saved there lists itself, as empty.
+- `manifest` leaves out its output file under all of that file's names, even if it's appending to it.
 - Blocks are numbered from 0.
 - A signal removes the unfinished tree. After a kill, the next rebuild to that `--out` removes it.
   So `rebuild` refuses a manifest or a loose folder that's in any such leftover, named

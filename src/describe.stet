@@ -6,9 +6,10 @@ import ./layout { BlockSize, Layout }
 import ./manifest { Manifest }
 
 // Fails if anything in the tree can't be read, since a manifest without it would look complete.
-pub fn describe(tree: Path, block_size: BlockSize) -> Manifest {
+// `output` is where the manifest is going, which is no part of the job even if it's in the tree.
+pub fn describe(tree: Path, block_size: BlockSize, output: io.Stat?) -> Manifest {
   folder = io.Folder.open_to_read(tree)
-  listing = folders.list(folder)
+  listing = folders.list(folder, left_out: output)
   if listing.unusable.first() is some(e) { fail e }
 
   sizes = listing.files.map(found => found.size)

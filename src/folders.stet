@@ -7,13 +7,15 @@ pub data Found { name: Text, size: Size }
 // `unusable` has what isn't a regular file, and what couldn't be examined.
 pub data Listing { files: List<Found> = [], unusable: List<io.Error> = [] }
 
+// The file `left_out` isn't listed under any of its names.
 // This doesn't use `Folder.walk`, where one damaged entry would hide all the others in its folder.
-pub fn list(folder: io.Folder) -> Listing {
+pub fn list(folder: io.Folder, left_out: io.Stat? = none) -> Listing {
   var listing = Listing {}, pending = folder.list_names().reversed()
   while pending.pop() is some(name) {
     {
       stat = folder.stat(name) else fail folder.error(name, :missing)
       match stat.kind {
+        :file if left_out is some(other) and stat.is_same_file(other) => {}
         :file => listing.files.push(Found { name, size: stat.size })
         :folder => for child in reverse folder.list_names(name) { pending.push("{name}/{child}") }
         else => fail folder.error(name, :not_file)

@@ -150,7 +150,8 @@ fn run(command: Command) -> u8 {
 
   match command {
     :manifest(intact, options) => {
-      io.write_stdout(describe.describe(intact.path(), options.block_size).text())
+      output = io.stat("/dev/stdout")
+      io.write_stdout(describe.describe(intact.path(), options.block_size, output).text())
       success
     }
     :check(manifest_file, loose, options) => {
