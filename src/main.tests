@@ -148,10 +148,94 @@ test "the report says when the search limit is reached, and what it would take" 
       unused | loose/2
       unused | loose/3
       Confirmed 3 of 6 files.
-      The search limit was reached. A higher --limit may confirm more files.
+      The search limit was reached. Try --limit 4, which block 3 needs.
       """)
 
     expect run_command("check m loose --limit 4") == reported(0, all_confirmed)
+  })
+}
+
+// Leaves the manifest of a job whose files are named a, b, c and so on in the file m.
+fn with_lettered_job(block_size: Int, files: Str, loose: Str, scene: fn()) {
+  scenarios.run(main, autostart: false, () => {
+    for number, contents in files.words().list() {
+      write_file("job/{Char('a' + u8(number))}", contents)
+    }
+
+    write_file("m", run_command("manifest job --block-size {block_size}").stdout)
+    for number, contents in loose.words().list() { write_file("loose/{number + 1}", contents) }
+    scene()
+  })
+}
+
+test "the notice gives the limit to try, even if no other line has it" with scenarios {
+  with_lettered_job(4, "AAAAAA BBB CCCCCC", "AAAAAA CCCCCC", () => {
+    expect run_command("check m loose --limit 1") == reported(3, """
+      unproven | a | block 1 needs the missing b | closest: loose/1, with 1 of 2 blocks good
+      missing | b | no loose file fits
+      unproven | c | block 2 needs the missing b
+      unused | loose/1
+      unused | loose/2
+      Confirmed 0 of 3 files.
+      The search limit was reached. Try --limit 2, which block 3 needs.
+      """)
+
+    expect run_command("check m loose --limit 2") == reported(1, """
+      unproven | a | block 1 needs the missing b | closest: loose/1, with 1 of 2 blocks good
+      missing | b | no loose file fits
+      unproven | c | block 2 needs the missing b | closest: loose/2, with 1 of 2 blocks good
+      unused | loose/1
+      unused | loose/2
+      Confirmed 0 of 3 files.
+      """)
+  })
+}
+
+test "the notice names the cheapest block, and the lowest of those that tie" with scenarios {
+  var expected = ""
+  for (names, block, tries) in [("a b c d", 0, 32), ("e f", 1, 8), ("g h", 2, 8)] {
+    detail = "over the search limit: block {block} needs at least {tries} tries"
+    for name in names.words() { expected.add("unproven | {name} | {detail}\n") }
+  }
+
+  for number in 1..=8 { expected.add("unused | loose/{number}\n") }
+  with_lettered_job(4, "A B C D EE FF GG HH", "HH GG FF EE D C B A", () => {
+    expect run_command("check m loose --limit 7") == reported(
+      3,
+      expected + """
+        Confirmed 0 of 8 files.
+        The search limit was reached. Try --limit 8, which block 1 needs.
+        """,
+    )
+  })
+}
+
+test "the notice suggests no limit if the tries are too many to count" with scenarios {
+  files = "A B C D E F G H I J K L M N O P Q R S T U V W X"
+  detail = "over the search limit: block 0 needs at least 9223372036854775807 tries"
+  var expected = ""
+  for name in files.lower_ascii().words() { expected.add("unproven | {name} | {detail}\n") }
+  for number in 0..24 { expected.add("unused | loose/{number.zero_pad(2)}\n") }
+  with_lettered_job(32, files, "", () => {
+    for number, contents in files.words().list() {
+      write_file("loose/{number.zero_pad(2)}", contents)
+    }
+
+    expect run_command("check m loose{each("", " --limit 9223372036854775807")}") == reported(
+      3,
+      expected + """
+        Confirmed 0 of 24 files.
+        The search limit was reached. No --limit is high enough.
+        """,
+    )
+  })
+}
+
+test "a block that can't be counted doesn't hide one that can" with scenarios {
+  files = "A B C D E F G H I J K L M N O P Q R S T U V W X YY ZZ"
+  with_lettered_job(24, files, files, () => {
+    expect run_command("check m loose --limit 3").stdout.lines().last()
+      == "The search limit was reached. Try --limit 4, which block 1 needs."
   })
 }
 

@@ -31,6 +31,7 @@ for options in [[], ["--limit", str(tries - 1)]]:
     run = reblock("check", "manifest", "loose", *options)
     assert run.returncode == 3, run
     assert run.stdout.count(f"block 0 needs at least {tries} tries") == len(job), run.stdout
+    assert run.stdout.endswith(f"Try --limit {tries}, which block 0 needs.\n"), run.stdout
 
 run = reblock("rebuild", "manifest", "loose", "--out", "tree", "--limit", str(tries))
 assert run.returncode == 0, run
