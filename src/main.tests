@@ -464,7 +464,7 @@ test "on any job, the tree, the report and the exit code agree with the real fil
     }
 
     // A file with a block that's known to be wrong doesn't name the limit, even if it reached it.
-    has_notice = lines.last() == report.limit_notice
+    has_notice = lines.last() is some(last) and last.starts_with("The search limit was reached. ")
     expect if is_limited {
       has_notice or not is_over_limit
     } else {
@@ -474,5 +474,39 @@ test "on any job, the tree, the report and the exit code agree with the real fil
     expect lines.has("Confirmed {confirmed} of {files.size.with_noun("file")}.")
     expect result.exit_code == if has_notice { 3 } else { Int(confirmed < files.size) }
     for number, contents in loose { expect read_file("loose/{number}") == contents }
+  })
+}
+
+// Returns the number that follows these words.
+fn number_after(words: Str, text: Str) -> Int? {
+  (try (try text.cut_text(words).1).split_in(ascii_set(" ,")).first()).to_int()
+}
+
+test "on any job, each limit that's suggested is the least that helps, until one is enough" (
+  block_size: SmallBlock,
+  fates: SmallJob,
+  strays: List<Pattern>,
+) with scenarios {
+  files = fates.map(((pattern, _)) => pattern.text())
+  scenarios.run(main, autostart: false, () => {
+    write_file("m", jobs.manifest_of(block_size, files).text())
+    write_file("loose/stray", "longer than any file")
+    for number, contents in jobs.after_mishap(fates, strays) {
+      write_file("loose/{number}", contents)
+    }
+
+    var limit = 1
+    loop {
+      result = run_command("check m loose --limit {limit}")
+      if result.exit_code is 0 | 1 { break }
+      suggested = number_after("Try --limit ", result.stdout) else 0
+      expect result.exit_code == 3 and suggested > limit
+      for line in result.stdout.lines() {
+        if number_after("needs at least ", line) is some(tries) { expect tries >= suggested }
+      }
+
+      expect run_command("check m loose --limit {suggested - 1}") == result
+      limit = suggested
+    }
   })
 }

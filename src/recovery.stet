@@ -23,6 +23,13 @@ pub fn recover(take manifest: Manifest, take roots: List<io.Folder>, limit: Limi
       }
   }
 
+  // So any limit that the report suggests is higher than this one.
+  claim if succeeds {
+    every _, tries in result.findings.evidence.proposal.over_limit {
+      tries > limit or tries == Int.max_value()
+    }
+  }
+
   plan = Plan.new(manifest)
   var loose = Loose.list(roots)
   pool = loose.survey(plan)

@@ -10,7 +10,7 @@ pub const limit_notice = "The search limit was reached. A higher --limit may con
 pub fn text(recovery: Recovery) -> Text {
   spec verdicts = recovery.findings.verdicts
   spec paths = recovery.findings.evidence.manifest.paths
-  spec is_over_limit = not recovery.findings.evidence.proposal.over_limit.is_empty()
+  spec over_limit = recovery.findings.evidence.proposal.over_limit
 
   // Line n is about file n, and calls it confirmed if it is.
   claim every file, verdict in verdicts {
@@ -29,9 +29,16 @@ pub fn text(recovery: Recovery) -> Text {
     if line.starts_with("Confirmed") { line == summary_of(verdicts) }
   }
 
-  // When the search limit is reached, the report says so, and at no other time.
-  claim if is_over_limit { result.ends_with(limit_notice + "\n") }
-  claim result.parts('\n').has(limit_notice) == is_over_limit
+  // When the search limit is reached, the report ends by saying so, and at no other time.
+  claim if not over_limit.is_empty() {
+    any line in result.parts('\n') {
+      is_notice(line, over_limit) and result.ends_with(line + "\n")
+    }
+  }
+
+  claim every line in result.parts('\n') {
+    if line.starts_with("The search limit") { is_notice(line, over_limit) }
+  }
 
   findings = recovery.findings
   var lines = file_lines(recovery) + leftover_lines(recovery)
@@ -56,6 +63,20 @@ spec fn summary_of(verdicts: [Verdict]) -> [u8] {
     + " of "
     + decimal_with_commas(verdicts.size)
     + if verdicts.size == 1 { " file." } else { " files." }
+}
+
+// The notice names a block that's over the limit, and its tries. No such block needs fewer, and no
+// lower one needs as few. It only gives up if none of them can be counted.
+spec fn is_notice(line: [u8], over_limit: Map<Size, Int>) -> Bool {
+  any block, tries in over_limit {
+    (every other, needed in over_limit { tries < needed or (tries == needed and block <= other) })
+      and line == "The search limit was reached. " + advice_of(block, tries)
+  }
+}
+
+spec fn advice_of(block: Int, tries: Int) -> [u8] {
+  if tries == Int.max_value() { return "No --limit is high enough." }
+  "Try --limit " + signed_decimal(tries) + ", which block " + signed_decimal(block) + " needs."
 }
 
 fn joined(lines: [Text]) -> Text {
