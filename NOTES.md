@@ -24,7 +24,8 @@
 ## Rules that must always hold
 1. A file is called confirmed only when every block that touches it checks out.
 2. A missing file never prevents the confirmation of files that share no block with it.
-3. When the search limit is reached, the report says so.
+3. When the search limit is reached, the report says so. A limit that it tells me to try is higher
+   than the one I gave, and no block that's over the limit needs less.
 4. My loose files are never changed, and nothing is written outside the new tree.
 5. The tree holds just the confirmed files, with the very bytes that were checked. It appears whole
    or not at all, and replaces nothing.

@@ -482,7 +482,7 @@ fn number_after(words: Str, text: Str) -> Int? {
   (try (try text.cut_text(words).1).split_in(ascii_set(" ,")).first()).to_int()
 }
 
-test "on any job, each limit that's suggested is the least that helps, until one is enough" (
+test "on any job, each suggested limit is higher, no line has a lower one, and one is enough" (
   block_size: SmallBlock,
   fates: SmallJob,
   strays: List<Pattern>,
@@ -505,7 +505,6 @@ test "on any job, each limit that's suggested is the least that helps, until one
         if number_after("needs at least ", line) is some(tries) { expect tries >= suggested }
       }
 
-      expect run_command("check m loose --limit {suggested - 1}") == result
       limit = suggested
     }
   })

@@ -5,8 +5,6 @@ import ./names
 import ./recovery { Recovery }
 import ./verdict { Evidence, Findings, Verdict }
 
-pub const limit_notice = "The search limit was reached. A higher --limit may confirm more files."
-
 pub fn text(recovery: Recovery) -> Text {
   spec verdicts = recovery.findings.verdicts
   spec paths = recovery.findings.evidence.manifest.paths
@@ -44,8 +42,26 @@ pub fn text(recovery: Recovery) -> Text {
   var lines = file_lines(recovery) + leftover_lines(recovery)
   confirmed = findings.confirmed_count()
   lines.push("Confirmed {confirmed.with_commas()} of {findings.verdicts.size.with_noun("file")}.")
-  if findings.has_reached_limit() { lines.push(limit_notice) }
+  if findings.has_reached_limit() {
+    lines.push(limit_notice(findings.evidence.proposal.over_limit))
+  }
+
   joined(lines)
+}
+
+// The cheapest block is the one to try, since its match can make the others cheaper.
+fn limit_notice(over_limit: Map<Size, Int>) -> Text {
+  proved require not over_limit.is_empty()
+  claim is_notice(result, over_limit)
+
+  (tries, block) = over_limit.map((block, tries) => (tries, block)).min() else panic("it has one")
+  advice = if tries == Int.max_value() {
+    "No --limit is high enough."
+  } else {
+    "Try --limit {tries}, which block {block} needs."
+  }
+
+  "The search limit was reached. {advice}"
 }
 
 spec fn status_of(verdict: Verdict) -> [u8] {
