@@ -312,6 +312,27 @@ test "rebuild replaces nothing, and doesn't write among the loose files" with sc
   })
 }
 
+test "the current folder can't be the tree" with scenarios {
+  with_lettered_job(4, "AAAAAA BBB CCCCCC", "CCCCCC AAAAAA BBB", () => {
+    expect run_command("rebuild m {each("loose", ".")} --out .")
+      == refusal("--out can't be the current folder, since the tree would take its place")
+    expect read_file("a") is none
+  })
+}
+
+test "--out new/. means --out new" with scenarios {
+  with_lettered_job(4, "AAAAAA BBB CCCCCC", "CCCCCC AAAAAA BBB", () => {
+    expect run_command("rebuild m loose --out new/.") == reported(0, """
+      confirmed | a | loose/2
+      confirmed | b | loose/3
+      confirmed | c | loose/1
+      Confirmed 3 of 3 files.
+      """)
+
+    for name in ["a", "b", "c"] { expect read_file("new/{name}") == read_file("job/{name}") }
+  })
+}
+
 test "loose files in the leftover of a killed rebuild are refused, not removed" with scenarios {
   with_mishap(() => {
     write_file(".partial-tree-of-tree/deep/copy", "AAAAAA")

@@ -78,6 +78,12 @@ expect_text err 'inside the loose folder'
 rm loose/pipe loose.before/pipe
 diff -r --no-dereference loose loose.before
 
+# The tree never takes the place of the folder that the user is in, even an empty one.
+mkdir current
+expect_exit 2 env -C current "$PROGRAM" rebuild ../manifest ../loose --out "$PWD/current"
+expect_text err 'current folder'
+rmdir current
+
 # A partial tree can be a loose folder for the next attempt.
 mkdir found partial
 mv loose/sub/1 found/
