@@ -1,0 +1,62 @@
+#!/usr/bin/env python3
+"""Checks that --out means the same however it's spelled, and is never the current folder."""
+import itertools
+import os
+import pathlib
+import subprocess
+
+program = os.environ["PROGRAM"]
+top = pathlib.Path.cwd()
+(top / "job").mkdir()
+(top / "job/a").write_text("AAAAAA")
+with open("manifest", "wb") as manifest:
+    subprocess.run([program, "manifest", "job"], stdout=manifest, check=True)
+
+ENDINGS = ["", "/", "/.", "/./", "/./.", "//.", "/.//", "/.//./."]
+numbers = itertools.count()
+
+
+def new_scene():
+    """Returns a folder with one of each thing that --out could name."""
+    scene = top / str(next(numbers))
+    for folder in ["empty", "full"]:
+        (scene / folder).mkdir(parents=True)
+    for file in ["file", "full/mine"]:
+        (scene / file).write_text("mine")
+    for target in ["empty", "full", "new"]:
+        (scene / f"link-to-{target}").symlink_to(target)
+    return scene
+
+
+def rebuild(folder, out):
+    command = [program, "rebuild", top / "manifest", top / "job", "--out", out]
+    return subprocess.run(command, cwd=folder, capture_output=True, text=True)
+
+
+def paths_in(scene):
+    return sorted(str(path.relative_to(scene)) for path in scene.rglob("*"))
+
+
+for name, ending in itertools.product(["empty", "full"], ENDINGS):
+    scene = new_scene()
+    current = scene / name
+    before = (current.stat().st_ino, paths_in(scene))
+    for start in [current, ".", f"../{name}", f"../link-to-{name}", "/proc/self/cwd"]:
+        run = rebuild(current, f"{start}{ending}")
+        assert (run.returncode, run.stdout) == (2, "") and "current folder" in run.stderr, run
+        assert (current.stat().st_ino, paths_in(scene)) == before, run
+
+
+def outcome(out):
+    scene = new_scene()
+    run = rebuild(scene, out)
+    return run.returncode, run.stdout, run.stderr, paths_in(scene)
+
+
+made = ["new", "empty", "new.", "full/new", "full/../new"]
+refused = ["full", "file", "link-to-empty", "link-to-new", "gone/new", "../job/new"]
+for name in made + refused:
+    expected = outcome(name)
+    assert expected[0] == (0 if name in made else 2), (name, expected)
+    for ending in ENDINGS:
+        assert outcome(name + ending) == expected, (name + ending, outcome(name + ending), expected)
