@@ -48,6 +48,7 @@
   can't be read again, stops the run, and no tree is made.
 - A loose file is `unused` if its bytes are in no confirmed file, so spare copies aren't listed.
 - `--out` has to be new or an empty folder, in a folder that exists, and outside the loose folders.
+  It can't be the current folder, however that's spelled. For any other, `new/.` means `new`.
 - The manifest has no permissions, times or empty folders. A rebuilt file follows the umask, but is
   private or executable if its loose file was.
 - `manifest` refuses a tree that has a link, a pipe, a device or anything unreadable in it.

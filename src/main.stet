@@ -54,6 +54,7 @@ const could_not_run: u8 = 2
 const limit_reached: u8 = 3
 
 type BadManifest { path: Text, invalid: manifest.Invalid }
+type OutIsCurrent {}
 type OutAmongLoose { folder: Text }
 type InLeftover { path: Text }
 
@@ -84,17 +85,28 @@ fn print_report(outcome: Recovery) -> u8 {
   if findings.confirmed_count() < findings.verdicts.size { incomplete } else { success }
 }
 
+// A save takes new/./ to mean new, but refuses new/. without the last slash.
+fn RebuildOptions.out_path(self) -> Path {
+  if @out.text().ends_with("/.") { "{@out.setting()}/" } else { @out.path() }
+}
+
 fn rebuild(manifest_file: cli.File, loose: [cli.File], options: RebuildOptions) -> u8 {
   // Nothing is written until all that's given to be read is known to be out of the way.
   claim before tree.check_can_save(to) {
-    to == options.out.path() and are_safe(manifest_file, loose, to)
+    to == options.out_path() and are_safe(manifest_file, loose, to)
   }
 
   claim before tree.save(to, _) {
-    to == options.out.path() and are_safe(manifest_file, loose, to)
+    to == options.out_path() and are_safe(manifest_file, loose, to)
   }
 
-  out = options.out.path()
+  // The tree never takes the place of the current folder.
+  claim before tree.save(to, _) {
+    any tree.is_current_folder(asked) returned is_current { asked == to and not is_current }
+  }
+
+  out = options.out_path()
+  if tree.is_current_folder(out) { fail OutIsCurrent {} }
   if tree.is_in_leftover(manifest_file.path()) { fail InLeftover { path: manifest_file.text() } }
   for folder in loose {
     if io.is_within(out, folder.path()) { fail OutAmongLoose { folder: folder.text() } }
@@ -171,6 +183,10 @@ fn main() -> u8 {
     match failure {
       io.Error(e) => io.report(could_not_run, "reblock: {e}")
       error.Error(e) => io.report(could_not_run, "reblock: {e.detail()}")
+      OutIsCurrent {} => io.report(
+        could_not_run,
+        "reblock: --out can't be the current folder, since the tree would take its place",
+      )
       OutAmongLoose { folder } => {
         io.report(could_not_run, "reblock: --out can't be inside the loose folder {folder}")
       }

@@ -320,6 +320,16 @@ test "the current folder can't be the tree" with scenarios {
   })
 }
 
+test "a rebuild by full paths doesn't need the current folder" with scenarios {
+  with_job(() => {
+    write_file("/data/m", run_command("manifest job").stdout)
+    for number, (_, contents) in job { write_file("/data/loose/{number}", contents) }
+    main_host().edit_disk(disk => disk.denied = ["."])
+    expect run_command("manifest .") == refusal("\".\": access is denied")
+    expect run_command("rebuild /data/m /data/loose --out /data/tree").exit_code == 0
+  })
+}
+
 test "--out new/. means --out new" with scenarios {
   with_lettered_job(4, "AAAAAA BBB CCCCCC", "CCCCCC AAAAAA BBB", () => {
     expect run_command("rebuild m loose --out new/.") == reported(0, """

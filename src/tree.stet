@@ -17,6 +17,13 @@ const options = system.TreeOptions {
   mode: 0o666,
 }
 
+// A save would put a new folder in this one's place, and leave the user's shell in the old one.
+pub fn is_current_folder(out: Path) -> Bool {
+  // After `sudo -u`, the current folder may be closed to us, and that mustn't stop every rebuild.
+  current = io.stat(".") catch io.Error { reason: :denied, .. } { none }
+  current is some(here) and io.stat(out) is some(there) and here.is_same_file(there)
+}
+
 // Whether the path is, or is below, the hidden folder that a killed save leaves. The next save of
 // that tree removes it with all that's in it.
 pub fn is_in_leftover(path: Path) -> Bool {

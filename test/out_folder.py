@@ -3,6 +3,7 @@
 import itertools
 import os
 import pathlib
+import re
 import subprocess
 
 program = os.environ["PROGRAM"]
@@ -50,13 +51,20 @@ for name, ending in itertools.product(["empty", "full"], ENDINGS):
 def outcome(out):
     scene = new_scene()
     run = rebuild(scene, out)
-    return run.returncode, run.stdout, run.stderr, paths_in(scene)
+    message = re.sub('/+"', '"', run.stderr)  # It may repeat the slashes at the end of the path.
+    return run.returncode, run.stdout, message, paths_in(scene)
 
 
 made = ["new", "empty", "new.", "full/new", "full/../new"]
-refused = ["full", "file", "link-to-empty", "link-to-new", "gone/new", "../job/new"]
+refused = ["full", "link-to-empty", "link-to-new", "gone/new", "../job/new"]
 for name in made + refused:
     expected = outcome(name)
     assert expected[0] == (0 if name in made else 2), (name, expected)
     for ending in ENDINGS:
         assert outcome(name + ending) == expected, (name + ending, outcome(name + ending), expected)
+
+# A file's name with a slash after it names nothing.
+for ending in ENDINGS:
+    code, stdout, stderr, paths = outcome("file" + ending)
+    assert (code, stdout, paths) == (2, "", paths_in(new_scene())), ending
+    assert stderr.endswith("it isn't a folder\n" if ending else "it already exists\n"), stderr
