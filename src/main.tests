@@ -353,6 +353,38 @@ test "loose files in the leftover of a killed rebuild are refused, not removed" 
   })
 }
 
+fn reserved_name_refusal(path: Str) -> CommandResult {
+  refusal("{path} can't be rebuilt, since part of that path is named like an unfinished tree")
+}
+
+test "there's no manifest for a job that has an unfinished tree in it" with scenarios {
+  scenarios.run(main, autostart: false, () => {
+    write_file("job/a", "AAAAAA")
+    write_file("job/sub/.partial-tree-of-x/b", "BBB")
+    expect run_command("manifest job") == reserved_name_refusal("sub/.partial-tree-of-x/b")
+
+    // Only the path below the job's folder matters.
+    expect run_command("manifest job/sub/.partial-tree-of-x").exit_code == 0
+  })
+}
+
+test "a manifest with an unfinished tree in it can be checked, but not rebuilt" with scenarios {
+  with_lettered_job(4, "AAAAAA BBB", "BBB AAAAAA", () => {
+    path = "sub/.partial-tree-of-x/b"
+    write_file("m", (read_file("m") else "").replace("file 3 b", "file 3 {path}"))
+    expect run_command("check m loose") == reported(0, """
+      confirmed | a | loose/2
+      confirmed | {path} | loose/1
+      Confirmed 2 of 2 files.
+      """)
+
+    // The search would stop at a folder that isn't there, so this refusal comes before it.
+    expect run_command("rebuild m {each("loose", "loose gone")} --out new")
+      == reserved_name_refusal(path)
+    expect read_file("new/a") is none
+  })
+}
+
 // A read error makes a smaller tree on purpose, so disk errors are left to the next test.
 test "after a kill or a power cut, the tree is whole or isn't there" with scenarios {
   with_mishap(() => check_all_or_nothing(rebuild_command, except: [:error]))
