@@ -79,3 +79,28 @@ pub fn disguised(stream: Str, start: Size) -> Text {
 }
 
 expect crc.crc64(0, disguised("o".repeat(70), each(0..=5))) == crc.crc64(0, "o".repeat(70))
+
+// A name that's often one of those that a save uses for its own files, or is nearly so.
+pub data OddName { stem: Stem, ending: Ending, is_upper_case: Bool }
+
+pub table Stem | text: Str {
+  plain        | "x"
+  named        | ".partial-tree-of-"
+  numbered     | ".partial-tree-"
+  short        | ".partial-"
+  prefixed     | "x.partial-tree-of-"
+  draft        | ".x.0123456789abcdef.saving~"
+}
+
+pub table Ending | text: Str {
+  nothing        | ""
+  word           | "tree"
+  number         | "12"
+  two_numbers    | "12-34"
+  mixed          | "12-x"
+}
+
+pub fn OddName.text(self) -> Text {
+  name = "{@stem.text}{@ending.text}"
+  if @is_upper_case { name.upper_ascii() } else { name }
+}

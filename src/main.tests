@@ -6,7 +6,7 @@ import server/scenarios {
   CommandResult, check_all_or_nothing, check_concurrent, main_host, read_file, read_file_bytes,
   remove_file, run_command, write_file,
 }
-import ./jobs { Fate, Pattern, SmallBlock }
+import ./jobs { Fate, OddName, Pattern, SmallBlock }
 
 // In blocks of 4 bytes, this job is AAAA AABB BBBB cdDD DDDD.
 const job: List<(Text, Text)> = [
@@ -382,6 +382,33 @@ test "a manifest with an unfinished tree in it can be checked, but not rebuilt" 
     expect run_command("rebuild m {each("loose", "loose gone")} --out new")
       == reserved_name_refusal(path)
     expect read_file("new/a") is none
+  })
+}
+
+type OddPath = List<OddName> where 1 <= it.size <= 3
+
+test "whatever its files are called, a job is rebuilt or is refused from the start" (
+  names: OddPath,
+  is_empty: Bool,
+) with scenarios {
+  path = names.map(name => name.text()).join("/")
+  contents = if is_empty { "" } else { "AAA" }
+  intact = manifest.Manifest { ..jobs.manifest_of(4, [contents]), paths: [path] }.text()
+  scenarios.run(main, autostart: false, () => {
+    write_file("job/{path}", contents)
+    write_file("loose/0", contents)
+    write_file("m", intact)
+    described = run_command("manifest job --block-size 4")
+    rebuilt = run_command(rebuild_command)
+    if described.exit_code == 0 {
+      expect described.stdout == intact and rebuilt.exit_code == 0
+      expect read_file("tree/{path}") == contents
+    } else {
+      expect described.exit_code == 2 and described.stdout.is_empty() and rebuilt == described
+      expect described.stderr.contains(path) and described.stderr.contains("unfinished tree")
+    }
+
+    expect run_command("check m loose").exit_code == 0
   })
 }
 
