@@ -7,7 +7,7 @@ import sockets
 import system
 import ./describe
 import ./layout { BlockSize }
-import ./manifest
+import ./manifest { Manifest }
 import ./recovery { Recovery }
 import ./report
 import ./search { Limit }
@@ -58,11 +58,13 @@ type OutIsCurrent {}
 type OutAmongLoose { folder: Text }
 type InLeftover { path: Text }
 
-fn recover(manifest_file: cli.File, loose: [cli.File], limit: Limit) -> Recovery {
-  job = manifest.parse(io.read(manifest_file.path())) catch manifest.Invalid(invalid) {
+fn read_manifest(manifest_file: cli.File) -> Manifest {
+  manifest.parse(io.read(manifest_file.path())) catch manifest.Invalid(invalid) {
     fail BadManifest { path: manifest_file.text(), invalid }
   }
+}
 
+fn recover(take job: Manifest, loose: [cli.File], limit: Limit) -> Recovery {
   recovery.recover(job, loose.map(folder => io.Folder.open_to_read(folder.path())), limit)
 }
 
@@ -91,7 +93,8 @@ fn RebuildOptions.out_path(self) -> Path {
 }
 
 fn rebuild(manifest_file: cli.File, loose: [cli.File], options: RebuildOptions) -> u8 {
-  // Nothing is written until all that's given to be read is known to be out of the way.
+  // Nothing is written until the current folder, and all that's given to be read, are known to be
+  // out of the way.
   claim before tree.check_can_save(to) {
     to == options.out_path() and are_safe(manifest_file, loose, to)
   }
@@ -100,9 +103,10 @@ fn rebuild(manifest_file: cli.File, loose: [cli.File], options: RebuildOptions) 
     to == options.out_path() and are_safe(manifest_file, loose, to)
   }
 
-  // The tree never takes the place of the current folder.
-  claim before tree.save(to, _) {
-    any tree.is_current_folder(asked) returned is_current { asked == to and not is_current }
+  // A job that no tree can hold is refused before anything is written or searched.
+  claim before tree.check_can_save(_) { tree.check_can_hold returned _ }
+  claim before recovery.recover(searched, _, _) {
+    any tree.check_can_hold(paths) returned _ { paths == searched.paths }
   }
 
   out = options.out_path()
@@ -113,8 +117,10 @@ fn rebuild(manifest_file: cli.File, loose: [cli.File], options: RebuildOptions) 
     if tree.is_in_leftover(folder.path()) { fail InLeftover { path: folder.text() } }
   }
 
+  job = read_manifest(manifest_file)
+  tree.check_can_hold(job.paths)
   tree.check_can_save(out)
-  outcome = recover(manifest_file, loose, options.limit)
+  outcome = recover(job, loose, options.limit)
 
   // A signal makes the save fail and remove its hidden folder. Before this, there's nothing to
   // undo.
@@ -123,11 +129,15 @@ fn rebuild(manifest_file: cli.File, loose: [cli.File], options: RebuildOptions) 
 }
 
 spec fn are_safe(manifest_file: cli.File, loose: [cli.File], out: Path) -> Bool {
-  is_in_no_leftover(manifest_file) and every folder in loose {
+  is_not_current(out) and is_in_no_leftover(manifest_file) and every folder in loose {
     is_in_no_leftover(folder) and any io.is_within(inner, outer) returned is_within {
       inner == out and outer == folder.path() and not is_within
     }
   }
+}
+
+spec fn is_not_current(out: Path) -> Bool {
+  any tree.is_current_folder(asked) returned is_current { asked == out and not is_current }
 }
 
 spec fn is_in_no_leftover(input: cli.File) -> Bool {
@@ -167,7 +177,7 @@ fn run(command: Command) -> u8 {
       success
     }
     :check(manifest_file, loose, options) => {
-      print_report(recover(manifest_file, loose, options.limit))
+      print_report(recover(read_manifest(manifest_file), loose, options.limit))
     }
     :rebuild(manifest_file, loose, options) => rebuild(manifest_file, loose, options)
   }
@@ -193,6 +203,10 @@ fn main() -> u8 {
       InLeftover { path } => io.report(
         could_not_run,
         "reblock: {path} is in an unfinished tree, which a rebuild may remove, so move it first",
+      )
+      tree.ReservedName { path } => io.report(
+        could_not_run,
+        "reblock: {path} can't be rebuilt, since part of that path is named like an unfinished tree",
       )
       BadManifest { path, invalid } => {
         message = system.unquoted_line(invalid.problem.message)

@@ -32,6 +32,21 @@ pub fn is_in_leftover(path: Path) -> Bool {
   real_path.split('/').any(name => name.starts_with(".partial-tree-of-"))
 }
 
+// Whether a save's hidden folder could have this name. That's .partial-tree-of-NAME, or
+// .partial-tree- and numbers, in either case. The library's test also covers files' drafts.
+fn is_reserved(name: Str) -> Bool {
+  name.lower_ascii().starts_with(".partial-tree-") and file_trees.is_unfinished(name)
+}
+
+pub data ReservedName { path: Text }
+
+// Fails if a save would refuse one of these paths, so that a job is refused before the long work.
+pub fn check_can_hold(paths: [Text]) {
+  for path in paths {
+    if path.split('/').any(is_reserved) { fail ReservedName { path } }
+  }
+}
+
 type Abandoned {}
 
 // Begins a tree and abandons it, so that a bad `out` is refused before the long work and not after.
