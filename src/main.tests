@@ -353,6 +353,17 @@ test "loose files in the leftover of a killed rebuild are refused, not removed" 
   })
 }
 
+test "the numbered leftover of a tree with a long name is refused too" with scenarios {
+  with_mishap(() => {
+    folder = ".partial-tree-10540540100439418959-1243549688"
+    write_file("{folder}/m", read_file("m") else "")
+    (inputs, path) = each(("m {folder}", folder), ("{folder}/m loose", "{folder}/m"))
+    expect run_command("rebuild {inputs} --out {"a".repeat(250)}")
+      == refusal("{path} is in an unfinished tree, which a rebuild may remove, so move it first")
+    expect read_file("{folder}/m") == read_file("m")
+  })
+}
+
 fn reserved_name_refusal(path: Str) -> CommandResult {
   refusal("{path} can't be rebuilt, since part of that path is named like an unfinished tree")
 }
