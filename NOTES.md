@@ -56,8 +56,7 @@
 - Blocks are numbered from 0.
 - A signal removes the unfinished tree. After a kill, the next rebuild to that `--out` removes it.
   So `rebuild` refuses a manifest or a loose folder that's in any such leftover, named
-  `.partial-tree-of-…`.
-- No tree can have a file whose path has a part that's named like an unfinished tree. That's
-  `.partial-tree-of-…`, `.partial-tree-N` or `.partial-tree-N-N`, where N is digits, in upper or
-  lower case. `manifest` refuses such a job, and `rebuild` refuses such a manifest before it
-  searches or writes. `check` takes it.
+  `.partial-tree-of-…`, `.partial-tree-N` or `.partial-tree-N-N`, in upper or lower case, where N is
+  digits.
+- No tree can have a file whose path has a part of such a name. `manifest` refuses such a job, and
+  `rebuild` refuses such a manifest before it searches or writes. `check` takes it.

@@ -29,7 +29,7 @@ pub fn is_current_folder(out: Path) -> Bool {
 pub fn is_in_leftover(path: Path) -> Bool {
   // A pipe has no real path, and so is in no folder.
   real_path = io.real_path(path) catch io.Error { reason: :missing, .. } { return false }
-  real_path.split('/').any(name => name.starts_with(".partial-tree-of-"))
+  real_path.split('/').any(is_reserved)
 }
 
 // Whether a save's hidden folder could have this name. That's .partial-tree-of-NAME, or
