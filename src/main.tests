@@ -492,6 +492,27 @@ test "a loose file that changes during the run never gets into the tree" with sc
   })
 }
 
+test "a chosen file that can't be read again stops the run, and is named" with scenarios {
+  with_mishap(() => {
+    write_file("loose/copy", "BBBBBB")
+    operation = each(1..=400)
+    (result, change) = sim.pause_at_file_operation(
+      operation,
+      1m,
+      () => run_command(rebuild_command),
+      _ => main_host().edit_disk(disk => disk.denied = ["loose/4"]),
+    )
+
+    if operation == 400 { expect change is none }  // So no operation was left out.
+    if result.exit_code == 0 {
+      // It was skipped from the start, or was already copied.
+      expect paths_in_tree().size == job.size
+    } else {
+      expect paths_in_tree().is_empty() and result == refusal("\"loose/4\": access is denied")
+    }
+  })
+}
+
 test "two different files with the same checksum leave their place unproven" with scenarios {
   // Any bytes that are followed by their own CRC have the same CRC as any others that are.
   twins = ["a", "b"].map(start => concat([start, crc.crc64(0, start).le_bytes()]))

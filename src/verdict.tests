@@ -183,7 +183,6 @@ fn cut_into_files(layout: Layout, stream: Str) -> List<Text> {
   )
 }
 
-// This is the first open question in NOTES.md.
 test "if a loss takes away the only cheap start, the limit is named and is enough" {
   // The blocks are aaab bbcc c, and only the last has a single file.
   files: List<Text> = ["aaa", "bbb", "ccc"]
