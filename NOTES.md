@@ -39,7 +39,7 @@
 - The manifest has no permissions, times or empty folders. A rebuilt file follows the umask, but is
   private or executable if its loose file was.
 - `manifest` refuses a tree that has a link, a pipe, a device or anything unreadable in it.
-- `manifest` leaves out its output file under all of that file's names, even if it's appending to it.
+- `manifest` leaves out its output file under all of its names, even when appending to it.
 - Blocks are numbered from 0.
 - A signal removes the unfinished tree. After a kill, the next rebuild to that `--out` removes it.
   So `rebuild` refuses a manifest or a loose folder that's in any such leftover, named

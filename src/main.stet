@@ -105,6 +105,7 @@ fn rebuild(manifest_file: cli.File, loose: [cli.File], options: RebuildOptions) 
 
   // A job that no tree can hold is refused before anything is written or searched.
   claim before tree.check_can_save(_) { tree.check_can_hold returned _ }
+  claim before tree.save(_, _) { tree.check_can_hold returned _ }
   claim before recovery.recover(searched, _, _) {
     any tree.check_can_hold(paths) returned _ { paths == searched.paths }
   }
