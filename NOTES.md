@@ -1,5 +1,13 @@
 # Notes
 
+## Open questions
+- **Should a hint's LOOSE be allowed above the folders that I gave,** as `data` is above
+  `data/loose`? It has loose files below it, but the ticket gives it no meaning. For now the line is
+  left out, and reported.
+- **May other blocks' matches end a tie, if a hint led to them?** For now they may, as they do
+  without hints: by ruling out all but one of the combinations, or by placing the rival files while
+  the block is within the limit. The tied block's own hints never do.
+
 ## Rules that must always hold
 1. A file is called confirmed only when every block that touches it checks out.
 2. Within the search limit, a missing file never prevents the confirmation of files that share no
@@ -11,6 +19,10 @@
 5. The tree holds just the confirmed files, with the very bytes that were checked. It appears whole
    or not at all, and replaces nothing.
 6. A manifest is the same whether I redirect it to a new file inside its job or outside it.
+7. A hint, however wrong, never costs me a file that's confirmed without hints at that limit.
+8. A hint alone confirms nothing: every block that touches the file must still check out.
+9. If nothing is lost, and each file is pointed at just its right loose file, the limit is never
+   reached.
 
 ## Other rules
 - The checksum stays CRC-64, and the manifest keeps its format. A block that several combinations
@@ -42,8 +54,21 @@
 - `manifest` leaves out its output file under all of its names, even when appending to it.
 - Blocks are numbered from 0.
 - A signal removes the unfinished tree. After a kill, the next rebuild to that `--out` removes it.
-  So `rebuild` refuses a manifest or a loose folder that's in any such leftover, named
+  So `rebuild` refuses a manifest, a hints file or a loose folder that's in any such leftover, named
   `.partial-tree-of-…`, `.partial-tree-N` or `.partial-tree-N-N`, in upper or lower case, where N is
   digits.
 - No tree can have a file whose path has a part of such a name. `manifest` refuses such a job, and
   `rebuild` refuses such a manifest before it searches or writes. `check` takes it.
+- A hint is malformed unless it's UTF-8 with just one tab, a name on each side, and two hex digits
+  after each `%`.
+- A hint's LOOSE goes by its spelling, so `./loose/1` isn't the report's `loose/1`. A folder that I
+  gave may also be spelled as I gave it. A file's name can't end in `/`, on either side.
+- A hint that's left out doesn't hide the lines with a shallower PATH.
+- A loose file that's skipped because it can't be read, or that has a size that no file has, is
+  still a loose file to a hint. A link or a pipe isn't.
+- A hint at one copy of a loose file is a hint at its bytes, so the report may name another copy.
+- The search first goes as far as it can without hints. After that, a block's hints are used only if
+  it's still over the limit when its turn comes, cheapest block first.
+- In a hinted search, a file tries all of its hinted candidates at once, whether or not they're
+  placed, and all of them count toward the tries.
+- `doesn't fit` goes by the block as it stands when the search ends, as its tries do.
