@@ -30,6 +30,18 @@ pub fn is_plain_path(path: Str) -> Bool {
   not path.has(0) and path.split('/').all(name => name is not "" | "." | "..")
 }
 
+// Returns the folders that a plain path is below, deepest first.
+pub fn folders_above(path: Str) -> List<Str> {
+  var folders = List<Str>(), below = path
+  while below.cut_last('/') is (folder, some(_)) {
+    folders.push(folder)
+    below = folder
+  }
+
+  folders
+}
+
+expect folders_above("a/b/c") == ["a/b", "a"] and folders_above("a").is_empty()
 expect escape("plates/é 1+2.pat") == "plates/é 1+2.pat"
 expect escape("50%\t\r\n") == "50%25%09%0d%0a"
 expect escape(system.decode_file_name([0xff, 'a'])) == "%ffa"

@@ -1,0 +1,53 @@
+// The text of a hints file, which README.md describes.
+import ./names
+
+// `path` is a file or folder of the manifest, without a last slash, or `whole_job`.
+pub data Hint { line_number: Int, path: Text, loose: Text }
+
+pub const whole_job = "."
+
+pub table Problem | message: Str {
+  not_utf8        | "the line isn't UTF-8"
+  bad_fields      | "expected PATH, a tab and LOOSE"
+  bad_escape      | "expected two hex digits after each %"
+  unknown_path    | "PATH isn't a file or a folder of the manifest"
+}
+
+pub data Invalid { line_number: Int, problem: Problem }
+
+// `paths` are the manifest's.
+pub fn parse(bytes: [u8], paths: [Text]) -> List<Hint> {
+  known = spellings(paths)
+  var hints = List<Hint>()
+  for index, ended in bytes.split('\n').list() {
+    line = ended.strip_suffix("\r") else ended
+    if line.is_empty() { continue }
+    line_number = index + 1
+    (path, loose) = parse_line(line, known) catch problem { fail Invalid { line_number, problem } }
+    hints.push(Hint { line_number, path, loose })
+  }
+
+  hints
+}
+
+fn parse_line(line: [u8], known: Set<Text>) -> (Text, Text) {
+  text = line.utf8() else fail Problem.not_utf8
+  [first, second] = text.split('\t').list() else fail Problem.bad_fields
+  if first.is_empty() or second.is_empty() { fail Problem.bad_fields }
+  path = names.unescape(first) else fail Problem.bad_escape
+  loose = names.unescape(second) else fail Problem.bad_escape
+  if not known.has(path) { fail Problem.unknown_path }
+  (path.trim_suffix("/"), loose)
+}
+
+// Returns all that a PATH may be.
+fn spellings(paths: [Text]) -> Set<Text> {
+  var known = Set<Text>()
+  known.extend([whole_job, "{whole_job}/"])
+  for path in paths {
+    known.add(path)
+    for folder in names.folders_above(path) { known.extend([folder, "{folder}/"]) }
+  }
+
+  known
+}
