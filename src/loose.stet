@@ -5,6 +5,7 @@ import io
 import sha256
 import ./fingerprint { Fingerprint, Plan, Scanner }
 import ./folders { Found }
+import ./names
 import ./pool { Content, Pool }
 
 // A file's number is its position in `files`. `skipped` has what couldn't be used, and why.
@@ -33,6 +34,36 @@ pub fn Loose.name(self, number: Size) -> Text {
   file = @files[number]
   @roots[file.root].name_of(file.found.name)
 }
+
+// The loose files and their folders, by name. `names[n]` is file n's. `prefixes` has each folder
+// that has a loose file below it, with a last slash, and how the names of those files begin.
+pub data Places { names: List<Text> = [], prefixes: Map<Text, Text> = Map() }
+
+pub fn Loose.places(self) -> Places {
+  var places = Places {}
+  for number, file in @files {
+    places.add(@name(number), @roots[file.root].name, file.found.name)
+  }
+
+  places
+}
+
+// The file's name ends with `below`, which is its path in the folder that the user called `root`.
+// It may not begin with `root`, since a file in . is named without it.
+pub fn Places.add(edit self, take name: Text, root: Str, below: Str) {
+  start = name.strip_suffix(below) else panic("a name ends with the path below its root")
+  for spelling in [root, start] {
+    if not spelling.is_empty() { @prefixes[with_slash(spelling)] = start }
+  }
+
+  for folder in names.folders_above(below) { @prefixes["{start}{folder}/"] = "{start}{folder}/" }
+  @names.push(name)
+}
+
+// Returns how the names of the files in the folder begin, or none if no loose file is below it.
+pub fn Places.prefix_of(self, folder: Str) -> Str? { @prefixes.get(with_slash(folder)) }
+
+fn with_slash(folder: Str) -> Text { "{folder.trim_suffix("/")}/" }
 
 type Scan = read(Size, Fingerprint) | failed(io.Error)
 

@@ -6,6 +6,7 @@ import io
 import sockets
 import system
 import ./describe
+import ./hint_file { Hint }
 import ./layout { BlockSize }
 import ./manifest { Manifest }
 import ./recovery { Recovery }
@@ -36,17 +37,22 @@ data ManifestOptions {
 
 data CheckOptions {
   limit: Limit = default_limit,  // the most tries for one search of a block
+  hints: cli.File?,              // which loose file may be which, for blocks over the limit
 }
 
 data RebuildOptions {
   out: cli.File,                 // the tree to make, which has to be new or an empty folder
   limit: Limit = default_limit,  // the most tries for one search of a block
+  hints: cli.File?,              // which loose file may be which, for blocks over the limit
 }
 
 Command is cli.Cli
 ManifestOptions is cli.Cli { block_size as "--block-size BYTES" }
-CheckOptions is cli.Cli { limit as "--limit TRIES" }
-RebuildOptions is cli.Cli { out as "--out TREE", limit as "--limit TRIES" }
+CheckOptions is cli.Cli { limit as "--limit TRIES", hints as "--hints FILE" }
+
+RebuildOptions is cli.Cli {
+  out as "--out TREE", limit as "--limit TRIES", hints as "--hints FILE"
+}
 
 const success: u8 = 0
 const incomplete: u8 = 1
@@ -54,6 +60,7 @@ const could_not_run: u8 = 2
 const limit_reached: u8 = 3
 
 type BadManifest { path: Text, invalid: manifest.Invalid }
+type BadHints { path: Text, invalid: hint_file.Invalid }
 type OutIsCurrent {}
 type OutAmongLoose { folder: Text }
 type InLeftover { path: Text }
@@ -64,8 +71,15 @@ fn read_manifest(manifest_file: cli.File) -> Manifest {
   }
 }
 
-fn recover(take job: Manifest, loose: [cli.File], limit: Limit) -> Recovery {
-  recovery.recover(job, loose.map(folder => io.Folder.open_to_read(folder.path())), limit)
+fn read_hints(given: cli.File?, job: Manifest) -> List<Hint> {
+  file = given else return []
+  hint_file.parse(io.read(file.path()), job.paths) catch hint_file.Invalid(invalid) {
+    fail BadHints { path: file.text(), invalid }
+  }
+}
+
+fn recover(take job: Manifest, loose: [cli.File], limit: Limit, hints: [Hint]) -> Recovery {
+  recovery.recover(job, loose.map(folder => io.Folder.open_to_read(folder.path())), limit, hints)
 }
 
 // The exit code is 0 just if every file is confirmed, and 3 just if the search limit was reached.
@@ -96,32 +110,34 @@ fn rebuild(manifest_file: cli.File, loose: [cli.File], options: RebuildOptions) 
   // Nothing is written until the current folder, and all that's given to be read, are known to be
   // out of the way.
   claim before tree.check_can_save(to) {
-    to == options.out_path() and are_safe(manifest_file, loose, to)
+    to == options.out_path() and are_safe(manifest_file, options.hints, loose, to)
   }
 
   claim before tree.save(to, _) {
-    to == options.out_path() and are_safe(manifest_file, loose, to)
+    to == options.out_path() and are_safe(manifest_file, options.hints, loose, to)
   }
 
   // A job that no tree can hold is refused before anything is written or searched.
   claim before tree.check_can_save(_) { tree.check_can_hold returned _ }
   claim before tree.save(_, _) { tree.check_can_hold returned _ }
-  claim before recovery.recover(searched, _, _) {
+  claim before recovery.recover(searched, _, _, _) {
     any tree.check_can_hold(paths) returned _ { paths == searched.paths }
   }
 
   out = options.out_path()
   if tree.is_current_folder(out) { fail OutIsCurrent {} }
-  if tree.is_in_leftover(manifest_file.path()) { fail InLeftover { path: manifest_file.text() } }
+  check_not_in_leftover(manifest_file)
+  if options.hints is some(file) { check_not_in_leftover(file) }
   for folder in loose {
     if io.is_within(out, folder.path()) { fail OutAmongLoose { folder: folder.text() } }
-    if tree.is_in_leftover(folder.path()) { fail InLeftover { path: folder.text() } }
+    check_not_in_leftover(folder)
   }
 
   job = read_manifest(manifest_file)
+  hints = read_hints(options.hints, job)
   tree.check_can_hold(job.paths)
   tree.check_can_save(out)
-  outcome = recover(job, loose, options.limit)
+  outcome = recover(job, loose, options.limit, hints)
 
   // A signal makes the save fail and remove its hidden folder. Before this, there's nothing to
   // undo.
@@ -129,12 +145,19 @@ fn rebuild(manifest_file: cli.File, loose: [cli.File], options: RebuildOptions) 
   print_report(outcome)
 }
 
-spec fn are_safe(manifest_file: cli.File, loose: [cli.File], out: Path) -> Bool {
-  is_not_current(out) and is_in_no_leftover(manifest_file) and every folder in loose {
-    is_in_no_leftover(folder) and any io.is_within(inner, outer) returned is_within {
-      inner == out and outer == folder.path() and not is_within
+fn check_not_in_leftover(input: cli.File) {
+  if tree.is_in_leftover(input.path()) { fail InLeftover { path: input.text() } }
+}
+
+spec fn are_safe(manifest_file: cli.File, hints: cli.File?, loose: [cli.File], out: Path) -> Bool {
+  is_not_current(out)
+    and is_in_no_leftover(manifest_file)
+    and (if hints is some(file) { is_in_no_leftover(file) })
+    and every folder in loose {
+      is_in_no_leftover(folder) and any io.is_within(inner, outer) returned is_within {
+        inner == out and outer == folder.path() and not is_within
+      }
     }
-  }
 }
 
 spec fn is_not_current(out: Path) -> Bool {
@@ -148,13 +171,13 @@ spec fn is_in_no_leftover(input: cli.File) -> Bool {
 fn run(command: Command) -> u8 {
   // Unless they fail, check and rebuild print the report on what they found, and nothing else.
   claim if succeeds and command is not :manifest(_, _) {
-    any recovery.recover(_, _, _) returned outcome {
+    any recovery.recover(_, _, _, _) returned outcome {
       io.printed() == report.text(outcome) and is_exit_code(result, outcome)
     }
   }
 
   // The search has the limit that the user gave.
-  claim before recovery.recover(_, _, limit) {
+  claim before recovery.recover(_, _, limit, _) {
     match command {
       :manifest(_, _) => false
       :check(_, _, options) => limit == options.limit
@@ -178,7 +201,9 @@ fn run(command: Command) -> u8 {
       success
     }
     :check(manifest_file, loose, options) => {
-      print_report(recover(read_manifest(manifest_file), loose, options.limit))
+      job = read_manifest(manifest_file)
+      hints = read_hints(options.hints, job)
+      print_report(recover(job, loose, options.limit, hints))
     }
     :rebuild(manifest_file, loose, options) => rebuild(manifest_file, loose, options)
   }
@@ -209,10 +234,13 @@ fn main() -> u8 {
         could_not_run,
         "reblock: {path} can't be rebuilt, since part of that path is named like an unfinished tree",
       )
-      BadManifest { path, invalid } => {
-        message = system.unquoted_line(invalid.problem.message)
-        io.report(could_not_run, "reblock: {path}, line {invalid.line_number}: {message}")
-      }
+      BadManifest { path, invalid } =>
+        report_line(path, invalid.line_number, invalid.problem.message)
+      BadHints { path, invalid } => report_line(path, invalid.line_number, invalid.problem.message)
     }
   }
+}
+
+fn report_line(path: Str, line_number: Int, message: Str) -> u8 {
+  io.report(could_not_run, "reblock: {path}, line {line_number}: {system.unquoted_line(message)}")
 }

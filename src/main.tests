@@ -631,3 +631,96 @@ test "on any job, each suggested limit is higher, no line has a lower one, and o
     }
   })
 }
+
+// The job has p/a to p/d in block 0, and q/e to q/h in block 1. Each file is its name in upper
+// case. `loose` has a word such as x/1=H for each loose file. In `hints`, " | " stands for a tab.
+fn with_hints(loose: Str, hints: Str, scene: fn()) {
+  scenarios.run(main, autostart: false, () => {
+    for path in hinted_paths { write_file("job/{path}", path[2..].upper_ascii()) }
+    write_file("m", run_command("manifest job --block-size 4").stdout)
+    for word in loose.words() {
+      (name, contents) = word.cut('=')
+      write_file("loose/{name}", contents else "")
+    }
+
+    write_file("h", hints.replace(" | ", "\t"))
+    scene()
+  })
+}
+
+const hinted_paths: List<Text> = ["p/a", "p/b", "p/c", "p/d", "q/e", "q/f", "q/g", "q/h"]
+const scrambled = "1=G 2=E 3=H 4=F 5=C 6=A 7=B 8=D"
+
+// Returns the lines that confirm the first files, from these loose ones.
+fn confirmed_from(sources: Str) -> Text {
+  var lines = ""
+  for file, source in sources.words().list() {
+    lines.add("confirmed | {hinted_paths[file]} | loose/{source}\n")
+  }
+
+  lines
+}
+
+// The first two are swapped, and the third leads nowhere.
+const wrong_hints = "p/a | loose/7\np/b | loose/6\nq/e | loose/9\np/c | loose/5\np/d | loose/8\n"
+
+test "wrong hints do no harm within the limit, and one that leads nowhere is reported"
+    with scenarios {
+  with_hints(scrambled, wrong_hints, () => {
+    expect run_command("check m loose --hints h --limit 128") == reported(
+      0,
+      confirmed_from("6 7 5 8 2 4 1 3") + """
+        hint | line 3 | no loose file there
+        Confirmed 8 of 8 files.
+        """,
+    )
+  })
+}
+
+test "a bad hints file stops the run before anything is searched or written" with scenarios {
+  with_hints(scrambled, "p/a | loose/6\n\np/z | loose/7\n", () => {
+    command = each("check m loose", "rebuild m loose --out new", "rebuild m gone --out new")
+    expect run_command("{command} --hints h")
+      == refusal("h, line 3: PATH isn't a file or a folder of the manifest")
+    expect run_command("{command} --hints lost") == refusal("\"lost\": no such file or folder")
+    expect read_file("new/p/a") is none
+  })
+}
+
+test "a hints file in the leftover of a killed rebuild is refused, not removed" with scenarios {
+  with_hints(scrambled, "", () => {
+    path = ".partial-tree-of-new/h"
+    write_file(path, ".\tloose\n")
+    expect run_command("rebuild m loose --out new --hints {path}")
+      == refusal("{path} is in an unfinished tree, which a rebuild may remove, so move it first")
+    expect run_command("check m loose --hints {path}").exit_code == 0
+  })
+}
+
+test "a hint is left out unless it names a loose file, or a folder with one below it"
+    with scenarios {
+  (root, kept, left_out) = each(
+    ("loose", "loose loose/ loose/x loose/x/y/ loose/x/y/1 loose/big", "job job/p/a . ./loose /"),
+    ("loose/", "loose loose/ loose/x/y/1", "loose/x/y/1/ loose/x/1 loose/x/y/1/2 loos"),
+    ("loose/.", "loose/. loose/./ loose/./x", ". loose/x"),
+    ("./loose", "./loose ./loose/x/y/1", "loose"),
+    ("loose/x", "loose/x loose/x/y", "loose loose/big"),
+    (".", ". ./ loose m job/p/a", "/ .. gone"),
+  )
+
+  var hints = "", expected = List<Text>()
+  for index, loose in "{left_out} {kept}".words().list() {
+    hints.add("p | {loose}\n")
+    if index < left_out.words().count() {
+      expected.push("hint\tline {index + 1}\tno loose file there")
+    }
+  }
+
+  with_hints("x/y/1=A big=unwanted", hints, () => {
+    expect run_command("check m {root} --hints h").stdout
+        .lines()
+        .filter(line => line.starts_with("hint"))
+        .map(line => Text(line))
+      == expected
+  })
+}

@@ -2,6 +2,8 @@
 import io
 import ./block_sums { BlockSums, Summed }
 import ./fingerprint { Plan }
+import ./hint_file { Hint }
+import ./hints { Hints }
 import ./layout { Layout }
 import ./loose { Loose }
 import ./manifest { Manifest }
@@ -9,9 +11,14 @@ import ./pool { Content, Pool }
 import ./search { Limit, Proposal }
 import ./verdict { Evidence, Findings }
 
-pub data Recovery { loose: Loose, pool: Pool, findings: Findings }
+pub data Recovery { loose: Loose, pool: Pool, hints: Hints, findings: Findings }
 
-pub fn recover(take manifest: Manifest, take roots: List<io.Folder>, limit: Limit) -> Recovery {
+pub fn recover(
+  take manifest: Manifest,
+  take roots: List<io.Folder>,
+  limit: Limit,
+  lines: [Hint],
+) -> Recovery {
   // The findings are about this manifest, and have all that the search recorded.
   claim if succeeds {
     identical(result.findings.evidence.manifest, old manifest)
@@ -33,10 +40,11 @@ pub fn recover(take manifest: Manifest, take roots: List<io.Folder>, limit: Limi
   plan = Plan.new(manifest)
   var loose = Loose.list(roots)
   pool = loose.survey(plan)
+  hints = if lines.is_empty() { Hints.empty() } else { Hints.new(lines, loose.places()) }
   proposal = search.propose(plan, pool, limit)
   summed = read_sums(plan.manifest.layout, proposal, loose, pool)
   findings = verdict.judge(Evidence { manifest: plan.manifest, proposal, summed })
-  Recovery { loose, pool, findings }
+  Recovery { loose, pool, hints, findings }
 }
 
 // This shares none of the search's arithmetic, so a slip there can't get a wrong file confirmed.

@@ -39,7 +39,7 @@ pub fn text(recovery: Recovery) -> Text {
   }
 
   findings = recovery.findings
-  var lines = file_lines(recovery) + leftover_lines(recovery)
+  var lines = file_lines(recovery) + leftover_lines(recovery) + hint_lines(recovery)
   confirmed = findings.confirmed_count()
   lines.push("Confirmed {confirmed.with_commas()} of {findings.verdicts.size.with_noun("file")}.")
   if findings.has_reached_limit() {
@@ -220,4 +220,10 @@ fn leftover_lines(recovery: Recovery) -> List<Text> {
 
   for e in loose.skipped { lines.push(line_of("skipped", e.path, ["{e.reason}"])) }
   lines
+}
+
+fn hint_lines(recovery: Recovery) -> List<Text> {
+  claim every line in result { not line.has('\n') and line.starts_with("hint\t") }
+
+  recovery.hints.left_out.map(number => line_of("hint", "line {number}", ["no loose file there"]))
 }
