@@ -1,7 +1,10 @@
 // Builds jobs for the tests of several modules.
 import crc
 import ./fingerprint { Plan, Scanner }
+import ./hint_file
+import ./hints { Hints }
 import ./layout { BlockSize, Layout }
+import ./loose { Places }
 import ./manifest { Manifest }
 import ./pool { Pool }
 
@@ -24,6 +27,13 @@ pub fn pool_of(plan: Plan, loose: [Text]) -> Pool {
   }
 
   pool
+}
+
+// `below` has each loose file's path in the folder loose.
+pub fn hints_of(text: Str, paths: [Text], below: [Text], pool: Pool) -> Hints {
+  var places = Places {}
+  for path in below { places.add("loose/{path}", "loose", path) }
+  Hints.new(hint_file.parse(text, paths), places, pool)
 }
 
 // With two letters and few sizes, files often share a size, a head, a tail or all of their bytes.

@@ -40,7 +40,7 @@ pub fn recover(
   plan = Plan.new(manifest)
   var loose = Loose.list(roots)
   pool = loose.survey(plan)
-  hints = if lines.is_empty() { Hints.empty() } else { Hints.new(lines, loose.places()) }
+  hints = if lines.is_empty() { Hints.empty() } else { Hints.new(lines, loose.places(), pool) }
   proposal = search.propose(plan, pool, limit)
   summed = read_sums(plan.manifest.layout, proposal, loose, pool)
   findings = verdict.judge(Evidence { manifest: plan.manifest, proposal, summed })
