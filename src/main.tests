@@ -724,3 +724,70 @@ test "a hint is left out unless it names a loose file, or a folder with one belo
       == expected
   })
 }
+
+test "names that survived, and a file's own hint, bring a job under any limit" with scenarios {
+  loose = "p/a=A p/b=B p/c=C p/d=D q/e=E q/f=F lost/g=G lost/50%=H"
+  with_hints(loose, ". | loose\nq/g | loose/lost\nq/h | loose/lost/50%25\n", () => {
+    expect run_command("rebuild m loose --out new --hints h --limit 1") == reported(
+      0,
+      confirmed_from("p/a p/b p/c p/d q/e q/f lost/g lost/50%25") + "Confirmed 8 of 8 files.",
+    )
+
+    for path in hinted_paths { expect read_file("new/{path}") == path[2..].upper_ascii() }
+  })
+}
+
+// Returns the lines that put the files of a block over the limit.
+fn over_the_limit(block: Size, tries: Int) -> Text {
+  detail = "over the search limit: block {block} needs at least {tries} tries"
+  hinted_paths[4 * block..4 * block + 4].map(path => "unproven | {path} | {detail}\n").join("")
+}
+
+fn unused(sources: Str) -> Text {
+  sources.words().map(name => "unused | loose/{name}\n").join("")
+}
+
+test "a folder that survived narrows its block, and the notice goes by that" with scenarios {
+  with_hints("x/1=H x/2=F x/3=E x/4=G y/1=C y/2=A y/3=D y/4=B", "\r\np/ | loose/y/\r\n", () => {
+    expect run_command("check m loose --hints h --limit 32")
+      == reported(0, confirmed_from("y/2 y/4 y/1 y/3 x/3 x/2 x/4 x/1") + "Confirmed 8 of 8 files.")
+
+    expect run_command("check m loose --hints h --limit 31") == reported(
+      3,
+      over_the_limit(0, 32)
+        + over_the_limit(1, 128)
+        + unused("x/1 x/2 x/3 x/4 y/1 y/2 y/3 y/4")
+        + """
+          Confirmed 0 of 8 files.
+          The search limit was reached. Try --limit 32, which block 0 needs.
+          """,
+    )
+  })
+}
+
+test "a file tries all that its deepest lines point at" with scenarios {
+  with_hints(scrambled, "p | loose/5\np | loose/6\np | loose/7\np/d | loose/8\n", () => {
+    expect run_command("check m loose --hints h --limit 12") == reported(
+      3,
+      confirmed_from("6 7 5 8") + over_the_limit(1, 32) + unused("1 2 3 4") + """
+        Confirmed 4 of 8 files.
+        The search limit was reached. Try --limit 32, which block 1 needs.
+        """,
+    )
+  })
+}
+
+test "a hint doesn't choose between loose files with the same checksums" with scenarios {
+  blank = "0".repeat(72)
+  with_lettered_job(128, "{blank} B C", "{blank} {jobs.disguised(blank, 0)} C B", () => {
+    write_file("h", "a\tloose/1\nb\tloose/4\nc\tloose/3\n")
+    expect run_command("check m loose --hints h --limit 1") == reported(1, """
+      unproven | a | different loose files have the same checksums
+      confirmed | b | loose/4
+      confirmed | c | loose/3
+      unused | loose/1
+      unused | loose/2
+      Confirmed 2 of 3 files.
+      """)
+  })
+}

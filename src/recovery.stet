@@ -22,7 +22,7 @@ pub fn recover(
   // The findings are about this manifest, and have all that the search recorded.
   claim if succeeds {
     identical(result.findings.evidence.manifest, old manifest)
-      and any search.propose(plan, pool, given) returned proposal {
+      and any search.propose(plan, pool, given, _) returned proposal {
         identical(plan.manifest, old manifest)
           and identical(pool, result.pool)
           and given == limit
@@ -41,7 +41,7 @@ pub fn recover(
   var loose = Loose.list(roots)
   pool = loose.survey(plan)
   hints = if lines.is_empty() { Hints.empty() } else { Hints.new(lines, loose.places(), pool) }
-  proposal = search.propose(plan, pool, limit)
+  proposal = search.propose(plan, pool, limit, hints)
   summed = read_sums(plan.manifest.layout, proposal, loose, pool)
   findings = verdict.judge(Evidence { manifest: plan.manifest, proposal, summed })
   Recovery { loose, pool, hints, findings }

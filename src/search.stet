@@ -8,10 +8,14 @@
 // A block that doesn't match narrows nothing, and the limit is for each block. So a missing file
 // neither misleads the search of other blocks nor uses up their tries. A block that several
 // combinations fit narrows nothing either, and waits for other matches to leave it just one.
+//
+// The user's hints wait until the search can get no further without them. No match is ever undone,
+// so a wrong hint can't take anything away.
 part proofs/search
 
 import ./combination
 import ./fingerprint { Plan }
+import ./hints { Hints }
 import ./layout { Layout }
 import ./manifest { Manifest }
 import ./pool { Candidate, Pool }
@@ -37,7 +41,7 @@ pub spec fn Proposal.leaves_open(self, block: Int) -> Bool {
   @over_limit.has(block) or @contested.has(block)
 }
 
-pub fn propose(plan: Plan, pool: Pool, limit: Limit) -> Proposal {
+pub fn propose(plan: Plan, pool: Pool, limit: Limit, hints: Hints) -> Proposal {
   spec manifest = plan.manifest
   spec left = search_rules.left_after(plan, pool, result.narrowed)
 
@@ -61,14 +65,21 @@ pub fn propose(plan: Plan, pool: Pool, limit: Limit) -> Proposal {
   claim result.choices.size == manifest.paths.size
   claim every file, choice in result.choices { is_choice_from(choice, left_for(left, file)) }
 
-  var search = Search.new(plan, pool, limit)
-
-  // Each match leaves fewer unused contents, which may bring any block under the limit.
-  while search.sweep() {
+  var search = search_without_hints(plan, pool, limit)
+  search.hints = hints
+  while not hints.is_empty() and search.sweep(uses_hints: true) {
     invariant search.is_sound() and search.is_about(plan, pool, limit)
+
+    search.exhaust()
   }
 
   search.proposal()
+}
+
+fn search_without_hints(plan: Plan, pool: Pool, limit: Limit) -> Search {
+  var search = Search.new(plan, pool, limit)
+  search.exhaust()
+  search
 }
 
 // A missing file doesn't keep a block that it isn't in from being solved. `right` has what each
@@ -78,6 +89,7 @@ pub proof fn losses_elsewhere_do_no_harm(
   plan: Plan,
   pool: Pool,
   limit: Limit,
+  hints: Hints,
   right: [Candidate],
   block: Size,
 ) {
@@ -87,14 +99,14 @@ pub proof fn losses_elsewhere_do_no_harm(
   require manifest.layout.is_shared(block)
     and search_rules.has_right_files(plan, pool, right, block)
 
-  claim if propose(plan, pool, limit) returns proposal {
+  claim if propose(plan, pool, limit, hints) returns proposal {
     left = search_rules.left_after(plan, pool, proposal.narrowed)
     if search_rules.has_no_lucky_match(manifest, left, right) {
       proposal.leaves_open(block) or search_rules.is_solved(manifest.layout, left, right, block)
     }
   }
 
-  if propose(plan, pool, limit) returns proposal {
+  if propose(plan, pool, limit, hints) returns proposal {
     left = search_rules.left_after(plan, pool, proposal.narrowed)
     if search_rules.has_no_lucky_match(manifest, left, right) {
       prove every file in manifest.layout.files_touching(block) {
@@ -121,8 +133,14 @@ pub spec fn is_choice_from(choice: Choice?, candidates: [Candidate]) -> Bool {
 
 type State = waiting | matched | no_match | contested | over_limit(Int)
 
-// `failed_tiers` saves a later sweep from repeating the searches that found nothing.
-type SharedBlock { files: List<Size>, state: State = :waiting, failed_tiers: Size = 0 }
+// `failed_tiers` has a count for each scope. It saves a later sweep from repeating the searches
+// that found nothing.
+type SharedBlock { files: List<Size>, state: State = :waiting, failed_tiers: [Size; 3] = [0; 3] }
+
+// Which of their candidates a block's files try. A file that the hints leave with none is unhinted.
+type Scope = unhinted | pointed_at | same_folder
+
+const hinted_scopes: List<Scope> = [:pointed_at, :same_folder]
 
 // A block is searched among more and more contents, since there are few in the likeliest tier.
 type Tier =
@@ -134,6 +152,7 @@ type Search {
   plan: read Plan,
   pool: read Pool,
   limit: Limit,
+  hints: read Hints? = none,
   blocks: Map<Size, SharedBlock> = Map(),
   narrowed: Map<Size, List<Candidate>> = Map(),  // for the files that are in a matched block
   uses: List<Int>,                               // how many settled files have each content
@@ -161,7 +180,7 @@ fn shared_blocks(layout: Layout) -> Map<Size, SharedBlock> {
   claim every block, shared in result {
     lists_files(layout, block, shared.files)
       and shared.state is :waiting
-      and shared.failed_tiers == 0
+      and shared.failed_tiers[0] == 0
   }
 
   var blocks = Map<Size, SharedBlock>()
@@ -173,13 +192,25 @@ fn shared_blocks(layout: Layout) -> Map<Size, SharedBlock> {
   blocks
 }
 
-// Tries each undecided block, cheapest first. Returns whether any of them matched.
-fn Search.sweep(edit self) -> Bool {
+// Goes as far as it can without hints.
+fn Search.exhaust(edit self) {
   proved require @is_sound()
   claim @is_sound() and @is_about(old @plan, old @pool, old @limit)
   claim every _, shared in @blocks { shared.state is not :waiting }
 
-  var queue = Heap<(F64, Size)>(), has_matched = false
+  // Each match leaves fewer unused contents, which may bring any block under the limit.
+  while @sweep(uses_hints: false) {
+    invariant @is_sound() and @is_about(old @plan, old @pool, old @limit)
+  }
+}
+
+// Tries each undecided block, cheapest first. Returns whether any of them matched.
+fn Search.sweep(edit self, uses_hints: Bool) -> Bool {
+  proved require @is_sound()
+  claim @is_sound() and @is_about(old @plan, old @pool, old @limit)
+  claim every _, shared in @blocks { shared.state is not :waiting }
+
+  var queue = Heap<Turn>(), has_matched = false
   blocks = @blocks.keys()
   for at, block in blocks {
     invariant @is_sound() and @is_about(old @plan, old @pool, old @limit)
@@ -187,14 +218,24 @@ fn Search.sweep(edit self) -> Bool {
       shared.state is not :waiting or is_queued(queue, each) or blocks[at..].has(each)
     }
 
-    @enqueue(edit queue, block)
+    @enqueue(edit queue, block, uses_hints)
   }
 
-  while queue.pop(is_cheaper) is some((_, block)) {
+  while queue.pop(is_sooner) is some((is_hinted_turn, _, block)) {
     invariant @is_sound() and @is_about(old @plan, old @pool, old @limit) and @has_queued_all(queue)
 
     if @block(block).state is not :waiting { continue }
-    state = @attempt(block)
+    var state = @attempt(block, :unhinted)
+    if uses_hints and state is :over_limit(tries) {
+      // Working outward from the last match may yet bring this block under the limit.
+      if not is_hinted_turn {
+        @enqueue(edit queue, block, true)
+        continue
+      }
+
+      state = @attempt_with_hints(block, tries)
+    }
+
     @block(block).state = state
     if state is not :matched { continue }
 
@@ -210,8 +251,8 @@ fn Search.sweep(edit self) -> Bool {
           and @is_about(old @plan, old @pool, old @limit)
           and @has_queued_all(queue)
 
-        @block(neighbor).failed_tiers = 0
-        @enqueue(edit queue, neighbor)
+        @block(neighbor).failed_tiers = [0; 3]
+        @enqueue(edit queue, neighbor, false)
       }
     }
   }
@@ -219,9 +260,12 @@ fn Search.sweep(edit self) -> Bool {
   has_matched
 }
 
-fn is_cheaper(a: (F64, Size), b: (F64, Size)) -> Bool { a < b }
+// Whether the block may use its hints, its cost and its number. So hinted turns come last.
+type Turn = (Bool, F64, Size)
 
-fn Search.enqueue(edit self, edit queue: Heap<(F64, Size)>, block: Size) {
+fn is_sooner(a: Turn, b: Turn) -> Bool { a < b }
+
+fn Search.enqueue(edit self, edit queue: Heap<Turn>, block: Size, is_hinted_turn: Bool) {
   proved require @is_sound()
   claim @is_sound() and @is_about(old @plan, old @pool, old @limit)
   claim every each, shared in @blocks {
@@ -234,10 +278,30 @@ fn Search.enqueue(edit self, edit queue: Heap<(F64, Size)>, block: Size) {
   if @block(block).state is :matched | :no_match { return }
   @block(block).state = :waiting
   cost = @block(block).files.sum(file => F64(max(@candidate_count(file), 1)).ln())
-  queue.push((cost, block), is_cheaper)
+  queue.push((is_hinted_turn, cost, block), is_sooner)
 }
 
-fn Search.attempt(edit self, block: Size) -> State {
+// The block would take `tries` without hints. If it stays over the limit, it needs the fewest tries
+// of the searches that it has left.
+fn Search.attempt_with_hints(edit self, block: Size, tries: Int) -> State {
+  var fewest = tries
+  for scope in hinted_scopes {
+    if not @has_hints(block, scope) { continue }
+    match @attempt(block, scope) {
+      :over_limit(needed) => fewest = min(fewest, needed)
+      :no_match => {}  // That only shows that the hints are wrong.
+      decided => return decided
+    }
+  }
+
+  :over_limit(fewest)
+}
+
+fn Search.has_hints(self, block: Size, scope: Scope) -> Bool {
+  @block(block).files.any(file => @hinted_column(file, block, scope) is not none)
+}
+
+fn Search.attempt(edit self, block: Size, scope: Scope) -> State {
   proved require @is_sound() and @is_waiting(block)
   claim @is_sound_if(block, result) and @is_about(old @plan, old @pool, old @limit)
   claim @has_same_states(old self) and result is not :waiting
@@ -245,14 +309,14 @@ fn Search.attempt(edit self, block: Size) -> State {
   if @block(block).files.any(file => @candidate_count(file) == 0) { return :no_match }
 
   var searched = List<List<u64>>()
-  spec first = @block(block).failed_tiers
-  for at, tier in Tier.all[@block(block).failed_tiers..] {
+  first = @block(block).failed_tiers[Int(scope)]
+  for at, tier in Tier.all[first..] {
     invariant @is_about(old @plan, old @pool, old @limit) and @has_same_states(old self)
     invariant @is_sound_if(block, if first + at < 3 { :waiting } else { :no_match })
-    invariant @blocks[block].failed_tiers == first + at
+    invariant @blocks[block].failed_tiers[Int(scope)] == first + at
     invariant searched.is_empty() or has_no_match(searched, @plan.manifest.checksums[block])
 
-    columns = @columns_to_search(block, tier) else return :over_limit(Int.max_value())
+    columns = @columns_to_search(block, scope, tier) else return :over_limit(Int.max_value())
     if columns != searched {
       match combination.find(columns, @plan.manifest.checksums[block], @limit) {
         :found(picks) => {
@@ -278,7 +342,7 @@ fn Search.attempt(edit self, block: Size) -> State {
       rules_out(self, block, searched)
     }
 
-    @block(block).failed_tiers += 1
+    @block(block).failed_tiers[Int(scope)] += 1
   }
 
   :no_match
@@ -286,23 +350,23 @@ fn Search.attempt(edit self, block: Size) -> State {
 
 // If the right combination has a spare content, a wrong one could be the only match among the
 // unused. So the spare ones are only left out where they'd put the search over the limit.
-fn Search.columns_to_search(self, block: Size, tier: Tier) -> List<List<u64>>? {
+fn Search.columns_to_search(self, block: Size, scope: Scope, tier: Tier) -> List<List<u64>>? {
   proved require @is_sound() and @blocks.has(block)
   claim if result is some(found) { @are_columns(block, found, tier is :used_up) }
 
   if tier is :unused
       and @has_copies
-      and @columns(block, :spare) is some(wider)
+      and @columns(block, scope, :spare) is some(wider)
       and combination.is_within_limit(wider, @limit) {
     return wider
   }
 
-  @columns(block, tier)
+  @columns(block, scope, tier)
 }
 
 // Returns the terms to try for each file in the block, or none if they're beyond any limit. A file
 // that has no candidate in this tier gets those of the first tier that it does have.
-fn Search.columns(self, block: Size, tier: Tier) -> List<List<u64>>? {
+fn Search.columns(self, block: Size, scope: Scope, tier: Tier) -> List<List<u64>>? {
   proved require @is_sound() and @blocks.has(block)
   claim if result is some(found) { @are_columns(block, found, tier is :used_up) }
 
@@ -313,7 +377,7 @@ fn Search.columns(self, block: Size, tier: Tier) -> List<List<u64>>? {
       @is_column(@blocks[block].files[done], block, columns[done], tier is :used_up)
     }
 
-    terms = @column(file, block, tier)
+    terms = @hinted_column(file, block, scope) else @column(file, block, tier)
     combinations *= F64(terms.size)
     if combination.is_beyond_counting(combinations) { return none }
     columns.push(terms)
@@ -347,7 +411,32 @@ fn Search.column(self, file: Size, block: Size, tier: Tier) -> List<u64> {
   terms.keys()
 }
 
-// Keeps every candidate that has the picked term, in any tier, for the file's other block to judge.
+// Returns the terms of the file's hinted candidates, in whatever tier, or none if it has none.
+fn Search.hinted_column(self, file: Size, block: Size, scope: Scope) -> List<u64>? {
+  contents = @hinted_contents(file, scope)
+  if contents.is_empty() { return none }
+
+  var terms = Set<u64>()
+  for option in @options(file, block) {
+    if contents.has(option.candidate.content) { terms.add(option.term) }
+  }
+
+  if terms.is_empty() { none } else { terms.keys() }
+}
+
+fn Search.hinted_contents(self, file: Size, scope: Scope) -> Set<Size> {
+  hints = @hints else return Set()
+  manifest = @plan.manifest
+  match scope {
+    :unhinted => Set()
+    :pointed_at => hints.pointed_at(manifest.paths[file])
+    :same_folder =>
+      hints.in_same_folder(manifest.paths[file], manifest.layout.file_bytes(file).size())
+  }
+}
+
+// Keeps every candidate that has the picked term, in any tier and whatever the hints say, for the
+// file's other block to judge.
 fn Search.narrow(edit self, block: Size, picks: [u64]) {
   spec layout = (old @plan).manifest.layout
   proved require @is_sound() and @blocks.has(block)

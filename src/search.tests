@@ -4,7 +4,7 @@ import ./jobs
 fn search(block_size: Size, files: [Text], loose: [Text], limit: Limit) -> (Text, List<Size>) {
   plan = Plan.new(jobs.manifest_of(block_size, files))
   pool = jobs.pool_of(plan, loose)
-  proposal = propose(plan, pool, limit)
+  proposal = propose(plan, pool, limit, Hints.empty())
   shown = proposal.choices.map(choice => {
     chosen = choice else return "-"
     if chosen.has_rivals { "?" } else { loose[pool.contents[chosen.content].copies[0]] }
@@ -82,5 +82,6 @@ test "a block with a file that nothing fits isn't blamed on the limit" {
 test "a block with more combinations than can be counted is over the limit" {
   files = List.filled_by(100, number => "{number.zero_pad(2)}")
   plan = Plan.new(jobs.manifest_of(200, files))
-  expect propose(plan, jobs.pool_of(plan, files), 1 << 62).over_limit.get(0) == Int.max_value()
+  expect propose(plan, jobs.pool_of(plan, files), 1 << 62, Hints.empty()).over_limit.get(0)
+    == Int.max_value()
 }

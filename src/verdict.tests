@@ -2,6 +2,7 @@ import crc
 import random
 import ./block_sums { BlockSums }
 import ./fingerprint { Plan }
+import ./hints { Hints }
 import ./jobs { Fate, Pattern, SmallBlock }
 import ./search { Choice, Limit }
 
@@ -9,7 +10,7 @@ import ./search { Choice, Limit }
 fn solve(block_size: Size, files: [Text], loose: [Text], limit: Limit) -> (Findings, List<Text>) {
   plan = Plan.new(jobs.manifest_of(block_size, files))
   pool = jobs.pool_of(plan, loose)
-  proposal = search.propose(plan, pool, limit)
+  proposal = search.propose(plan, pool, limit, Hints.empty())
   var sums = BlockSums.new(block_size), chosen = List<Text>()
   for file, choice in proposal.choices {
     bytes = choice.map(each => loose[pool.contents[each.content].copies[0]])

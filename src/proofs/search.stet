@@ -35,9 +35,10 @@ spec fn Search.has_sound_candidates(self) -> Bool {
 
 spec fn Search.is_sound_block(self, block: Size, shared: SharedBlock, state: State) -> Bool {
   lists_files(@plan.manifest.layout, block, shared.files) and match state {
-    :waiting => shared.failed_tiers < 3
-    :over_limit(tries) => shared.failed_tiers < 3 and (tries > @limit or tries == Int.max_value())
-    :contested => shared.failed_tiers < 3
+    :waiting => shared.failed_tiers[0] < 3
+    :over_limit(tries) =>
+      shared.failed_tiers[0] < 3 and (tries > @limit or tries == Int.max_value())
+    :contested => shared.failed_tiers[0] < 3
       and search_rules.is_contested(@plan.manifest, search_rules.all_offered(@plan, @pool), block)
     :matched => is_matched(@plan.manifest, @left(), block)
     :no_match => is_ruled_out(@plan.manifest, @left(), block)
@@ -54,11 +55,11 @@ spec fn Search.is_waiting(self, block: Size) -> Bool {
   @blocks.get(block) is some(shared) and shared.state is :waiting
 }
 
-spec fn is_queued(queue: Heap<(F64, Size)>, block: Size) -> Bool {
-  any item in queue.items() { item.1 == block }
+spec fn is_queued(queue: Heap<Turn>, block: Size) -> Bool {
+  any item in queue.items() { item.2 == block }
 }
 
-spec fn Search.has_queued_all(self, queue: Heap<(F64, Size)>) -> Bool {
+spec fn Search.has_queued_all(self, queue: Heap<Turn>) -> Bool {
   every block, shared in @blocks { shared.state is not :waiting or is_queued(queue, block) }
 }
 
