@@ -791,3 +791,35 @@ test "a hint doesn't choose between loose files with the same checksums" with sc
       """)
   })
 }
+
+test "the report says where the hints don't fit, and gives the tries that are left" with scenarios {
+  with_hints(scrambled, wrong_hints, () => {
+    expect run_command("check m loose --hints h --limit 127") == reported(
+      3,
+      over_the_limit(0, 128) + over_the_limit(1, 128) + unused("1 2 3 4 5 6 7 8") + """
+        hint | line 3 | no loose file there
+        hint | block 0 | doesn't fit
+        Confirmed 0 of 8 files.
+        The search limit was reached. Try --limit 128, which block 0 needs.
+        """,
+    )
+  })
+}
+
+test "hints that don't fit are listed by block, until the second search finds a match"
+    with scenarios {
+  loose = "x/1=H x/2=F x/3=E x/4=G y/1=C y/2=A y/3=D y/4=B"
+  with_hints(loose, "q | loose/x/1\np | loose/y/1\n", () => {
+    expect run_command("check m loose --hints h --limit 31").stdout.ends_with(
+      reported(3, """
+        hint | block 0 | doesn't fit
+        hint | block 1 | doesn't fit
+        Confirmed 0 of 8 files.
+        The search limit was reached. Try --limit 32, which block 0 needs.
+        """).stdout
+    )
+
+    expect run_command("check m loose --hints h --limit 32")
+      == reported(0, confirmed_from("y/2 y/4 y/1 y/3 x/3 x/2 x/4 x/1") + "Confirmed 8 of 8 files.")
+  })
+}

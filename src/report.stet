@@ -225,5 +225,7 @@ fn leftover_lines(recovery: Recovery) -> List<Text> {
 fn hint_lines(recovery: Recovery) -> List<Text> {
   claim every line in result { not line.has('\n') and line.starts_with("hint\t") }
 
+  misfits = recovery.findings.evidence.proposal.misfits.keys().sorted()
   recovery.hints.left_out.map(number => line_of("hint", "line {number}", ["no loose file there"]))
+    + misfits.map(block => line_of("hint", "block {block}", ["doesn't fit"]))
 }

@@ -28,12 +28,14 @@ pub type Limit = Int where it >= 1
 pub data Choice { content: Size, has_rivals: Bool }
 
 // `choices` has an item for each file. `over_limit` has the tries that each such block would take,
-// and `contested` has the blocks that several combinations fit.
+// and `contested` has the blocks that several combinations fit. `misfits` has the blocks over the
+// limit where a hinted search ruled out all its combinations.
 // Only claims can see `narrowed`, which has the candidates of the files in matched blocks.
 pub data Proposal {
   choices: List<Choice?>,
   over_limit: Map<Size, Int>,
   contested: Set<Size> = Set(),
+  misfits: Set<Size> = Set(),
   narrowed: ProofOnly<Map<Size, List<Candidate>>> = proof_only(Map()),
 }
 
@@ -543,14 +545,22 @@ fn Search.proposal(self) -> Proposal {
 
   claim every file, choice in result.choices { is_choice_from(choice, left_for(@left(), file)) }
 
-  var over_limit = Map<Size, Int>(), contested = Set<Size>()
+  var over_limit = Map<Size, Int>(), contested = Set<Size>(), misfits = Set<Size>()
   for block, shared in @blocks {
-    if shared.state is :over_limit(tries) { over_limit[block] = tries }
+    if shared.state is :over_limit(tries) {
+      over_limit[block] = tries
+      if shared.has_misfit() { misfits.add(block) }
+    }
+
     if shared.state is :contested { contested.add(block) }
   }
 
   choices = List.filled_by(@plan.manifest.paths.size, file => @choice(file))
-  Proposal { choices, over_limit, contested, narrowed: proof_only(@narrowed) }
+  Proposal { choices, over_limit, contested, misfits, narrowed: proof_only(@narrowed) }
+}
+
+fn SharedBlock.has_misfit(self) -> Bool {
+  hinted_scopes.any(scope => @failed_tiers[Int(scope)] == Tier.all.size)
 }
 
 fn Search.block(self, block: Size) -> edit SharedBlock {
