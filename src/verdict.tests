@@ -2,15 +2,28 @@ import crc
 import random
 import ./block_sums { BlockSums }
 import ./fingerprint { Plan }
-import ./hints { Hints }
 import ./jobs { Fate, Pattern, SmallBlock }
 import ./search { Choice, Limit }
 
 // Returns the findings, and the bytes that were chosen for each file.
 fn solve(block_size: Size, files: [Text], loose: [Text], limit: Limit) -> (Findings, List<Text>) {
+  solve_with_hints(block_size, files, loose.map(bytes => (0, Text(bytes))), limit, "")
+}
+
+// Each loose file comes with its folder. If the third has folder 1, it's named loose/1/2.
+fn solve_with_hints(
+  block_size: Size,
+  files: [Text],
+  filed: [(Int, Text)],
+  limit: Limit,
+  lines: Str,
+) -> (Findings, List<Text>) {
+  loose = filed.map(((_, bytes)) => Text(bytes))
   plan = Plan.new(jobs.manifest_of(block_size, files))
   pool = jobs.pool_of(plan, loose)
-  proposal = search.propose(plan, pool, limit, Hints.empty())
+  names = List.filled_by(filed.size, number => "{filed[number].0}/{number}")
+  hints = jobs.hints_of(lines, plan.manifest.paths, names, pool)
+  proposal = search.propose(plan, pool, limit, hints)
   var sums = BlockSums.new(block_size), chosen = List<Text>()
   for file, choice in proposal.choices {
     bytes = choice.map(each => loose[pool.contents[each.content].copies[0]])
@@ -190,4 +203,149 @@ test "if a loss takes away the only cheap start, the limit is named and is enoug
   expect verdicts(files, files, 3) == [:confirmed, :confirmed, :confirmed]
   expect verdicts(files, files[..2], 3)[0] == :over_limit(0, 4)
   expect verdicts(files, files[..2], 4)[0] == :confirmed
+}
+
+// A hint covers one file or all of them, and names a loose file or only its folder. The numbers
+// wrap around.
+data Guess { file: u8?, loose: u8, is_folder: Bool }
+
+fn Guess.covered(self, file_count: Size) -> Int? { @file.map(file => Int(file) % file_count) }
+
+fn Guess.number(self, filed: [(Int, Text)]) -> Int { Int(@loose) % filed.size }
+
+fn lines_of(guesses: [Guess], file_count: Size, filed: [(Int, Text)]) -> Text {
+  if file_count == 0 or filed.is_empty() { return "" }
+  guesses
+    .map(guess => {
+      path = guess.covered(file_count).map(file => "f{file}") else "."
+      number = guess.number(filed)
+      "{path}\tloose/{filed[number].0}/{if guess.is_folder { "" } else { "{number}" }}\n"
+    })
+    .join("")
+}
+
+fn in_three_folders(loose: [Text]) -> List<(Int, Text)> {
+  List.filled_by(loose.size, number => (number % 3, Text(loose[number])))
+}
+
+test "no hint costs a file, or gets a wrong one confirmed" (
+  block_size: SmallBlock,
+  job: List<(Pattern, Fate)>,
+  strays: List<Pattern>,
+  guesses: List<Guess>,
+) {
+  files = job.map(((pattern, _)) => pattern.text())
+  loose = jobs.after_mishap(job, strays)
+  filed = in_three_folders(loose)
+  limit = each(1, 3, 8)
+  plain = solve(block_size, files, loose, limit).0
+  lines = lines_of(guesses, files.size, filed)
+  (findings, chosen) = solve_with_hints(block_size, files, filed, limit, lines)
+  if not plain.has_reached_limit() { expect findings.verdicts == plain.verdicts }
+
+  for file, verdict in findings.verdicts {
+    if verdict is :confirmed {
+      expect chosen[file] == files[file]
+    } else {
+      expect plain.verdicts[file] is not :confirmed
+    }
+  }
+}
+
+test "if each file is pointed at its right loose file, one try confirms them all" (
+  block_size: SmallBlock,
+  patterns: List<Pattern>,
+  strays: List<Pattern>,
+  has_one_copy: Bool,
+) {
+  files = patterns.map(pattern => pattern.text())
+  var loose = strays.map(pattern => pattern.text()) + files.reversed()
+  if has_one_copy { loose = Set.of(loose).keys() }
+
+  var lines = ""
+  for file, bytes in files {
+    number = loose.find(bytes) else panic("nothing is lost")
+    lines.add("f{file}\tloose/{number % 3}/{number}\n")
+  }
+
+  (findings, chosen) =
+    solve_with_hints(block_size, files, in_three_folders(loose), each(1, 4), lines)
+  expect not findings.has_reached_limit()
+  expect findings.confirmed_count() == files.size and chosen == files
+}
+
+// A slow model of a job that's all in one block. It returns none if the block is decided, and
+// otherwise the tries that it needs, and whether its hints don't fit.
+fn model(files: [Text], filed: [(Int, Text)], guesses: [Guess], limit: Int) -> (Int, Bool)? {
+  var needs = List<Int>(), is_misfit = false
+  for search in ["unhinted", "pointed at", "same folder"] {
+    var counts = List<Int>(), has_match = true
+    for file, right in files {
+      own = guesses.filter(guess => guess.covered(files.size) == file)
+      counted = if own.is_empty() { guesses.filter(guess => guess.file is none) } else { own }
+      var all = Set<Text>(), hinted = Set<Text>()
+      for number, (folder, bytes) in filed {
+        if bytes.size != right.size { continue }
+        all.add(bytes)
+        if counted.any(guess => match search {
+          "pointed at" => not guess.is_folder and guess.number(filed) == number
+          "same folder" => filed[guess.number(filed)].0 == folder
+          else => false
+        }) {
+          hinted.add(bytes)
+        }
+      }
+
+      if all.is_empty() { return none }
+      tried = if hinted.is_empty() { all } else { hinted }
+      counts.push(tried.size)
+      has_match = has_match and tried.has(right)
+    }
+
+    // Largest first, each count goes to the half that has fewer combinations so far.
+    var halves = [1, 1]
+    for count in reverse counts.sorted() { halves[Int(halves[1] < halves[0])] *= count }
+    tries = if halves.has(1) { halves[0] * halves[1] } else { halves[0] + halves[1] }
+    if tries > limit {
+      needs.push(tries)
+    } else if has_match or search == "unhinted" {
+      return none
+    } else {
+      is_misfit = true
+    }
+  }
+
+  (try needs.min(), is_misfit)
+}
+
+// These are so short that no two combinations of three have the same checksum.
+data Note { is_long: Bool, letter: Letter }
+type Letter = u8 where it < 6
+type Notes = List<Note> where 1 <= it.size <= 3
+type LowLimit = Int where 1 <= it <= 10
+
+fn Note.text(self) -> Text { "{Char('a' + @letter)}".repeat(1 + Int(@is_long)) }
+
+test "a block's hinted searches, tries and misfits are those of a slow model" (
+  notes: Notes,
+  strays: List<Note>,
+  guesses: List<Guess>,
+  limit: LowLimit,
+) {
+  files = notes.map(note => note.text())
+  filed = in_three_folders(["e", "ff", "f"] + strays.map(note => note.text()) + files[each(0, 1)..])
+  lines = lines_of(guesses, files.size, filed)
+  proposal = solve_with_hints(8, files, filed, limit, lines).0.evidence.proposal
+  expected = model(files, filed, guesses, limit)
+  expect proposal.over_limit.get(0) == expected?.0
+  expect proposal.misfits.has(0) == (expected?.1 else false)
+}
+
+test "a hinted candidate counts even if it fills another place, but one of another size doesn't" {
+  // The blocks are aBBB and acd. Each file of the second has two hinted candidates, if a is one.
+  files: List<Text> = ["a", "BBB", "a", "c", "d"]
+  filed = ["BBB", "a", "c", "d", "w", "x", "y", "z"].map(bytes => (0, Text(bytes)))
+  lines = "f0\tloose/0/1\nf2\tloose/0/0\nf2\tloose/0/1\nf2\tloose/0/4\n.\tloose/0/2\n.\tloose/0/3"
+  expect solve_with_hints(4, files, filed, 5, lines).0.verdicts[2] == :over_limit(1, 6)
+  expect solve_with_hints(4, files, filed, 6, lines).0.confirmed_count() == 5
 }
