@@ -136,8 +136,13 @@ pub spec fn is_choice_from(choice: Choice?, candidates: [Candidate]) -> Bool {
 type State = waiting | matched | no_match | contested | over_limit(Int)
 
 // `failed_tiers` has a count for each scope. It saves a later sweep from repeating the searches
-// that found nothing.
-type SharedBlock { files: List<Size>, state: State = :waiting, failed_tiers: [Size; 3] = [0; 3] }
+// that found nothing. `tie` has the columns in which a search last found several matches.
+type SharedBlock {
+  files: List<Size>,
+  state: State = :waiting,
+  failed_tiers: [Size; 3] = [0; 3],
+  tie: List<List<u64>>? = none,
+}
 
 // Which of their candidates a block's files try. A file that the hints leave with none is unhinted.
 type Scope = unhinted | pointed_at | same_folder
@@ -289,6 +294,7 @@ fn Search.attempt_with_hints(edit self, block: Size, tries: Int) -> State {
   var fewest = tries
   for scope in hinted_scopes {
     if not @has_hints(block, scope) { continue }
+    if @is_still_tied(block) { return :contested }
     match @attempt(block, scope) {
       :over_limit(needed) => fewest = min(fewest, needed)
       :no_match => {}  // That only shows that the hints are wrong.
@@ -301,6 +307,18 @@ fn Search.attempt_with_hints(edit self, block: Size, tries: Int) -> State {
 
 fn Search.has_hints(self, block: Size, scope: Scope) -> Bool {
   @block(block).files.any(file => @hinted_column(file, block, scope) is not none)
+}
+
+// A hinted search may leave out one side of a tie that another search found, and so break it.
+fn Search.is_still_tied(self, block: Size) -> Bool {
+  tie = @block(block).tie else return false
+  var columns = List<List<u64>>()
+  for at, file in @block(block).files {
+    left = Set.of(@options(file, block).map(option => option.term))
+    columns.push(tie[at].filter(term => left.has(term)))
+  }
+
+  combination.find(columns, @plan.manifest.checksums[block], @limit) is :several | :over_limit(_)
 }
 
 fn Search.attempt(edit self, block: Size, scope: Scope) -> State {
@@ -333,6 +351,7 @@ fn Search.attempt(edit self, block: Size, scope: Scope) -> State {
         }
         :several => {
           proof contests(self, block, columns)
+          @block(block).tie = columns
           return :contested
         }
         :over_limit(tries) => return :over_limit(tries)

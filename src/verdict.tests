@@ -349,3 +349,66 @@ test "a hinted candidate counts even if it fills another place, but one of anoth
   expect solve_with_hints(4, files, filed, 5, lines).0.verdicts[2] == :over_limit(1, 6)
   expect solve_with_hints(4, files, filed, 6, lines).0.confirmed_count() == 5
 }
+
+// Returns a label and a plate in folder 0, twins of them that fit the first 70 bytes of the job
+// just as well, and strays of their sizes in folder 1. The twin plate ends as it should if
+// `has_right_end`.
+fn with_twins(plate_size: Size, has_right_end: Bool) -> List<(Int, Text)> {
+  stream = "a".repeat(30) + "b".repeat(plate_size)
+  twin = jobs.disguised(stream, 0)[..stream.size - 1] + if has_right_end { "b" } else { "?" }
+  var filed = [stream[..30], stream[30..], twin[..30], twin[30..]].map(bytes => (0, Text(bytes)))
+  for letter in ["x", "y", "z"] {
+    filed.extend([(1, letter.repeat(30)), (1, letter.pad_end(plate_size))])
+  }
+
+  filed
+}
+
+const at_both_twins = ".\tloose/0/0\n.\tloose/0/1\n.\tloose/0/2\n.\tloose/0/3\n"
+
+test "hints don't break a tie that any of the searches finds" {
+  filed = with_twins(40, true)
+  (limit, lines) = each((10, "f0\tloose/0/0\nf1\tloose/0/1"), (4, at_both_twins), (4, ".\tloose/0"))
+
+  expect solve_with_hints(70, [filed[0].1, filed[1].1], filed, limit, lines).0.verdicts
+    == [:contested(0), :contested(0)]
+}
+
+test "a tie stands when a narrower search comes under the limit later" {
+  // Only the second search has a hint for f2, which ends block 0. So the first is over the limit
+  // until block 1 has placed the other files of that size.
+  var filed = with_twins(40, true)
+  var files: List<Text> = [filed[0].1, filed[1].1]
+  var lines = "f0\tloose/0/0\nf1\tloose/0/1\nf2\tloose/2\n"
+  for number in 0..16 {
+    if number > 0 { lines.add("f{files.size}\tloose/3/{filed.size}\n") }
+    files.push(number.zero_pad(5))
+    filed.push((if number == 0 { 2 } else { 3 }, number.zero_pad(5)))
+  }
+
+  findings = solve_with_hints(75, files, filed, 4, lines).0
+  expect findings.verdicts[..3] == [:contested(0); 3] and findings.confirmed_count() == 15
+}
+
+test "a tie among the hinted files is decided if the next block rules one out" {
+  // The plate runs into block 1, where its twin goes wrong. That block is the dearer of the two.
+  var filed = with_twins(80, false)
+  filed.extend(["c", "d", "e", "f", "g", "h"].map(letter => (2, letter.repeat(15))))
+  files: List<Text> = [filed[0].1, filed[1].1, filed[10].1, filed[11].1]
+  lines = "{at_both_twins}f2\tloose/2/10\n"
+  (findings, chosen) = solve_with_hints(70, files, filed, 4, lines + "f3\tloose/2/11")
+  expect findings.confirmed_count() == 4 and chosen == files
+  expect solve_with_hints(70, files, filed, 4, lines).0.verdicts[0] == :contested(0)
+}
+
+test "a hint at twins that fit a block does no harm if a later match brings it under the limit" {
+  // Block 0 comes first, and takes 10 tries. Block 1 takes 9, since the stray plates end alike.
+  var filed = with_twins(80, false)
+  filed.extend([("c", 15), ("d", 14), ("e", 15), ("f", 14), ("g", 14)].map(((letter, size)) => {
+    (2, letter.repeat(size))
+  }))
+
+  files: List<Text> = [filed[0].1, filed[1].1, filed[10].1, filed[11].1]
+  (findings, chosen) = solve_with_hints(70, files, filed, 9, "f0\tloose/0/2\nf1\tloose/0/3")
+  expect findings.confirmed_count() == 4 and chosen == files
+}
