@@ -61,8 +61,9 @@
   `rebuild` refuses such a manifest before it searches or writes. `check` takes it.
 - A hint is malformed unless it's UTF-8 with just one tab, a name on each side, and two hex digits
   after each `%`.
-- A hint's LOOSE goes by its spelling, so `./loose/1` isn't the report's `loose/1`. A folder that I
-  gave may also be spelled as I gave it. A file's name can't end in `/`, on either side.
+- A hint's LOOSE goes by its spelling, so `./loose/1` isn't the report's `loose/1`. The loose folder
+  `.` is spelled `.`, though the report leaves it out. A file's name can't end in `/`, on either
+  side.
 - A hint that's left out doesn't hide the lines with a shallower PATH.
 - A loose file that's skipped because it can't be read, or that has a size that no file has, is
   still a loose file to a hint. A link or a pipe isn't.

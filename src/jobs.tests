@@ -32,7 +32,7 @@ pub fn pool_of(plan: Plan, loose: [Text]) -> Pool {
 // `below` has each loose file's path in the folder loose.
 pub fn hints_of(text: Str, paths: [Text], below: [Text], pool: Pool) -> Hints {
   var places = Places {}
-  for path in below { places.add("loose/{path}", "loose", path) }
+  for path in below { places.add("loose/{path}", path) }
   Hints.new(hint_file.parse(text, paths), places, pool)
 }
 

@@ -41,29 +41,21 @@ pub data Places { names: List<Text> = [], prefixes: Map<Text, Text> = Map() }
 
 pub fn Loose.places(self) -> Places {
   var places = Places {}
-  for number, file in @files {
-    places.add(@name(number), @roots[file.root].name, file.found.name)
-  }
-
+  for number, file in @files { places.add(@name(number), file.found.name) }
   places
 }
 
-// The file's name ends with `below`, which is its path in the folder that the user called `root`.
-// It may not begin with `root`, since a file in . is named without it.
-pub fn Places.add(edit self, take name: Text, root: Str, below: Str) {
+// The file's name ends with `below`, which is its path in the folder that the user gave. If that's
+// . it has nothing in front.
+pub fn Places.add(edit self, take name: Text, below: Str) {
   start = name.strip_suffix(below) else panic("a name ends with the path below its root")
-  for spelling in [root, start] {
-    if not spelling.is_empty() { @prefixes[with_slash(spelling)] = start }
-  }
-
+  @prefixes[if start.is_empty() { "./" } else { start }] = start
   for folder in names.folders_above(below) { @prefixes["{start}{folder}/"] = "{start}{folder}/" }
   @names.push(name)
 }
 
 // Returns how the names of the files in the folder begin, or none if no loose file is below it.
-pub fn Places.prefix_of(self, folder: Str) -> Str? { @prefixes.get(with_slash(folder)) }
-
-fn with_slash(folder: Str) -> Text { "{folder.trim_suffix("/")}/" }
+pub fn Places.prefix_of(self, folder: Str) -> Str? { @prefixes.get("{folder.trim_suffix("/")}/") }
 
 type Scan = read(Size, Fingerprint) | failed(io.Error)
 

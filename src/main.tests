@@ -703,6 +703,7 @@ test "a hint is left out unless it names a loose file, or a folder with one belo
     ("loose", "loose loose/ loose/x loose/x/y/ loose/x/y/1 loose/big", "job job/p/a . ./loose /"),
     ("loose/", "loose loose/ loose/x/y/1", "loose/x/y/1/ loose/x/1 loose/x/y/1/2 loos"),
     ("loose/.", "loose/. loose/./ loose/./x", ". loose/x"),
+    ("loose/./", "loose loose/x", "loose/./"),
     ("./loose", "./loose ./loose/x/y/1", "loose"),
     ("loose/x", "loose/x loose/x/y", "loose loose/big"),
     (".", ". ./ loose m job/p/a", "/ .. gone"),
