@@ -43,6 +43,20 @@ pub spec fn Proposal.leaves_open(self, block: Int) -> Bool {
   @over_limit.has(block) or @contested.has(block)
 }
 
+// Whether no block has been opened or has lost its match, and each file that had just one
+// candidate has the same choice.
+pub spec fn Proposal.keeps_all_of(self, plain: Proposal, plan: Plan, pool: Pool) -> Bool {
+  before = search_rules.left_after(plan, pool, plain.narrowed)
+  after = search_rules.left_after(plan, pool, @narrowed)
+  (every block in 0..plan.manifest.layout.block_count() {
+    (plain.leaves_open(block) or not @leaves_open(block))
+      and if is_matched(plan.manifest, before, block) { is_matched(plan.manifest, after, block) }
+  })
+    and every file, choice in plain.choices {
+      if left_for(before, file).size == 1 { @choices.get(file) == some(choice) }
+    }
+}
+
 pub fn propose(plan: Plan, pool: Pool, limit: Limit, hints: Hints) -> Proposal {
   spec manifest = plan.manifest
   spec left = search_rules.left_after(plan, pool, result.narrowed)
@@ -67,18 +81,30 @@ pub fn propose(plan: Plan, pool: Pool, limit: Limit, hints: Hints) -> Proposal {
   claim result.choices.size == manifest.paths.size
   claim every file, choice in result.choices { is_choice_from(choice, left_for(left, file)) }
 
-  var search = search_without_hints(plan, pool, limit)
-  search.hints = hints
-  while not hints.is_empty() and search.sweep(uses_hints: true) {
-    invariant search.is_sound() and search.is_about(plan, pool, limit)
-
-    search.exhaust()
+  // Hints, however wrong, undo nothing that the search does without them.
+  claim if search_without_hints(plan, pool, limit) returns first {
+    if first.proposal() returns plain {
+      result.keeps_all_of(plain, plan, pool) and if hints.is_empty() { identical(result, plain) }
+    }
   }
 
-  search.proposal()
+  claim every block in result.misfits { result.over_limit.has(block) }
+
+  var search = search_without_hints(plan, pool, limit)
+  spec unhinted = search
+  if not hints.is_empty() { search.use_hints(hints) }
+  proposal = search.proposal()
+  prove if unhinted.proposal() returns plain { proposal.keeps_all_of(plain, plan, pool) } by {
+    if unhinted.proposal() returns plain { following_keeps_all(unhinted, search, plain, proposal) }
+  }
+
+  proposal
 }
 
 fn search_without_hints(plan: Plan, pool: Pool, limit: Limit) -> Search {
+  claim result.is_sound() and result.is_about(plan, pool, limit)
+  claim every _, shared in result.blocks { shared.state is not :waiting }
+
   var search = Search.new(plan, pool, limit)
   search.exhaust()
   search
@@ -188,6 +214,7 @@ fn shared_blocks(layout: Layout) -> Map<Size, SharedBlock> {
     lists_files(layout, block, shared.files)
       and shared.state is :waiting
       and shared.failed_tiers[0] == 0
+      and shared.tie is none
   }
 
   var blocks = Map<Size, SharedBlock>()
@@ -202,25 +229,41 @@ fn shared_blocks(layout: Layout) -> Map<Size, SharedBlock> {
 // Goes as far as it can without hints.
 fn Search.exhaust(edit self) {
   proved require @is_sound()
-  claim @is_sound() and @is_about(old @plan, old @pool, old @limit)
+  claim @is_sound() and @follows(old self)
   claim every _, shared in @blocks { shared.state is not :waiting }
 
   // Each match leaves fewer unused contents, which may bring any block under the limit.
   while @sweep(uses_hints: false) {
-    invariant @is_sound() and @is_about(old @plan, old @pool, old @limit)
+    invariant @is_sound() and @follows(old self)
+  }
+}
+
+// Goes on from there, with hints for the blocks that stay over the limit.
+fn Search.use_hints(edit self, hints: Hints) {
+  from hints
+
+  proved require @is_sound()
+  claim @is_sound() and @follows(old self)
+  claim every _, shared in @blocks { shared.state is not :waiting }
+
+  @hints = hints
+  while @sweep(uses_hints: true) {
+    invariant @is_sound() and @follows(old self)
+
+    @exhaust()
   }
 }
 
 // Tries each undecided block, cheapest first. Returns whether any of them matched.
 fn Search.sweep(edit self, uses_hints: Bool) -> Bool {
   proved require @is_sound()
-  claim @is_sound() and @is_about(old @plan, old @pool, old @limit)
+  claim @is_sound() and @follows(old self)
   claim every _, shared in @blocks { shared.state is not :waiting }
 
   var queue = Heap<Turn>(), has_matched = false
   blocks = @blocks.keys()
   for at, block in blocks {
-    invariant @is_sound() and @is_about(old @plan, old @pool, old @limit)
+    invariant @is_sound() and @follows(old self)
     invariant every each, shared in @blocks {
       shared.state is not :waiting or is_queued(queue, each) or blocks[at..].has(each)
     }
@@ -229,42 +272,53 @@ fn Search.sweep(edit self, uses_hints: Bool) -> Bool {
   }
 
   while queue.pop(is_sooner) is some((is_hinted_turn, _, block)) {
-    invariant @is_sound() and @is_about(old @plan, old @pool, old @limit) and @has_queued_all(queue)
+    invariant @is_sound() and @follows(old self) and @has_queued_all(queue)
 
     if @block(block).state is not :waiting { continue }
-    var state = @attempt(block, :unhinted)
-    if uses_hints and state is :over_limit(tries) {
-      // Working outward from the last match may yet bring this block under the limit.
-      if not is_hinted_turn {
-        @enqueue(edit queue, block, true)
-        continue
+    match @decide(block, is_hinted_turn) {
+      :matched => {
+        has_matched = true
+        @work_outward(edit queue, block)
       }
-
-      state = @attempt_with_hints(block, tries)
-    }
-
-    @block(block).state = state
-    if state is not :matched { continue }
-
-    has_matched = true
-    for file in copy @block(block).files {
-      invariant @is_sound()
-        and @is_about(old @plan, old @pool, old @limit)
-        and @has_queued_all(queue)
-
-      @settle(file)
-      for neighbor in @shared_blocks_of(file) {
-        invariant @is_sound()
-          and @is_about(old @plan, old @pool, old @limit)
-          and @has_queued_all(queue)
-
-        @block(neighbor).failed_tiers = [0; 3]
-        @enqueue(edit queue, neighbor, false)
-      }
+      // Its hints wait, since working outward from the last match may yet bring it under the limit.
+      :over_limit(_) if uses_hints and not is_hinted_turn => @enqueue(edit queue, block, true)
+      else => {}
     }
   }
 
   has_matched
+}
+
+// Gives the block its new state, and returns that.
+fn Search.decide(edit self, block: Size, uses_hints: Bool) -> State {
+  proved require @is_sound() and @is_waiting(block)
+  claim @is_sound() and @follows(old self)
+  claim every each: Size {
+    if @is_waiting(each) { each != block and (old self).is_waiting(each) }
+  }
+
+  var state = @attempt(block, :unhinted)
+  if uses_hints and state is :over_limit(tries) { state = @attempt_with_hints(block, tries) }
+  @block(block).state = state
+  state
+}
+
+// Settles the files of a block that has matched, and queues their other blocks.
+fn Search.work_outward(edit self, edit queue: Heap<Turn>, block: Size) {
+  proved require @is_sound() and @has_queued_all(queue)
+  claim @is_sound() and @follows(old self) and @has_queued_all(queue)
+
+  for file in copy @block(block).files {
+    invariant @is_sound() and @follows(old self) and @has_queued_all(queue)
+
+    @settle(file)
+    for neighbor in @shared_blocks_of(file) {
+      invariant @is_sound() and @follows(old self) and @has_queued_all(queue)
+
+      @block(neighbor).failed_tiers = [0; 3]
+      @enqueue(edit queue, neighbor, false)
+    }
+  }
 }
 
 // Whether the block may use its hints, its cost and its number. So hinted turns come last.
@@ -274,7 +328,7 @@ fn is_sooner(a: Turn, b: Turn) -> Bool { a < b }
 
 fn Search.enqueue(edit self, edit queue: Heap<Turn>, block: Size, is_hinted_turn: Bool) {
   proved require @is_sound()
-  claim @is_sound() and @is_about(old @plan, old @pool, old @limit)
+  claim @is_sound() and @follows(old self)
   claim every each, shared in @blocks {
     if shared.state is :waiting {
       is_queued(queue, each)
@@ -291,8 +345,15 @@ fn Search.enqueue(edit self, edit queue: Heap<Turn>, block: Size, is_hinted_turn
 // The block would take `tries` without hints. If it stays over the limit, it needs the fewest tries
 // of the searches that it has left.
 fn Search.attempt_with_hints(edit self, block: Size, tries: Int) -> State {
+  proved require @is_sound() and @is_waiting(block) and @is_over_limit(tries)
+  claim @is_sound_if(block, result) and @follows(old self)
+  claim @has_same_states(old self) and result is not :waiting
+
   var fewest = tries
   for scope in hinted_scopes {
+    invariant @is_sound() and @follows(old self) and @has_same_states(old self)
+    invariant @is_over_limit(fewest)
+
     if not @has_hints(block, scope) { continue }
     if @is_still_tied(block) { return :contested }
     match @attempt(block, scope) {
@@ -306,11 +367,16 @@ fn Search.attempt_with_hints(edit self, block: Size, tries: Int) -> State {
 }
 
 fn Search.has_hints(self, block: Size, scope: Scope) -> Bool {
+  proved require @is_sound() and @blocks.has(block)
+
   @block(block).files.any(file => @hinted_column(file, block, scope) is not none)
 }
 
 // A hinted search may leave out one side of a tie that another search found, and so break it.
 fn Search.is_still_tied(self, block: Size) -> Bool {
+  proved require @is_sound() and @blocks.has(block)
+  claim if result { @blocks[block].tie is not none }
+
   tie = @block(block).tie else return false
   var columns = List<List<u64>>()
   for at, file in @block(block).files {
@@ -323,16 +389,23 @@ fn Search.is_still_tied(self, block: Size) -> Bool {
 
 fn Search.attempt(edit self, block: Size, scope: Scope) -> State {
   proved require @is_sound() and @is_waiting(block)
-  claim @is_sound_if(block, result) and @is_about(old @plan, old @pool, old @limit)
-  claim @has_same_states(old self) and result is not :waiting
+  claim if result is not :no_match or scope is :unhinted { @is_sound_if(block, result) }
+  claim if result is :over_limit(_) or (result is :no_match and scope is not :unhinted) {
+    @is_sound()
+  }
+
+  claim @follows(old self) and @has_same_states(old self) and result is not :waiting
 
   if @block(block).files.any(file => @candidate_count(file) == 0) { return :no_match }
 
   var searched = List<List<u64>>()
   first = @block(block).failed_tiers[Int(scope)]
   for at, tier in Tier.all[first..] {
-    invariant @is_about(old @plan, old @pool, old @limit) and @has_same_states(old self)
-    invariant @is_sound_if(block, if first + at < 3 { :waiting } else { :no_match })
+    invariant @follows(old self) and @has_same_states(old self)
+    invariant @is_sound_if(
+      block,
+      if first + at < 3 or scope is not :unhinted { :waiting } else { :no_match },
+    )
     invariant @blocks[block].failed_tiers[Int(scope)] == first + at
     invariant searched.is_empty() or has_no_match(searched, @plan.manifest.checksums[block])
 
@@ -341,16 +414,16 @@ fn Search.attempt(edit self, block: Size, scope: Scope) -> State {
       match combination.find(columns, @plan.manifest.checksums[block], @limit) {
         :found(picks) => {
           prove every terms: List<u64> {
-            if @is_variation(block, picks, terms) {
+            if @is_variation(block, scope, picks, terms) {
               terms.size == columns.size and every place, term in terms { columns[place].has(term) }
             }
           }
 
-          @narrow(block, picks)
+          @narrow(block, picks, proof_only(scope))
           return :matched
         }
         :several => {
-          proof contests(self, block, columns)
+          proof contests(self, block, scope, columns)
           @block(block).tie = columns
           return :contested
         }
@@ -359,7 +432,9 @@ fn Search.attempt(edit self, block: Size, scope: Scope) -> State {
       }
     }
 
-    prove if tier is :used_up { is_ruled_out(@plan.manifest, @left(), block) } by {
+    prove if tier is :used_up and scope is :unhinted {
+      is_ruled_out(@plan.manifest, @left(), block)
+    } by {
       rules_out(self, block, searched)
     }
 
@@ -373,7 +448,7 @@ fn Search.attempt(edit self, block: Size, scope: Scope) -> State {
 // unused. So the spare ones are only left out where they'd put the search over the limit.
 fn Search.columns_to_search(self, block: Size, scope: Scope, tier: Tier) -> List<List<u64>>? {
   proved require @is_sound() and @blocks.has(block)
-  claim if result is some(found) { @are_columns(block, found, tier is :used_up) }
+  claim if result is some(found) { @are_columns(block, scope, found, tier is :used_up) }
 
   if tier is :unused
       and @has_copies
@@ -389,13 +464,13 @@ fn Search.columns_to_search(self, block: Size, scope: Scope, tier: Tier) -> List
 // that has no candidate in this tier gets those of the first tier that it does have.
 fn Search.columns(self, block: Size, scope: Scope, tier: Tier) -> List<List<u64>>? {
   proved require @is_sound() and @blocks.has(block)
-  claim if result is some(found) { @are_columns(block, found, tier is :used_up) }
+  claim if result is some(found) { @are_columns(block, scope, found, tier is :used_up) }
 
   var columns = List<List<u64>>(), combinations = 1.0
   for at, file in @block(block).files {
     invariant columns.size == at
     invariant every done in 0..at {
-      @is_column(@blocks[block].files[done], block, columns[done], tier is :used_up)
+      @is_column(@blocks[block].files[done], block, scope, columns[done], tier is :used_up)
     }
 
     terms = @hinted_column(file, block, scope) else @column(file, block, tier)
@@ -409,7 +484,7 @@ fn Search.columns(self, block: Size, scope: Scope, tier: Tier) -> List<List<u64>
 
 fn Search.column(self, file: Size, block: Size, tier: Tier) -> List<u64> {
   proved require @plan.manifest.layout.touches(block, file)
-  claim @is_column(file, block, result, tier is :used_up)
+  claim @is_column(file, block, :unhinted, result, tier is :used_up)
 
   options = @options(file, block)
   likeliest = options.min_by(option => @rank(option)) else panic("each file has a candidate")
@@ -434,11 +509,24 @@ fn Search.column(self, file: Size, block: Size, tier: Tier) -> List<u64> {
 
 // Returns the terms of the file's hinted candidates, in whatever tier, or none if it has none.
 fn Search.hinted_column(self, file: Size, block: Size, scope: Scope) -> List<u64>? {
+  proved require @plan.manifest.layout.touches(block, file)
+  claim (result is not none) == @goes_by_hints(file, scope)
+  claim if result is some(column) { @is_column(file, block, scope, column, true) }
+
   contents = @hinted_contents(file, scope)
   if contents.is_empty() { return none }
 
+  options = @options(file, block)
   var terms = Set<u64>()
-  for option in @options(file, block) {
+  for at, option in options {
+    invariant every term in terms {
+      any each in options { each.term == term and contents.has(each.candidate.content) }
+    }
+
+    invariant every done in 0..at {
+      if contents.has(options[done].candidate.content) { terms.has(options[done].term) }
+    }
+
     if contents.has(option.candidate.content) { terms.add(option.term) }
   }
 
@@ -458,21 +546,23 @@ fn Search.hinted_contents(self, file: Size, scope: Scope) -> Set<Size> {
 
 // Keeps every candidate that has the picked term, in any tier and whatever the hints say, for the
 // file's other block to judge.
-fn Search.narrow(edit self, block: Size, picks: [u64]) {
+fn Search.narrow(edit self, block: Size, picks: [u64], scope: ProofOnly<Scope>) {
   spec layout = (old @plan).manifest.layout
   proved require @is_sound() and @blocks.has(block)
   proved require search_rules.can_give(layout, @left(), block, picks)
     and @plan.manifest.checksums[block] == combination.xor_of(picks)
 
-  // Putting unused contents in any of the picks' places never gives another match.
+  // Putting unused contents in any of the picks' places never gives another match. A file that goes
+  // by its hints is only compared with its other hinted candidates.
   proved require every terms: List<u64> {
-    if @is_variation(block, picks, terms)
+    if @is_variation(block, scope, picks, terms)
         and @plan.manifest.checksums[block] == combination.xor_of(terms) {
       terms == picks
     }
   }
 
   claim @is_sound() and is_matched(@plan.manifest, @left(), block)
+  claim shrinks((old self).left(), @left())
   claim identical(self, Search { ..old self, narrowed: @narrowed })
 
   files = copy @block(block).files
@@ -562,7 +652,9 @@ fn Search.proposal(self) -> Proposal {
     @blocks.get(block)?.state == some(State.over_limit(tries))
   }
 
+  claim every block in result.misfits { result.over_limit.has(block) }
   claim every file, choice in result.choices { is_choice_from(choice, left_for(@left(), file)) }
+  claim if (every _, shared in @blocks { shared.state is not :waiting }) { @is_behind(result) }
 
   var over_limit = Map<Size, Int>(), contested = Set<Size>(), misfits = Set<Size>()
   for block, shared in @blocks {

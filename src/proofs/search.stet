@@ -4,6 +4,24 @@ spec fn Search.is_about(self, plan: Plan, pool: Pool, limit: Limit) -> Bool {
   identical(@plan, plan) and identical(@pool, pool) and @limit == limit
 }
 
+// Whether it's the same search, no file has gained a candidate or lost its last, and each block
+// that was decided still is.
+spec fn Search.follows(self, earlier: Search) -> Bool {
+  @is_about(earlier.plan, earlier.pool, earlier.limit)
+    and shrinks(earlier.left(), @left())
+    and every block: Size {
+      if @is_undecided(block) { earlier.is_undecided(block) }
+    }
+}
+
+spec fn Search.is_undecided(self, block: Size) -> Bool {
+  @blocks.get(block) is some(shared) and shared.state is not :matched | :no_match
+}
+
+spec fn Search.is_over_limit(self, tries: Int) -> Bool {
+  tries > @limit or tries == Int.max_value()
+}
+
 spec fn Search.is_sound(self) -> Bool {
   @has_sound_candidates()
     and every block, shared in @blocks { @is_sound_block(block, shared, shared.state) }
@@ -34,15 +52,17 @@ spec fn Search.has_sound_candidates(self) -> Bool {
 }
 
 spec fn Search.is_sound_block(self, block: Size, shared: SharedBlock, state: State) -> Bool {
-  lists_files(@plan.manifest.layout, block, shared.files) and match state {
-    :waiting => shared.failed_tiers[0] < 3
-    :over_limit(tries) =>
-      shared.failed_tiers[0] < 3 and (tries > @limit or tries == Int.max_value())
-    :contested => shared.failed_tiers[0] < 3
-      and search_rules.is_contested(@plan.manifest, search_rules.all_offered(@plan, @pool), block)
-    :matched => is_matched(@plan.manifest, @left(), block)
-    :no_match => is_ruled_out(@plan.manifest, @left(), block)
-  }
+  is_contested =
+    search_rules.is_contested(@plan.manifest, search_rules.all_offered(@plan, @pool), block)
+  lists_files(@plan.manifest.layout, block, shared.files)
+    and (shared.tie is none or is_contested)
+    and match state {
+      :waiting => shared.failed_tiers[0] < 3
+      :over_limit(tries) => shared.failed_tiers[0] < 3 and @is_over_limit(tries)
+      :contested => shared.failed_tiers[0] < 3 and is_contested
+      :matched => is_matched(@plan.manifest, @left(), block)
+      :no_match => is_ruled_out(@plan.manifest, @left(), block)
+    }
 }
 
 spec fn lists_files(layout: Layout, block: Size, files: [Size]) -> Bool {
@@ -63,32 +83,68 @@ spec fn Search.has_queued_all(self, queue: Heap<Turn>) -> Bool {
   every block, shared in @blocks { shared.state is not :waiting or is_queued(queue, block) }
 }
 
-spec fn Search.are_columns(self, block: Size, columns: [List<u64>], has_all: Bool) -> Bool {
+spec fn Search.are_columns(
+  self,
+  block: Size,
+  scope: Scope,
+  columns: [List<u64>],
+  has_all: Bool,
+) -> Bool {
   files = @plan.manifest.layout.files_touching(block)
   columns.size == files.size
-    and every at, file in files { @is_column(file, block, columns[at], has_all) }
+    and every at, file in files { @is_column(file, block, scope, columns[at], has_all) }
 }
 
-spec fn Search.is_column(self, file: Int, block: Size, column: [u64], has_all: Bool) -> Bool {
+spec fn Search.is_column(
+  self,
+  file: Int,
+  block: Size,
+  scope: Scope,
+  column: [u64],
+  has_all: Bool,
+) -> Bool {
   layout = @plan.manifest.layout
   (every term in column {
     search_rules.has_term(layout, left_for(@left(), file), file, block, term)
       and column.count_of(term) == 1
   })
     and every candidate in left_for(@left(), file) {
-      if has_all or @is_unused(candidate) {
+      if @has_to_try(file, scope, candidate, has_all) {
         column.has(search_rules.term(layout, file, block, candidate))
       }
     }
 }
 
-// Whether each term is the picked one, or that of a candidate that's in no settled file.
-spec fn Search.is_variation(self, block: Size, picks: [u64], terms: [u64]) -> Bool {
+spec fn Search.has_to_try(
+  self,
+  file: Int,
+  scope: Scope,
+  candidate: Candidate,
+  has_all: Bool,
+) -> Bool {
+  if @goes_by_hints(file, scope) { return @is_hinted(file, scope, candidate) }
+  has_all or @is_unused(candidate)
+}
+
+spec fn Search.goes_by_hints(self, file: Int, scope: Scope) -> Bool {
+  any candidate in left_for(@left(), file) { @is_hinted(file, scope, candidate) }
+}
+
+spec fn Search.is_hinted(self, file: Int, scope: Scope, candidate: Candidate) -> Bool {
+  if scope is :unhinted or file < 0 or file >= @plan.manifest.paths.size { return false }
+  if @hinted_contents(file, scope) returns contents { return contents.has(candidate.content) }
+  false
+}
+
+// Whether each term is the picked one, or that of a candidate that's in no settled file. For a file
+// that goes by its hints, it's that of a hinted candidate instead.
+spec fn Search.is_variation(self, block: Size, scope: Scope, picks: [u64], terms: [u64]) -> Bool {
   layout = @plan.manifest.layout
   files = layout.files_touching(block)
   terms.size == files.size and every at, file in files {
     picks.get(at) == terms[at] or any candidate in left_for(@left(), file) {
-      @is_unused(candidate) and search_rules.term(layout, file, block, candidate) == terms[at]
+      @has_to_try(file, scope, candidate, false)
+        and search_rules.term(layout, file, block, candidate) == terms[at]
     }
   }
 }
@@ -102,18 +158,18 @@ spec fn has_no_match(columns: [List<u64>], target: u64) -> Bool {
 proof fn rules_out(search: Search, block: Size, columns: [List<u64>]) {
   spec manifest = search.plan.manifest
 
-  require block < manifest.checksums.size and search.are_columns(block, columns, true)
+  require block < manifest.checksums.size and search.are_columns(block, :unhinted, columns, true)
   require has_no_match(columns, manifest.checksums[block])
 
   claim is_ruled_out(manifest, search.left(), block)
 }
 
-proof fn contests(search: Search, block: Size, columns: [List<u64>]) {
+proof fn contests(search: Search, block: Size, scope: Scope, columns: [List<u64>]) {
   spec manifest = search.plan.manifest
   spec all = search_rules.all_offered(search.plan, search.pool)
 
   require search.has_sound_candidates()
-  require block < manifest.checksums.size and search.are_columns(block, columns, false)
+  require block < manifest.checksums.size and search.are_columns(block, scope, columns, false)
   require combination.has_two_matches(columns, manifest.checksums[block])
 
   claim search_rules.is_contested(manifest, all, block)
@@ -134,9 +190,10 @@ spec fn keeps_term(
   block: Int,
   pick: u64,
 ) -> Bool {
-  (every kept in after {
-    before.has(kept) and search_rules.term(layout, file, block, kept) == pick
-  })
+  after.size <= before.size
+    and (every kept in after {
+      before.has(kept) and search_rules.term(layout, file, block, kept) == pick
+    })
     and every candidate in before {
       search_rules.term(layout, file, block, candidate) != pick or after.has(candidate)
     }
@@ -173,6 +230,7 @@ spec fn is_narrowed_up_to(
 spec fn shrinks(before: [List<Candidate>], after: [List<Candidate>]) -> Bool {
   after.size == before.size and every file, candidates in before {
     (candidates.is_empty() or not after[file].is_empty())
+      and after[file].size <= candidates.size
       and every kept in after[file] { candidates.has(kept) }
   }
 }
@@ -196,6 +254,35 @@ proof fn shrinking_keeps_outcome(
   prove every terms: List<u64> {
     if search_rules.can_give(manifest.layout, after, block, terms) {
       search_rules.can_give(manifest.layout, before, block, terms)
+    }
+  }
+}
+
+// Whether the proposal has the search's candidates and choices, and leaves open just its undecided
+// blocks.
+spec fn Search.is_behind(self, proposal: Proposal) -> Bool {
+  identical(proposal.narrowed, @narrowed)
+    and proposal.choices.size == @plan.manifest.paths.size
+    and (every block: Size { proposal.leaves_open(block) == @is_undecided(block) })
+    and every file, choice in proposal.choices { is_choice_from(choice, left_for(@left(), file)) }
+}
+
+proof fn following_keeps_all(earlier: Search, later: Search, plain: Proposal, hinted: Proposal) {
+  spec manifest = earlier.plan.manifest
+
+  require later.follows(earlier) and earlier.is_behind(plain) and later.is_behind(hinted)
+
+  claim hinted.keeps_all_of(plain, earlier.plan, earlier.pool)
+
+  prove every block in 0..manifest.layout.block_count() {
+    if is_matched(manifest, earlier.left(), block) { is_matched(manifest, later.left(), block) }
+  } by {
+    shrinking_keeps_outcome(manifest, earlier.left(), later.left(), block)
+  }
+
+  prove every file, candidates in earlier.left() {
+    if candidates.size == 1 {
+      later.left()[file].size == 1 and later.left()[file][0] == candidates[0]
     }
   }
 }
@@ -257,6 +344,7 @@ proof fn stays_sound(before: Search, after: Search, block: Size, picks: List<u64
   require is_narrowed_up_to(manifest.layout, before.left(), after.left(), block, picks, picks.size)
 
   claim after.is_sound() and is_matched(manifest, after.left(), block)
+  claim shrinks(before.left(), after.left())
 
   narrowing_matches(manifest, before.left(), after.left(), block, picks)
   prove every file in 0..manifest.paths.size {
