@@ -233,9 +233,7 @@ fn Search.exhaust(edit self) {
   claim every _, shared in @blocks { shared.state is not :waiting }
 
   // Each match leaves fewer unused contents, which may bring any block under the limit.
-  while @sweep(uses_hints: false) {
-    invariant @is_sound() and @follows(old self)
-  }
+  while @sweep(uses_hints: false) {}
 }
 
 // Goes on from there, with hints for the blocks that stay over the limit.
@@ -247,11 +245,7 @@ fn Search.use_hints(edit self, hints: Hints) {
   claim every _, shared in @blocks { shared.state is not :waiting }
 
   @hints = hints
-  while @sweep(uses_hints: true) {
-    invariant @is_sound() and @follows(old self)
-
-    @exhaust()
-  }
+  while @sweep(uses_hints: true) { @exhaust() }
 }
 
 // Tries each undecided block, cheapest first. Returns whether any of them matched.

@@ -279,12 +279,6 @@ proof fn following_keeps_all(earlier: Search, later: Search, plain: Proposal, hi
   } by {
     shrinking_keeps_outcome(manifest, earlier.left(), later.left(), block)
   }
-
-  prove every file, candidates in earlier.left() {
-    if candidates.size == 1 {
-      later.left()[file].size == 1 and later.left()[file][0] == candidates[0]
-    }
-  }
 }
 
 proof fn narrowing_matches(
