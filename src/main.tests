@@ -780,7 +780,8 @@ test "a file tries all that its deepest lines point at" with scenarios {
 
 test "a hint doesn't choose between loose files with the same checksums" with scenarios {
   blank = "0".repeat(72)
-  with_lettered_job(128, "{blank} B C", "{blank} {jobs.disguised(blank, 0)} C B", () => {
+  twin = "110000011010111110100000101001101001100010100110000100100111000100000000"
+  with_lettered_job(128, "{blank} B C", "{blank} {twin} C B", () => {
     write_file("h", "a\tloose/1\nb\tloose/4\nc\tloose/3\n")
     expect run_command("check m loose --hints h --limit 1") == reported(1, """
       unproven | a | different loose files have the same checksums

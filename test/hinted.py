@@ -45,7 +45,8 @@ assert run.returncode == 0, (run.stderr, run.stdout[-300:])
 subprocess.run(["diff", "-r", "job", "tree"], check=True)
 
 # Each note names the wrong plate.
-run = reblock("check", "manifest", "loose", hints=[((plate + 7) % 200, note) for plate, note in notes])
+wrong = [((plate + 7) % 200, note) for plate, note in notes]
+run = reblock("check", "manifest", "loose", hints=wrong)
 assert run.returncode == 3 and confirmed(run) == confirmed(plain), run.stdout[-300:]
 assert "\tdoesn't fit\n" in run.stdout, run.stdout[-300:]
 
