@@ -22,7 +22,8 @@
 7. A hint, however wrong, never costs me a file that's confirmed without hints at that limit.
 8. A hint alone confirms nothing: every block that touches the file must still check out.
 9. If nothing is lost, and each file is pointed at just its right loose file, the limit is never
-   reached.
+   reached. Rule 7 comes first: a hint doesn't undo a match of the wrong files by luck, so the block
+  beside one may stay over the limit.
 
 ## Other rules
 - The checksum stays CRC-64, and the manifest keeps its format. A block that several combinations
