@@ -1,12 +1,12 @@
 # Notes
 
 ## Open questions
-- **Should a hint's LOOSE be allowed above the folders that I gave,** as `data` is above
-  `data/loose`? It has loose files below it, but the ticket gives it no meaning. For now the line is
-  left out, and reported.
-- **May other blocks' matches end a tie, if a hint led to them?** For now they may, as they do
-  without hints: by ruling out all but one of the combinations, or by placing the rival files while
-  the block is within the limit. The tied block's own hints never do.
+- **With `--only`, should a limit that's reached among the other files still show?** For now it
+  does, as rule 3 asks. The report ends with the notice, even when the exit code is 0. If a chosen
+  file isn't confirmed, the code is then 3 and not 1, though a higher limit may not help that file.
+- **Should `rebuild --only` take a manifest in which some other file is named like an unfinished
+  tree?** That file would stay out of the tree, but the ticket doesn't lift the refusal, so for now
+  it stands.
 
 ## Rules that must always hold
 1. A file is called confirmed only when every block that touches it checks out.
@@ -16,14 +16,17 @@
 3. When the search limit is reached, the report says so. A limit that it tells me to try is higher
    than the one I gave, and no block that's over the limit needs less.
 4. My loose files are never changed, and nothing is written outside the new tree.
-5. The tree holds just the confirmed files, with the very bytes that were checked. It appears whole
-   or not at all, and replaces nothing.
+5. The tree holds just the chosen files that are confirmed, with the very bytes that were checked.
+   Without `--only`, every file is chosen. The tree appears whole or not at all, and replaces
+   nothing.
 6. A manifest is the same whether I redirect it to a new file inside its job or outside it.
 7. A hint, however wrong, never costs me a file that's confirmed without hints at that limit.
 8. A hint alone confirms nothing: every block that touches the file must still check out.
 9. If nothing is lost, and each file is pointed at just its right loose file, the limit is never
    reached. Rule 7 comes first: a hint doesn't undo a match of the wrong files by luck, so the block
-  beside one may stay over the limit.
+   beside one may stay over the limit.
+10. `--only` never costs me a chosen file that's confirmed without it.
+11. No file that I didn't choose gets into the tree.
 
 ## Other rules
 - The checksum stays CRC-64, and the manifest keeps its format. A block that several combinations
@@ -43,9 +46,9 @@
 - A search whose tries are too many to count is over any limit. The report gives the largest
   64-bit number for it.
 - Loose folders are searched to any depth. Links below them aren't followed.
-- A loose file that can't be read at first is skipped. One that was chosen, and then changes or
-  can't be read again, stops the run even if it has another copy. The message names it, and no tree
-  is made.
+- A loose file that can't be read at first is skipped. One that the search picked for any file of
+  the job, and that then changes or can't be read again, stops the run even if it has another copy.
+  The message names it, and no tree is made.
 - A loose file is `unused` if its bytes are in no confirmed file, so spare copies aren't listed.
 - `--out` has to be new or an empty folder, in a folder that exists, and outside the loose folders.
   It can't be the current folder, however that's spelled. For any other, `new/.` means `new`.
@@ -65,6 +68,7 @@
 - A hint's LOOSE goes by its spelling, so `./loose/1` isn't the report's `loose/1`. The loose folder
   `.` is spelled `.`, though the report leaves it out. A file's name can't end in `/`, on either
   side.
+- A hint whose LOOSE is above the folders that I gave, as `data` is above `data/loose`, is left out.
 - A hint that's left out doesn't hide the lines with a shallower PATH.
 - A loose file that's skipped because it can't be read, or that has a size that no file has, is
   still a loose file to a hint. A link or a pipe isn't.
@@ -73,4 +77,12 @@
   it's still over the limit when its turn comes, cheapest block first.
 - In a hinted search, a file tries all of its hinted candidates at once, whether or not they're
   placed, and all of them count toward the tries.
+- Other blocks' matches may end a tie, even if a hint led to them: by ruling out all but one of the
+  combinations, or by placing the rival files while the block is within the limit. The tied block's
+  own hints never do.
 - `doesn't fit` goes by the block as it stands when the search ends, as its tries do.
+- A chosen file's line is the same as without `--only`, so its reason may name a file that I didn't
+  choose.
+- `--only .` leaves out the `unused` lines too.
+- In the PATH of `--only`, as in a hint, a tab, a line feed or a byte that isn't UTF-8 has to be
+  written as `%XX`. PATH may begin with a dash.
