@@ -41,7 +41,7 @@ fn parse_line(line: [u8], known: Set<Text>) -> (Text, Text) {
 }
 
 // Returns all that a PATH may be.
-fn spellings(paths: [Text]) -> Set<Text> {
+pub fn spellings(paths: [Text]) -> Set<Text> {
   var known = Set<Text>()
   known.extend([whole_job, "{whole_job}/"])
   for path in paths {

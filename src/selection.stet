@@ -1,0 +1,71 @@
+// Which of the job's files the user chose by --only. The search never sees this, since a chosen
+// file may only be found by working outward from the others.
+import system
+import ./hint_file { whole_job }
+import ./names
+
+// `files` has the chosen files' numbers. `is_given` is false if there was no --only.
+pub type Selection { pub readonly files: List<Size>, pub readonly is_given: Bool }
+  // They keep the manifest's order, and each counts once.
+  claim every at in 1..@files.size { @files[at - 1] < @files[at] }
+
+pub data UnknownPath { spelling: Text }
+
+// `only` has each PATH as it was typed, and `paths` are the manifest's.
+pub fn select(only: [Text], paths: [Text]) -> Selection {
+  claim if succeeds {
+    result.is_within(paths) and result.is_given == not only.is_empty()
+  }
+
+  // Without --only, it's the whole job.
+  claim if only.is_empty() {
+    succeeds and result.files.size == paths.size and every at, file in result.files { file == at }
+  }
+
+  // With it, a file is chosen just if some PATH covers it.
+  claim if succeeds and not only.is_empty() {
+    any parse(given, _) returned named {
+      given == only and every file, path in paths {
+        result.files.has(file) == any each in named { covers(each, path) }
+      }
+    }
+  }
+
+  files = List.filled_by(paths.size, file => Size(file))
+  if only.is_empty() { return Selection { files, is_given: false } }
+  named = parse(only, paths)
+  Selection { files: files.filter(file => is_covered(paths[file], named)), is_given: true }
+}
+
+pub spec fn Selection.is_within(self, paths: [Text]) -> Bool {
+  every file in @files { file < paths.size }
+}
+
+spec fn covers(named: [u8], path: [u8]) -> Bool {
+  named == "." or named == path or path.starts_with(named + "/")
+}
+
+fn is_covered(path: Str, named: Set<Text>) -> Bool {
+  claim result == any each in named { covers(each, path) }
+
+  named.has(whole_job) or named.has(path) or names.folders_above(path).any(each => named.has(each))
+}
+
+// Returns the files and folders that are named, without a last slash.
+fn parse(only: [Text], paths: [Text]) -> Set<Text> {
+  known = hint_file.spellings(paths)
+  var named = Set<Text>()
+  for spelling in only {
+    path = unescape(spelling) else fail UnknownPath { spelling }
+    if not known.has(path) { fail UnknownPath { spelling } }
+    named.add(path.trim_suffix("/"))
+  }
+
+  named
+}
+
+// An argument can hold any bytes, but a hint's field is UTF-8, with no tab or line feed.
+fn unescape(argument: Str) -> Text? {
+  if argument.has('\t') or argument.has('\n') { return none }
+  names.unescape(try system.raw_name_bytes(argument).utf8())
+}
