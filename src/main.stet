@@ -12,6 +12,7 @@ import ./manifest { Manifest }
 import ./recovery { Recovery }
 import ./report
 import ./search { Limit }
+import ./selection { Selection }
 import ./tree
 
 // The only files that are ever written are those of the new tree, and each of those is added by a
@@ -38,6 +39,7 @@ data ManifestOptions {
 data CheckOptions {
   limit: Limit = default_limit,  // the most tries for one search of a block
   hints: cli.File?,              // which loose file may be which, for blocks over the limit
+  only: List<cli.AnyText>,       // report just this file or folder of the manifest
 }
 
 data RebuildOptions {
@@ -48,7 +50,10 @@ data RebuildOptions {
 
 Command is cli.Cli
 ManifestOptions is cli.Cli { block_size as "--block-size BYTES" }
-CheckOptions is cli.Cli { limit as "--limit TRIES", hints as "--hints FILE" }
+
+CheckOptions is cli.Cli {
+  limit as "--limit TRIES", hints as "--hints FILE", only as "--only PATH"
+}
 
 RebuildOptions is cli.Cli {
   out as "--out TREE", limit as "--limit TRIES", hints as "--hints FILE"
@@ -78,27 +83,33 @@ fn read_hints(given: cli.File?, job: Manifest) -> List<Hint> {
   }
 }
 
+fn texts_of(arguments: [cli.AnyText]) -> List<Text> { arguments.map(argument => argument.text()) }
+
 fn recover(take job: Manifest, loose: [cli.File], limit: Limit, hints: [Hint]) -> Recovery {
   recovery.recover(job, loose.map(folder => io.Folder.open_to_read(folder.path())), limit, hints)
 }
 
-// The exit code is 0 just if every file is confirmed, and 3 just if the search limit was reached.
-spec fn is_exit_code(code: u8, outcome: Recovery) -> Bool {
+// The exit code is 0 just if every chosen file is confirmed. Otherwise it's 3 just if the search
+// limit was reached. For the whole job, reaching the limit always gives 3.
+spec fn is_exit_code(code: u8, outcome: Recovery, chosen: Selection) -> Bool {
+  verdicts = outcome.findings.verdicts
+  has_reached_limit = not outcome.findings.evidence.proposal.over_limit.is_empty()
   code is 0 | 1 | 3
-    and (code == 0) == outcome.findings.verdicts.all(verdict => verdict is :confirmed)
-    and (code == 3) == not outcome.findings.evidence.proposal.over_limit.is_empty()
+    and (code == 0) == chosen.files.all(file => verdicts.get(file) is some(:confirmed))
+    and if code != 0 or not chosen.is_given { (code == 3) == has_reached_limit }
 }
 
 // Returns the exit code.
-fn print_report(outcome: Recovery) -> u8 {
+fn print_report(outcome: Recovery, chosen: Selection) -> u8 {
+  proved require chosen.is_for(outcome.findings.evidence.manifest.paths)
   claim if succeeds {
-    io.printed() == report.text(outcome) and is_exit_code(result, outcome)
+    io.printed() == report.text(outcome, chosen) and is_exit_code(result, outcome, chosen)
   }
 
-  io.write_stdout(report.text(outcome))
+  io.write_stdout(report.text(outcome, chosen))
   findings = outcome.findings
-  if findings.has_reached_limit() { return limit_reached }
-  if findings.confirmed_count() < findings.verdicts.size { incomplete } else { success }
+  if findings.count_confirmed_among(chosen.files) == chosen.files.size { return success }
+  if findings.has_reached_limit() { limit_reached } else { incomplete }
 }
 
 // A save takes new/./ to mean new, but refuses new/. without the last slash.
@@ -135,6 +146,7 @@ fn rebuild(manifest_file: cli.File, loose: [cli.File], options: RebuildOptions) 
 
   job = read_manifest(manifest_file)
   hints = read_hints(options.hints, job)
+  chosen = selection.select([], job.paths)
   tree.check_can_hold(job.paths)
   tree.check_can_save(out)
   outcome = recover(job, loose, options.limit, hints)
@@ -142,7 +154,7 @@ fn rebuild(manifest_file: cli.File, loose: [cli.File], options: RebuildOptions) 
   // A signal makes the save fail and remove its hidden folder. Before this, there's nothing to
   // undo.
   _ = sockets.until_signal([:int, :term, :hup], 30s, () => tree.save(out, outcome))
-  print_report(outcome)
+  print_report(outcome, chosen)
 }
 
 fn check_not_in_leftover(input: cli.File) {
@@ -168,13 +180,29 @@ spec fn is_in_no_leftover(input: cli.File) -> Bool {
   any tree.is_in_leftover(asked) returned is_in { asked == input.path() and not is_in }
 }
 
+spec fn is_only_of(command: Command, only: [Text]) -> Bool {
+  match command {
+    :manifest(_, _) => false
+    :check(_, _, options) => only == options.only.map(argument => argument.text())
+    :rebuild(_, _, _) => only.is_empty()
+  }
+}
+
 fn run(command: Command) -> u8 {
   // Unless they fail, check and rebuild print the report on what they found, and nothing else.
   claim if succeeds and command is not :manifest(_, _) {
     any recovery.recover(_, _, _, _) returned outcome {
-      io.printed() == report.text(outcome) and is_exit_code(result, outcome)
+      any selection.select(only, paths) returned chosen {
+        is_only_of(command, only)
+          and paths == outcome.findings.evidence.manifest.paths
+          and io.printed() == report.text(outcome, chosen)
+          and is_exit_code(result, outcome, chosen)
+      }
     }
   }
+
+  // A wrong --only stops the run before the search.
+  claim before recovery.recover(_, _, _, _) { selection.select returned _ }
 
   // The search has the limit that the user gave.
   claim before recovery.recover(_, _, limit, _) {
@@ -187,7 +215,9 @@ fn run(command: Command) -> u8 {
 
   // A rebuild saves the very files that it reports, and the other commands write nothing.
   claim if succeeds and command is :rebuild(_, _, _) {
-    any tree.save(_, saved) returned _ { io.printed() == report.text(saved) }
+    any tree.save(_, saved) returned _ {
+      any selection.select(_, _) returned chosen { io.printed() == report.text(saved, chosen) }
+    }
   }
 
   claim if command is not :rebuild(_, _, _) {
@@ -203,7 +233,8 @@ fn run(command: Command) -> u8 {
     :check(manifest_file, loose, options) => {
       job = read_manifest(manifest_file)
       hints = read_hints(options.hints, job)
-      print_report(recover(job, loose, options.limit, hints))
+      chosen = selection.select(texts_of(options.only), job.paths)
+      print_report(recover(job, loose, options.limit, hints), chosen)
     }
     :rebuild(manifest_file, loose, options) => rebuild(manifest_file, loose, options)
   }
@@ -233,6 +264,10 @@ fn main() -> u8 {
       tree.ReservedName { path } => io.report(
         could_not_run,
         "reblock: {path} can't be rebuilt, since part of that path is named like an unfinished tree",
+      )
+      selection.UnknownPath { spelling } => io.report(
+        could_not_run,
+        "reblock: --only {system.unquoted_line(spelling)} isn't a file or a folder of the manifest",
       )
       BadManifest { path, invalid } =>
         report_line(path, invalid.line_number, invalid.problem.message)

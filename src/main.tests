@@ -825,3 +825,120 @@ test "hints that don't fit are listed by block, until the second search finds a 
       == reported(0, confirmed_from("y/2 y/4 y/1 y/3 x/3 x/2 x/4 x/1") + "Confirmed 8 of 8 files.")
   })
 }
+
+// In blocks of 4 bytes, this job is AAAA AABB CCCC DDDE RRRR R.
+const plates: List<(Text, Text)> = [
+  ("p/a", "AAAAAA"),
+  ("p/b", "BB"),
+  ("p%/c", "CCCC"),
+  ("q/d", "DDD"),
+  ("q/e", "E"),
+  ("q/z", ""),
+  ("r", "RRRRR"),
+]
+
+// Leaves the manifest in the file m, and the loose files in loose/, as 1 to 7.
+fn with_plates(scene: fn()) {
+  intact = jobs.manifest_of(4, plates.map(((_, contents)) => contents))
+  scenarios.run(main, autostart: false, () => {
+    write_file("m", Manifest { ..intact, paths: plates.map(((path, _)) => path) }.text())
+    for number, contents in ["RRRRR", "E", "BB", "CCCC", "DDD", "AAAAAA", "a stray file"] {
+      write_file("loose/{number + 1}", contents)
+    }
+
+    scene()
+  })
+}
+
+test "--only reports each chosen file once, in the manifest's order" with scenarios {
+  with_plates(() => {
+    expect run_command("check m loose --only r --only q/ --only q/e") == reported(0, """
+      confirmed | q/d | loose/5
+      confirmed | q/e | loose/2
+      confirmed | q/z | (empty)
+      confirmed | r | loose/1
+      Confirmed 4 of 4 files.
+      """)
+  })
+}
+
+test "--only exits with 0, though all the other files are lost" with scenarios {
+  with_plates(() => {
+    for number in [1, 2, 3, 5, 6] { remove_file("loose/{number}") }
+    expect run_command("check m loose --only p%25/c")
+      == reported(0, "confirmed | p%25/c | loose/4\nConfirmed 1 of 1 file.")
+  })
+}
+
+test "--only . reports every file, but no unused one" with scenarios {
+  with_plates(() => {
+    expect run_command("check m loose --only .") == reported(0, """
+      confirmed | p/a | loose/6
+      confirmed | p/b | loose/3
+      confirmed | p%25/c | loose/4
+      confirmed | q/d | loose/5
+      confirmed | q/e | loose/2
+      confirmed | q/z | (empty)
+      confirmed | r | loose/1
+      Confirmed 7 of 7 files.
+      """)
+  })
+}
+
+test "--only keeps the skipped lines, and a reason that names another file" with scenarios {
+  with_plates(() => {
+    main_host().edit_disk(disk => disk.denied = ["loose/5"])
+    expect run_command("check m loose --only q/e") == reported(1, """
+      unproven | q/e | block 3 needs the missing q/d | closest: loose/2, with 0 of 1 block good
+      skipped | loose/5 | access is denied
+      Confirmed 0 of 1 file.
+      """)
+  })
+}
+
+test "with --only, hints may name the other files, and their lines stay" with scenarios {
+  loose = "p/a=A p/b=B p/c=C p/d=D q/e=E q/f=F q/g=G q/h=H"
+  with_hints(loose, ". | loose\np/a | loose/gone\n", () => {
+    expect run_command("check m loose --only q --hints h --limit 1") == reported(0, """
+      confirmed | q/e | loose/q/e
+      confirmed | q/f | loose/q/f
+      confirmed | q/g | loose/q/g
+      confirmed | q/h | loose/q/h
+      hint | line 2 | no loose file there
+      Confirmed 4 of 4 files.
+      """)
+  })
+}
+
+test "--only keeps a file that needs the match of a block that it isn't in" with scenarios {
+  with_hints(scrambled, "p/a | loose/6\np/b | loose/7\np/c | loose/5\np/d | loose/8\n", () => {
+    expect run_command("check m loose --only q/e --limit 32").exit_code == 3
+    expect run_command("check m loose --only q/e --limit 32 --hints h")
+      == reported(0, "confirmed | q/e | loose/2\nConfirmed 1 of 1 file.")
+  })
+}
+
+test "a limit that's reached among the other files is reported, but doesn't prevent exit code 0"
+    with scenarios {
+  notice = "The search limit was reached. Try --limit 4, which block 3 needs."
+  with_mishap(() => {
+    expect run_command("check m loose --limit 3 --only a.pat")
+      == reported(0, "confirmed | a.pat | loose/5\nConfirmed 1 of 1 file.\n{notice}")
+
+    remove_file("loose/5")
+    expect run_command("check m loose --limit 3 --only a.pat")
+      == reported(3, "missing | a.pat | no loose file fits\nConfirmed 0 of 1 file.\n{notice}")
+  })
+}
+
+fn unknown_path_refusal(path: Str) -> CommandResult {
+  refusal("--only {path} isn't a file or a folder of the manifest")
+}
+
+test "a wrong --only stops the run before the search, and is named as it was typed" with scenarios {
+  with_plates(() => {
+    path = each("r/", "p%", "p%25/x", "a \"b\"\\é", "-x", "--limit", "")
+    expect run_command("check m {each("loose", "gone")} --only '{path}'")
+      == unknown_path_refusal(path)
+  })
+}

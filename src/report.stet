@@ -1,33 +1,48 @@
-// The report: a line of tab-separated fields for each file, and then a summary.
+// The report: a line of tab-separated fields for each chosen file, and then a summary.
 part proofs/report
 
 import ./names
 import ./recovery { Recovery }
+import ./selection { Selection }
 import ./verdict { Evidence, Findings, Verdict }
 
-pub fn text(recovery: Recovery) -> Text {
+pub fn text(recovery: Recovery, chosen: Selection) -> Text {
   spec verdicts = recovery.findings.verdicts
   spec paths = recovery.findings.evidence.manifest.paths
   spec over_limit = recovery.findings.evidence.proposal.over_limit
 
-  // Line n is about file n, and calls it confirmed if it is.
-  claim every file, verdict in verdicts {
-    result.parts('\n').get(file) is some(line)
-      and line.starts_with(status_of(verdict) + "\t" + names.escape(paths[file]) + "\t")
+  proved require chosen.is_for(paths)
+
+  // Line n is about chosen file n, and calls it confirmed if it is.
+  claim every number, file in chosen.files {
+    result.parts('\n').get(number) is some(line)
+      and line.starts_with(status_of(verdicts[file]) + "\t" + names.escape(paths[file]) + "\t")
   }
 
   // No other line says that anything is confirmed, however the files are named.
   claim every number, line in result.parts('\n') {
-    if line.starts_with("confirmed") { verdicts.get(number) is some(:confirmed) }
+    if line.starts_with("confirmed") {
+      chosen.files.get(number) is some(file) and verdicts[file] is :confirmed
+    }
+  }
+
+  // No other file has a line, and with --only, nor has any unused loose file.
+  claim every number, line in result.parts('\n') {
+    if line.starts_with("missing") or line.starts_with("unproven") { number < chosen.files.size }
+  }
+
+  claim every line in result.parts('\n') {
+    if line.starts_with("unused") { not chosen.is_given }
   }
 
   // One line gives the count, and it's right.
-  claim result.parts('\n').has(summary_of(verdicts))
+  claim result.parts('\n').has(summary_of(verdicts, chosen.files))
   claim every line in result.parts('\n') {
-    if line.starts_with("Confirmed") { line == summary_of(verdicts) }
+    if line.starts_with("Confirmed") { line == summary_of(verdicts, chosen.files) }
   }
 
-  // When the search limit is reached, the report ends by saying so, and at no other time.
+  // When the search limit is reached, the report ends by saying so, and at no other time. That's
+  // so whichever files are chosen.
   claim if not over_limit.is_empty() {
     any line in result.parts('\n') {
       is_notice(line, over_limit) and result.ends_with(line + "\n")
@@ -39,9 +54,10 @@ pub fn text(recovery: Recovery) -> Text {
   }
 
   findings = recovery.findings
-  var lines = file_lines(recovery) + leftover_lines(recovery) + hint_lines(recovery)
-  confirmed = findings.confirmed_count()
-  lines.push("Confirmed {confirmed.with_commas()} of {findings.verdicts.size.with_noun("file")}.")
+  unused = if chosen.is_given { List<Text>() } else { unused_lines(recovery) }
+  var lines = file_lines(recovery, chosen) + unused + skipped_lines(recovery) + hint_lines(recovery)
+  confirmed = findings.count_confirmed_among(chosen.files)
+  lines.push("Confirmed {confirmed.with_commas()} of {chosen.files.size.with_noun("file")}.")
   if findings.has_reached_limit() {
     lines.push(limit_notice(findings.evidence.proposal.over_limit))
   }
@@ -72,13 +88,13 @@ spec fn status_of(verdict: Verdict) -> [u8] {
   }
 }
 
-spec fn summary_of(verdicts: [Verdict]) -> [u8] {
-  confirmed = verdicts.count(verdict => verdict is :confirmed)
+spec fn summary_of(verdicts: [Verdict], files: [Size]) -> [u8] {
+  confirmed = files.count(file => verdicts.get(file) is some(:confirmed))
   "Confirmed "
     + decimal_with_commas(confirmed)
     + " of "
-    + decimal_with_commas(verdicts.size)
-    + if verdicts.size == 1 { " file." } else { " files." }
+    + decimal_with_commas(files.size)
+    + if files.size == 1 { " file." } else { " files." }
 }
 
 // The notice names a block that's over the limit, and its tries. No such block needs fewer, and no
@@ -121,12 +137,16 @@ fn line_of(status: Str, name: Str, details: [Text]) -> Text {
   line
 }
 
-fn file_lines(recovery: Recovery) -> List<Text> {
+fn file_lines(recovery: Recovery, chosen: Selection) -> List<Text> {
+  spec verdicts = recovery.findings.verdicts
   spec paths = recovery.findings.evidence.manifest.paths
-  claim result.size == recovery.findings.verdicts.size
-  claim every file, verdict in recovery.findings.verdicts {
-    not result[file].has('\n')
-      and result[file].starts_with(status_of(verdict) + "\t" + names.escape(paths[file]) + "\t")
+  proved require chosen.is_for(paths)
+  claim result.size == chosen.files.size
+  claim every number, file in chosen.files {
+    not result[number].has('\n')
+      and result[number].starts_with(
+        status_of(verdicts[file]) + "\t" + names.escape(paths[file]) + "\t"
+      )
   }
 
   findings = recovery.findings
@@ -134,8 +154,8 @@ fn file_lines(recovery: Recovery) -> List<Text> {
   used = used_contents(findings)
 
   var lines = List<Text>()
-  for file, verdict in findings.verdicts {
-    (status, detail) = match verdict {
+  for file in chosen.files {
+    (status, detail) = match findings.verdicts[file] {
       :confirmed => {
         content = findings.confirmed_content(file)
         ("confirmed", content.map(each => source(recovery, each)) else "(empty)")
@@ -197,11 +217,9 @@ fn used_contents(findings: Findings) -> Set<Size> {
   used
 }
 
-// Lists the loose files whose bytes are in no confirmed file, and then what couldn't be read.
-fn leftover_lines(recovery: Recovery) -> List<Text> {
-  claim every line in result {
-    not line.has('\n') and (line.starts_with("unused\t") or line.starts_with("skipped\t"))
-  }
+// Lists the loose files whose bytes are in no confirmed file.
+fn unused_lines(recovery: Recovery) -> List<Text> {
+  claim every line in result { not line.has('\n') and line.starts_with("unused\t") }
 
   loose = recovery.loose
   var is_used = List.filled(loose.files.size, false)
@@ -218,8 +236,13 @@ fn leftover_lines(recovery: Recovery) -> List<Text> {
     if not skipped.has(name) { lines.push(line_of("unused", name, [])) }
   }
 
-  for e in loose.skipped { lines.push(line_of("skipped", e.path, ["{e.reason}"])) }
   lines
+}
+
+fn skipped_lines(recovery: Recovery) -> List<Text> {
+  claim every line in result { not line.has('\n') and line.starts_with("skipped\t") }
+
+  recovery.loose.skipped.map(e => line_of("skipped", e.path, ["{e.reason}"]))
 }
 
 fn hint_lines(recovery: Recovery) -> List<Text> {

@@ -14,15 +14,12 @@ pub data UnknownPath { spelling: Text }
 // `only` has each PATH as it was typed, and `paths` are the manifest's.
 pub fn select(only: [Text], paths: [Text]) -> Selection {
   claim if succeeds {
-    result.is_within(paths) and result.is_given == not only.is_empty()
+    result.is_for(paths) and result.is_given == not only.is_empty()
   }
 
-  // Without --only, it's the whole job.
-  claim if only.is_empty() {
-    succeeds and result.files.size == paths.size and every at, file in result.files { file == at }
-  }
+  claim if only.is_empty() { succeeds }
 
-  // With it, a file is chosen just if some PATH covers it.
+  // With --only, a file is chosen just if some PATH covers it.
   claim if succeeds and not only.is_empty() {
     any parse(given, _) returned named {
       given == only and every file, path in paths {
@@ -37,8 +34,12 @@ pub fn select(only: [Text], paths: [Text]) -> Selection {
   Selection { files: files.filter(file => is_covered(paths[file], named)), is_given: true }
 }
 
-pub spec fn Selection.is_within(self, paths: [Text]) -> Bool {
-  every file in @files { file < paths.size }
+// Whether these are files of the job. Without --only, they're all of them.
+pub spec fn Selection.is_for(self, paths: [Text]) -> Bool {
+  (every file in @files { file < paths.size })
+    and if not @is_given {
+      @files.size == paths.size and every at, file in @files { file == at }
+    }
 }
 
 spec fn covers(named: [u8], path: [u8]) -> Bool {

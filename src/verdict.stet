@@ -153,7 +153,9 @@ pub fn Evidence.checks_out(self, block: Size) -> Bool {
   @summed.sums[block] == some(@manifest.checksums[block])
 }
 
-pub fn Findings.confirmed_count(self) -> Size { @verdicts.count(verdict => verdict is :confirmed) }
+pub fn Findings.count_confirmed_among(self, files: [Size]) -> Size {
+  files.count(file => @verdicts[file] is :confirmed)
+}
 
 pub fn Findings.has_reached_limit(self) -> Bool { not @evidence.proposal.over_limit.is_empty() }
 

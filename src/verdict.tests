@@ -5,6 +5,8 @@ import ./fingerprint { Plan }
 import ./jobs { Fate, Pattern, SmallBlock }
 import ./search { Choice, Limit }
 
+fn Findings.confirmed_count(self) -> Size { @verdicts.count(verdict => verdict is :confirmed) }
+
 // Returns the findings, and the bytes that were chosen for each file.
 fn solve(block_size: Size, files: [Text], loose: [Text], limit: Limit) -> (Findings, List<Text>) {
   solve_with_hints(block_size, files, loose.map(bytes => (0, Text(bytes))), limit, "")
