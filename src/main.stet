@@ -46,6 +46,7 @@ data RebuildOptions {
   out: cli.File,                 // the tree to make, which has to be new or an empty folder
   limit: Limit = default_limit,  // the most tries for one search of a block
   hints: cli.File?,              // which loose file may be which, for blocks over the limit
+  only: List<cli.AnyText>,       // report and copy just this file or folder of the manifest
 }
 
 Command is cli.Cli
@@ -56,7 +57,7 @@ CheckOptions is cli.Cli {
 }
 
 RebuildOptions is cli.Cli {
-  out as "--out TREE", limit as "--limit TRIES", hints as "--hints FILE"
+  out as "--out TREE", limit as "--limit TRIES", hints as "--hints FILE", only as "--only PATH"
 }
 
 const success: u8 = 0
@@ -124,13 +125,13 @@ fn rebuild(manifest_file: cli.File, loose: [cli.File], options: RebuildOptions) 
     to == options.out_path() and are_safe(manifest_file, options.hints, loose, to)
   }
 
-  claim before tree.save(to, _) {
+  claim before tree.save(to, _, _) {
     to == options.out_path() and are_safe(manifest_file, options.hints, loose, to)
   }
 
   // A job that no tree can hold is refused before anything is written or searched.
   claim before tree.check_can_save(_) { tree.check_can_hold returned _ }
-  claim before tree.save(_, _) { tree.check_can_hold returned _ }
+  claim before tree.save(_, _, _) { tree.check_can_hold returned _ }
   claim before recovery.recover(searched, _, _, _) {
     any tree.check_can_hold(paths) returned _ { paths == searched.paths }
   }
@@ -146,14 +147,14 @@ fn rebuild(manifest_file: cli.File, loose: [cli.File], options: RebuildOptions) 
 
   job = read_manifest(manifest_file)
   hints = read_hints(options.hints, job)
-  chosen = selection.select([], job.paths)
+  chosen = selection.select(texts_of(options.only), job.paths)
   tree.check_can_hold(job.paths)
   tree.check_can_save(out)
   outcome = recover(job, loose, options.limit, hints)
 
   // A signal makes the save fail and remove its hidden folder. Before this, there's nothing to
   // undo.
-  _ = sockets.until_signal([:int, :term, :hup], 30s, () => tree.save(out, outcome))
+  _ = sockets.until_signal([:int, :term, :hup], 30s, () => tree.save(out, outcome, chosen))
   print_report(outcome, chosen)
 }
 
@@ -180,11 +181,14 @@ spec fn is_in_no_leftover(input: cli.File) -> Bool {
   any tree.is_in_leftover(asked) returned is_in { asked == input.path() and not is_in }
 }
 
-spec fn is_only_of(command: Command, only: [Text]) -> Bool {
-  match command {
-    :manifest(_, _) => false
-    :check(_, _, options) => only == options.only.map(argument => argument.text())
-    :rebuild(_, _, _) => only.is_empty()
+// Whether it's what the command's --only chose, from the job that was searched.
+spec fn is_chosen_by(command: Command, outcome: Recovery, chosen: Selection) -> Bool {
+  any selection.select(only, paths) returned selected {
+    selected == chosen and paths == outcome.findings.evidence.manifest.paths and match command {
+      :manifest(_, _) => false
+      :check(_, _, options) => only == options.only.map(argument => argument.text())
+      :rebuild(_, _, options) => only == options.only.map(argument => argument.text())
+    }
   }
 }
 
@@ -192,17 +196,23 @@ fn run(command: Command) -> u8 {
   // Unless they fail, check and rebuild print the report on what they found, and nothing else.
   claim if succeeds and command is not :manifest(_, _) {
     any recovery.recover(_, _, _, _) returned outcome {
-      any selection.select(only, paths) returned chosen {
-        is_only_of(command, only)
-          and paths == outcome.findings.evidence.manifest.paths
+      any selection.select(_, _) returned chosen {
+        is_chosen_by(command, outcome, chosen)
           and io.printed() == report.text(outcome, chosen)
           and is_exit_code(result, outcome, chosen)
       }
     }
   }
 
-  // A wrong --only stops the run before the search.
+  // A wrong --only stops the run before anything is searched or written.
   claim before recovery.recover(_, _, _, _) { selection.select returned _ }
+  claim before tree.check_can_save(_) { selection.select returned _ }
+
+  // Whatever is chosen, the search is of the whole job, with all of the hints.
+  claim before recovery.recover(job, _, _, hints) {
+    (any read_manifest(_) returned whole { identical(job, whole) })
+      and any read_hints(_, _) returned all { hints == all }
+  }
 
   // The search has the limit that the user gave.
   claim before recovery.recover(_, _, limit, _) {
@@ -215,10 +225,11 @@ fn run(command: Command) -> u8 {
 
   // A rebuild saves the very files that it reports, and the other commands write nothing.
   claim if succeeds and command is :rebuild(_, _, _) {
-    any tree.save(_, saved) returned _ {
-      any selection.select(_, _) returned chosen { io.printed() == report.text(saved, chosen) }
-    }
+    any tree.save(_, saved, chosen) returned _ { io.printed() == report.text(saved, chosen) }
   }
+
+  // Whether or not it then succeeds, it only saves what the user chose.
+  claim before tree.save(_, saved, chosen) { is_chosen_by(command, saved, chosen) }
 
   claim if command is not :rebuild(_, _, _) {
     tree.save never called and tree.check_can_save never called

@@ -942,3 +942,57 @@ test "a wrong --only stops the run before the search, and is named as it was typ
       == unknown_path_refusal(path)
   })
 }
+
+// Returns those of the job's paths that are in the folder new, with their contents.
+fn new_tree() -> List<(Text, Text)> {
+  plates.filter_map(((path, _)) => (Text(path), try read_file("new/{path}")))
+}
+
+test "the tree has just the chosen files, at their full paths" with scenarios {
+  with_plates(() => {
+    expect run_command("rebuild m loose --out new --only p") == reported(0, """
+      confirmed | p/a | loose/6
+      confirmed | p/b | loose/3
+      Confirmed 2 of 2 files.
+      """)
+
+    expect new_tree() == plates[..2]
+  })
+}
+
+test "a chosen file that isn't confirmed stays out of the tree" with scenarios {
+  with_plates(() => {
+    remove_file("loose/5")
+    expect run_command("rebuild m loose --out new --only q") == reported(1, """
+      missing | q/d | no loose file fits
+      unproven | q/e | block 3 needs the missing q/d | closest: loose/2, with 0 of 1 block good
+      confirmed | q/z | (empty)
+      Confirmed 1 of 3 files.
+      """)
+
+    expect new_tree() == [("q/z", "")]
+  })
+}
+
+test "a wrong --only stops a rebuild before it searches or writes" with scenarios {
+  with_plates(() => {
+    write_file(".partial-tree-of-new/left", "left")
+    expect run_command("rebuild m {each("loose", "gone")} --out new --only p --only q/x")
+      == unknown_path_refusal("q/x")
+    expect new_tree().is_empty() and read_file(".partial-tree-of-new/left") == "left"
+  })
+}
+
+test "--only doesn't let a manifest with an unfinished tree in it be rebuilt" with scenarios {
+  with_plates(() => {
+    path = ".partial-tree-of-x/r"
+    write_file("m", (read_file("m") else "").replace("file 5 r", "file 5 {path}"))
+    expect run_command("rebuild m loose --out new --only {each("p", path)}")
+      == reserved_name_refusal(path)
+  })
+}
+
+test "rebuilds of two folders at once don't mix their files" with scenarios {
+  command = "rebuild m loose --out new --only"
+  with_plates(() => check_concurrent("{command} p", "{command} q", busy: ["busy"]))
+}

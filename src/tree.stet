@@ -4,6 +4,7 @@ import io
 import system
 import ./loose { Loose }
 import ./recovery { Recovery }
+import ./selection { Selection }
 
 // The manifest fixes how much is written, so the limits meant for strangers' archives are lifted.
 const options = system.TreeOptions {
@@ -54,20 +55,23 @@ pub fn check_can_save(out: Path) {
   file_trees.save_tree_with(out, options, _ => fail Abandoned {}) catch Abandoned {} {}
 }
 
-// Copies the confirmed files to a hidden folder, syncs them, and renames the folder to `out`.
-pub fn save(out: Path, recovery: Recovery) {
+// Copies the chosen files that are confirmed to a hidden folder, syncs them, and renames the folder
+// to `out`.
+pub fn save(out: Path, recovery: Recovery, chosen: Selection) {
   spec verdicts = recovery.findings.verdicts
   spec paths = recovery.findings.evidence.manifest.paths
 
-  // The tree gets the path of each confirmed file, and no other.
+  proved require chosen.is_for(paths)
+
+  // The tree gets the path of each chosen file that's confirmed, and no other.
   claim if succeeds {
-    every file, verdict in verdicts {
-      if verdict is :confirmed { is_added(paths[file]) }
+    every file in chosen.files {
+      if verdicts[file] is :confirmed { is_added(paths[file]) }
     }
   }
 
   claim before file_trees.TreeWriter.add_file(_, path, _, _) {
-    any file, verdict in verdicts { verdict is :confirmed and path == paths[file] }
+    any file in chosen.files { verdicts[file] is :confirmed and path == paths[file] }
   }
 
   // It only succeeds once that tree is in place.
@@ -78,8 +82,8 @@ pub fn save(out: Path, recovery: Recovery) {
 
   findings = recovery.findings
   file_trees.save_tree_with(out, options, tree => {
-    for file, verdict in findings.verdicts {
-      if verdict is :confirmed { add_file(edit tree, recovery, file) }
+    for file in chosen.files {
+      if findings.verdicts[file] is :confirmed { add_file(edit tree, recovery, file) }
     }
   })
 }
