@@ -996,3 +996,63 @@ test "rebuilds of two folders at once don't mix their files" with scenarios {
   command = "rebuild m loose --out new --only"
   with_plates(() => check_concurrent("{command} p", "{command} q", busy: ["busy"]))
 }
+
+// The folders' names begin alike, and their files lie among each other's in the blocks.
+const mixed_paths: List<Text> = ["p/a", "pp/a", "p/q/a", "q", "p/ab", "pp/p/a", "p/q/b", "qq"]
+const mixed_folders: List<Text> = [".", "p", "p/", "pp", "p/q", "pp/p/"]
+
+type Picks = List<u8> where 1 <= it.size <= 3
+
+fn is_below(path: Str, folder: Str) -> Bool {
+  folder == "." or path.starts_with("{folder.trim_suffix("/")}/")
+}
+
+test "on any job, --only gives the chosen files' part of the whole report and the whole tree" (
+  block_size: SmallBlock,
+  fates: SmallJob,
+  strays: List<Pattern>,
+  picks: Picks,
+  is_limited: Bool,
+  hinted: u8,
+) with scenarios {
+  files = fates.map(((pattern, _)) => pattern.text())
+  paths = copy mixed_paths[..files.size]
+  known = paths
+    + mixed_folders.filter(folder => folder == "." or paths.any(path => is_below(path, folder)))
+  only = picks.map(pick => Text(known[pick % known.size]))
+  scenarios.run(main, autostart: false, () => {
+    write_file("m", Manifest { ..jobs.manifest_of(block_size, files), paths }.text())
+    write_file("h", "{known[hinted % known.size]}\tloose/{hinted % 5}\n")
+    write_file("loose/stray", "longer than any file")
+    for number, contents in jobs.after_mishap(fates, strays) {
+      write_file("loose/{number}", contents)
+    }
+
+    job_and_options = "m loose --hints h --limit {if is_limited { 3 } else { 1000 }}"
+    whole = run_command("rebuild {job_and_options} --out whole")
+    choice = "--only {only.join(" --only ")}"
+    chosen = run_command("rebuild {job_and_options} --out new {choice}")
+    expect chosen == run_command("check {job_and_options} {choice}")
+
+    var stdout = "", count = 0, confirmed = 0
+    for number, line in whole.stdout.lines() {
+      if paths.get(number) is some(path) {
+        if only.any(named => named == path or is_below(path, named)) {
+          stdout.add("{line}\n")
+          count += 1
+          confirmed += Int(line.starts_with("confirmed"))
+          expect read_file("new/{path}") == read_file("whole/{path}")
+        } else {
+          expect read_file("new/{path}") is none
+        }
+      } else if line.starts_with("Confirmed") {
+        stdout.add("Confirmed {confirmed} of {count.with_noun("file")}.\n")
+      } else if not line.starts_with("unused") {
+        stdout.add("{line}\n")
+      }
+    }
+
+    expect chosen
+      == CommandResult { exit_code: if confirmed == count { 0 } else { whole.exit_code }, stdout }
+  })
+}

@@ -62,3 +62,16 @@ for path, contents in job.items():
     if path in confirmed:
         with open(f"tree/{path}", "rb") as file:
             assert file.read() == contents, path
+
+# --only gives its part of that report and that tree, and makes no other folder.
+tiles = [path for path in job if path.startswith("tiles/")]
+safe = [path for path in tiles if path in confirmed]
+lines = {line.split("\t")[1]: line for line in run.stdout.splitlines()[: len(job)]}
+for out, only, chosen, code in [("folder", ["tiles/"], tiles, 1), ("files", safe[::-1], safe, 0)]:
+    options = [word for path in only for word in ["--only", path]]
+    part = subprocess.run([*command[:-1], out, *options], capture_output=True, text=True)
+    count = f"Confirmed {len(safe):,} of {len(chosen):,} files."
+    assert part.returncode == code, (part.returncode, part.stderr, part.stdout[-300:])
+    assert part.stdout.splitlines() == [lines[path] for path in chosen] + [count], part.stdout[-300:]
+    assert os.listdir(out) == ["tiles"], os.listdir(out)
+    subprocess.run(["diff", "-r", "tree/tiles", f"{out}/tiles"], check=True)

@@ -58,6 +58,14 @@ cp job/-x loose/4
 chmod 600 loose/3
 chmod 755 loose/4
 
+# --only takes odd names as the report spells them, and gives a wrong one back as it was typed.
+expect_exit 0 "$PROGRAM" rebuild manifest loose --only 'latin%e9\' --only -x --only 'a b/' --out part
+expect_text out 'Confirmed 3 of 3 files.'
+test "$(find part -type f | wc -l)" = 3
+expect_exit 2 "$PROGRAM" rebuild manifest loose --only --out --out refused
+expect_text err "--only --out isn't"
+test ! -e refused
+
 # A pipe is never opened, and a link is never followed, even to the right bytes.
 mkfifo loose/pipe
 ln -s ../job loose/link
