@@ -87,6 +87,8 @@ fn read_hints(given: cli.File?, job: Manifest) -> List<Hint> {
 fn texts_of(arguments: [cli.AnyText]) -> List<Text> { arguments.map(argument => argument.text()) }
 
 fn recover(take job: Manifest, loose: [cli.File], limit: Limit, hints: [Hint]) -> Recovery {
+  claim if succeeds { result.findings.evidence.manifest.paths == (old job).paths }
+
   recovery.recover(job, loose.map(folder => io.Folder.open_to_read(folder.path())), limit, hints)
 }
 
@@ -102,7 +104,7 @@ spec fn is_exit_code(code: u8, outcome: Recovery, chosen: Selection) -> Bool {
 
 // Returns the exit code.
 fn print_report(outcome: Recovery, chosen: Selection) -> u8 {
-  proved require chosen.is_for(outcome.findings.evidence.manifest.paths)
+  proved require chosen.files_in_job == outcome.findings.verdicts.size
   claim if succeeds {
     io.printed() == report.text(outcome, chosen) and is_exit_code(result, outcome, chosen)
   }
@@ -129,6 +131,10 @@ fn rebuild(manifest_file: cli.File, loose: [cli.File], options: RebuildOptions) 
     to == options.out_path() and are_safe(manifest_file, options.hints, loose, to)
   }
 
+  // Nor until --only is known to be right, and then the tree gets just what it chose.
+  claim before tree.check_can_save(_) { selection.select returned _ }
+  claim before tree.save(_, saved, chosen) { is_chosen_by(options.only, saved, chosen) }
+
   // A job that no tree can hold is refused before anything is written or searched.
   claim before tree.check_can_save(_) { tree.check_can_hold returned _ }
   claim before tree.save(_, _, _) { tree.check_can_hold returned _ }
@@ -150,7 +156,10 @@ fn rebuild(manifest_file: cli.File, loose: [cli.File], options: RebuildOptions) 
   chosen = selection.select(texts_of(options.only), job.paths)
   tree.check_can_hold(job.paths)
   tree.check_can_save(out)
+  prove chosen.files_in_job == job.paths.size
   outcome = recover(job, loose, options.limit, hints)
+  prove chosen.files_in_job == outcome.findings.evidence.manifest.paths.size
+  prove chosen.files_in_job == outcome.findings.verdicts.size
 
   // A signal makes the save fail and remove its hidden folder. Before this, there's nothing to
   // undo.
@@ -181,14 +190,20 @@ spec fn is_in_no_leftover(input: cli.File) -> Bool {
   any tree.is_in_leftover(asked) returned is_in { asked == input.path() and not is_in }
 }
 
-// Whether it's what the command's --only chose, from the job that was searched.
-spec fn is_chosen_by(command: Command, outcome: Recovery, chosen: Selection) -> Bool {
+// Whether it's what those arguments of --only chose, from the job that was searched.
+spec fn is_chosen_by(arguments: [cli.AnyText], outcome: Recovery, chosen: Selection) -> Bool {
   any selection.select(only, paths) returned selected {
-    selected == chosen and paths == outcome.findings.evidence.manifest.paths and match command {
-      :manifest(_, _) => false
-      :check(_, _, options) => only == options.only.map(argument => argument.text())
-      :rebuild(_, _, options) => only == options.only.map(argument => argument.text())
-    }
+    only == texts_of(arguments)
+      and paths == outcome.findings.evidence.manifest.paths
+      and selected == chosen
+  }
+}
+
+spec fn only_of(command: Command) -> [cli.AnyText] {
+  match command {
+    :manifest(_, _) => []
+    :check(_, _, options) => options.only
+    :rebuild(_, _, options) => options.only
   }
 }
 
@@ -197,16 +212,15 @@ fn run(command: Command) -> u8 {
   claim if succeeds and command is not :manifest(_, _) {
     any recovery.recover(_, _, _, _) returned outcome {
       any selection.select(_, _) returned chosen {
-        is_chosen_by(command, outcome, chosen)
+        is_chosen_by(only_of(command), outcome, chosen)
           and io.printed() == report.text(outcome, chosen)
           and is_exit_code(result, outcome, chosen)
       }
     }
   }
 
-  // A wrong --only stops the run before anything is searched or written.
+  // A wrong --only stops the run before the search.
   claim before recovery.recover(_, _, _, _) { selection.select returned _ }
-  claim before tree.check_can_save(_) { selection.select returned _ }
 
   // Whatever is chosen, the search is of the whole job, with all of the hints.
   claim before recovery.recover(job, _, _, hints) {
@@ -227,9 +241,6 @@ fn run(command: Command) -> u8 {
   claim if succeeds and command is :rebuild(_, _, _) {
     any tree.save(_, saved, chosen) returned _ { io.printed() == report.text(saved, chosen) }
   }
-
-  // Whether or not it then succeeds, it only saves what the user chose.
-  claim before tree.save(_, saved, chosen) { is_chosen_by(command, saved, chosen) }
 
   claim if command is not :rebuild(_, _, _) {
     tree.save never called and tree.check_can_save never called

@@ -32,8 +32,23 @@ pub fn is_plain_path(path: Str) -> Bool {
 
 // Returns the folders that a plain path is below, deepest first.
 pub fn folders_above(path: Str) -> List<Str> {
+  claim every folder in result { path.starts_with(folder + "/") }
+  claim every at in 0..path.size {
+    if path[at] == '/' {
+      any folder in result { folder.bytes == path.bytes[..at] }
+    }
+  }
+
   var folders = List<Str>(), below = path
   while below.cut_last('/') is (folder, some(_)) {
+    invariant path.starts_with(below)
+    invariant every each in folders { path.starts_with(each + "/") }
+    invariant every at in below.size..path.size {
+      if path[at] == '/' {
+        any each in folders { each.bytes == path.bytes[..at] }
+      }
+    }
+
     folders.push(folder)
     below = folder
   }

@@ -11,7 +11,7 @@ pub fn text(recovery: Recovery, chosen: Selection) -> Text {
   spec paths = recovery.findings.evidence.manifest.paths
   spec over_limit = recovery.findings.evidence.proposal.over_limit
 
-  proved require chosen.is_for(paths)
+  proved require chosen.files_in_job == paths.size
 
   // Line n is about chosen file n, and calls it confirmed if it is.
   claim every number, file in chosen.files {
@@ -56,6 +56,7 @@ pub fn text(recovery: Recovery, chosen: Selection) -> Text {
   findings = recovery.findings
   unused = if chosen.is_given { List<Text>() } else { unused_lines(recovery) }
   var lines = file_lines(recovery, chosen) + unused + skipped_lines(recovery) + hint_lines(recovery)
+  prove every line in lines { not line.starts_with("The search limit") }
   confirmed = findings.count_confirmed_among(chosen.files)
   lines.push("Confirmed {confirmed.with_commas()} of {chosen.files.size.with_noun("file")}.")
   if findings.has_reached_limit() {
@@ -140,7 +141,7 @@ fn line_of(status: Str, name: Str, details: [Text]) -> Text {
 fn file_lines(recovery: Recovery, chosen: Selection) -> List<Text> {
   spec verdicts = recovery.findings.verdicts
   spec paths = recovery.findings.evidence.manifest.paths
-  proved require chosen.is_for(paths)
+  proved require chosen.files_in_job == paths.size
   claim result.size == chosen.files.size
   claim every number, file in chosen.files {
     not result[number].has('\n')

@@ -4,8 +4,17 @@ import system
 import ./hint_file { whole_job }
 import ./names
 
-// `files` has the chosen files' numbers. `is_given` is false if there was no --only.
-pub type Selection { pub readonly files: List<Size>, pub readonly is_given: Bool }
+// `files` has the chosen files' numbers, and `is_given` is false if there was no --only.
+pub type Selection {
+  pub readonly files: List<Size>,
+  pub readonly is_given: Bool,
+  pub readonly files_in_job: Size,
+}
+  claim every file in @files { file < @files_in_job }
+
+  // Without --only, they're all of the job's.
+  claim @is_given or (@files.size == @files_in_job and every at, file in @files { file == at })
+
   // They keep the manifest's order, and each counts once.
   claim every at in 1..@files.size { @files[at - 1] < @files[at] }
 
@@ -14,33 +23,29 @@ pub data UnknownPath { spelling: Text }
 // `only` has each PATH as it was typed, and `paths` are the manifest's.
 pub fn select(only: [Text], paths: [Text]) -> Selection {
   claim if succeeds {
-    result.is_for(paths) and result.is_given == not only.is_empty()
+    result.files_in_job == paths.size and result.is_given == not only.is_empty()
   }
 
   claim if only.is_empty() { succeeds }
 
   // With --only, a file is chosen just if some PATH covers it.
   claim if succeeds and not only.is_empty() {
-    any parse(given, _) returned named {
-      given == only and every file, path in paths {
-        result.files.has(file) == any each in named { covers(each, path) }
-      }
+    every file, path in paths {
+      result.files.has(file) == any spelling in only { covers(meaning_of(spelling), path) }
     }
   }
 
   files = List.filled_by(paths.size, file => Size(file))
-  if only.is_empty() { return Selection { files, is_given: false } }
+  if only.is_empty() {
+    return Selection { files, is_given: false, files_in_job: paths.size }
+  }
+
   named = parse(only, paths)
-  Selection { files: files.filter(file => is_covered(paths[file], named)), is_given: true }
+  covered = files.filter(file => is_covered(paths[file], named))
+  Selection { files: covered, is_given: true, files_in_job: paths.size }
 }
 
-// Whether these are files of the job. Without --only, they're all of them.
-pub spec fn Selection.is_for(self, paths: [Text]) -> Bool {
-  (every file in @files { file < paths.size })
-    and if not @is_given {
-      @files.size == paths.size and every at, file in @files { file == at }
-    }
-}
+spec fn meaning_of(spelling: Str) -> [u8] { (unescape(spelling) else "").trim_suffix("/") }
 
 spec fn covers(named: [u8], path: [u8]) -> Bool {
   named == "." or named == path or path.starts_with(named + "/")
@@ -54,6 +59,15 @@ fn is_covered(path: Str, named: Set<Text>) -> Bool {
 
 // Returns the files and folders that are named, without a last slash.
 fn parse(only: [Text], paths: [Text]) -> Set<Text> {
+  claim if succeeds {
+    (every spelling in only {
+      any each in result { each == meaning_of(spelling) }
+    })
+      and every each in result {
+        any spelling in only { each == meaning_of(spelling) }
+      }
+  }
+
   known = hint_file.spellings(paths)
   var named = Set<Text>()
   for spelling in only {

@@ -61,7 +61,7 @@ pub fn save(out: Path, recovery: Recovery, chosen: Selection) {
   spec verdicts = recovery.findings.verdicts
   spec paths = recovery.findings.evidence.manifest.paths
 
-  proved require chosen.is_for(paths)
+  proved require chosen.files_in_job == paths.size
 
   // The tree gets the path of each chosen file that's confirmed, and no other.
   claim if succeeds {
