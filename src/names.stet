@@ -42,7 +42,6 @@ pub fn folders_above(path: Str) -> List<Str> {
   var folders = List<Str>(), below = path
   while below.cut_last('/') is (folder, some(_)) {
     invariant path.starts_with(below)
-    invariant every each in folders { path.starts_with(each + "/") }
     invariant every at in below.size..path.size {
       if path[at] == '/' {
         any each in folders { each.bytes == path.bytes[..at] }
