@@ -72,6 +72,7 @@ for out, only, chosen, code in [("folder", ["tiles/"], tiles, 1), ("files", safe
     part = subprocess.run([*command[:-1], out, *options], capture_output=True, text=True)
     count = f"Confirmed {len(safe):,} of {len(chosen):,} files."
     assert part.returncode == code, (part.returncode, part.stderr, part.stdout[-300:])
-    assert part.stdout.splitlines() == [lines[path] for path in chosen] + [count], part.stdout[-300:]
+    expected = [lines[path] for path in chosen] + [count]
+    assert part.stdout.splitlines() == expected, part.stdout[-300:]
     assert os.listdir(out) == ["tiles"], os.listdir(out)
     subprocess.run(["diff", "-r", "tree/tiles", f"{out}/tiles"], check=True)

@@ -59,7 +59,8 @@ chmod 600 loose/3
 chmod 755 loose/4
 
 # --only takes odd names as the report spells them, and gives a wrong one back as it was typed.
-expect_exit 0 "$PROGRAM" rebuild manifest loose --only 'latin%e9\' --only -x --only 'a b/' --out part
+expect_exit 0 "$PROGRAM" rebuild manifest loose --out part \
+  --only 'latin%e9\' --only -x --only 'a b/'
 expect_text out 'Confirmed 3 of 3 files.'
 test "$(find part -type f | wc -l)" = 3
 expect_exit 2 "$PROGRAM" rebuild manifest loose --only --out --out refused
