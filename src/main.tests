@@ -549,6 +549,47 @@ test "files whose block checks out in several orders aren't delivered in any" wi
   })
 }
 
+// Returns blank files that begin with "plate 01", "plate 02" and so on.
+fn numbered_plates(count: Size, size: Size, blank: Str = "\u{0}") -> List<Text> {
+  List.filled_by(count, file => "plate {(file + 1).zero_pad(2)}\n" + blank.repeat(size - 9))
+}
+
+// Makes a new manifest, loses some files and rebuilds the rest. Returns the exit code and the files
+// that are in the tree, each of which has to have the right bytes.
+fn rebuild_after_loss(files: [Text], lost: [Int], options: Str = "") -> (Int, List<Int>) {
+  for file, contents in files {
+    write_file("job/{file.zero_pad(2)}", contents)
+    if not lost.has(file) { write_file("loose/{99 - file}", contents) }
+  }
+
+  write_file("m", run_command("manifest job {options}").stdout)
+  result = run_command(rebuild_command)
+  var delivered = List<Int>()
+  for file, contents in files {
+    found = read_file("tree/{file.zero_pad(2)}") else continue
+    is_right = found == contents
+    expect is_right
+    delivered.push(file)
+  }
+
+  expect result.stdout.ends_with("Confirmed {delivered.size} of {files.size} files.\n")
+  (result.exit_code, delivered)
+}
+
+test "a lost plate isn't replaced by others, and holds back just its own block" with scenarios {
+  (count, lost) = each((24, 0), (40, 24))
+  others = List.filled_by(count, file => Int(file)).filter(file => file / 4 != lost / 4)
+  scenarios.run(main, autostart: false, () => {
+    expect rebuild_after_loss(numbered_plates(count, 16_384), [lost]) == (1, others)
+  })
+}
+
+test "eight numbered plates in one block are all confirmed" with scenarios {
+  scenarios.run(main, autostart: false, () => {
+    expect rebuild_after_loss(numbered_plates(8, 4096), []) == (0, [0, 1, 2, 3, 4, 5, 6, 7])
+  })
+}
+
 type SmallJob = List<(Pattern, Fate)> where it.size <= 8
 
 test "on any job, the tree, the report and the exit code agree with the real files" (
