@@ -590,6 +590,32 @@ test "eight numbered plates in one block are all confirmed" with scenarios {
   })
 }
 
+test "files that differ only in a serial number get no wrong places, whatever their size"
+    with scenarios {
+  // A CRC's blind spots are likeliest at a power of two, or just below one.
+  (power, count) = (1 << each(4..=15), 12)
+  var rng = random.new(power)
+  size = each(power, power - 1, power + rng.below(power))
+  block_size = size.round_up(2) * each(3, 4, 8)
+  before = " ".repeat(rng.below(size - 2))
+  first_serial = rng.below(1000 - count)
+  files = List.filled_by(count, file => {
+    "{before}{(first_serial + file).zero_pad(3)}" + " ".repeat(size - 3 - before.size)
+  })
+
+  lost: List<Int> = each([], [rng.below(count)])
+  layout = jobs.manifest_of(block_size, files).layout
+  gaps = lost.map(file => layout.blocks_of(file))
+  scenarios.run(main, autostart: false, () => {
+    (exit_code, delivered) = rebuild_after_loss(files, lost, "--block-size {block_size}")
+    expect exit_code == lost.size
+    for file in 0..count {
+      own = layout.blocks_of(file)
+      expect delivered.has(file) or gaps.any(gap => gap.start < own.end and own.start < gap.end)
+    }
+  })
+}
+
 type SmallJob = List<(Pattern, Fate)> where it.size <= 8
 
 test "on any job, the tree, the report and the exit code agree with the real files" (
