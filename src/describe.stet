@@ -22,10 +22,11 @@ pub fn describe(tree: Path, block_size: BlockSize, output: io.Stat?) -> Manifest
 
   sizes = listing.files.map(found => found.size)
   layout = Layout.of(block_size, sizes) else fail folder.error("", :too_large)
-  var sums = BlockSums.new(block_size)
+  var sums = BlockSums.new(:xz, block_size)
   for found in listing.files { folders.read(folder, found, chunk => sums.add(chunk)) }
 
   Manifest {
+    version: :xz,
     layout,
     paths,
     checksums: sums.finish().sums.map(sum => sum else panic("nothing was skipped")),

@@ -3,7 +3,6 @@
 // Each place cuts the file into pieces at other offsets. The pass notes the checksum of all the
 // bytes before each cut, which is called a prefix, and any piece's checksum follows from two of
 // them.
-import crc
 import sha256
 import ./manifest { Manifest }
 import ./shift { Shift }
@@ -38,7 +37,7 @@ pub fn Plan.new(take manifest: Manifest) -> Plan {
   }
 
   for size, files in files_by_size { groups[size] = Group.new(manifest, files) }
-  block_shift = Shift.by(manifest.layout.block_size)
+  block_shift = Shift.by(manifest.version, manifest.layout.block_size)
   Plan { manifest, groups, block_shift }
 }
 
@@ -114,7 +113,7 @@ pub fn Scanner.add(edit self, bytes: [u8]) {
   while not rest.is_empty() {
     cut = @group.cuts[@prefixes.size]
     count = min(rest.size, cut - @offset)
-    @sum = crc.crc64(@sum, rest[..count])
+    @sum = @plan.manifest.version.crc(@sum, rest[..count])
     @offset += count
     if @offset == cut { @prefixes.push(@sum) }
     rest = rest[count..]

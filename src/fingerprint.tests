@@ -13,8 +13,8 @@ test "a file is recognized by its inner blocks, wherever they begin" {
   hit = Hit {
     file: 1,
     misses: 0,
-    head_prefix: crc.crc64(0, "AB"),
-    tail_prefix: crc.crc64(0, "ABCDEF"),
+    head_prefix: plan.manifest.version.crc(0, "AB"),
+    tail_prefix: plan.manifest.version.crc(0, "ABCDEF"),
   }
 
   expect scan(plan, "ABCDEFGHIJ", chunk_size).hits == [hit]
@@ -34,6 +34,6 @@ test "prefixes are kept for the files that have no inner block" {
   plan = Plan.new(jobs.manifest_of(4, ["abc", "ABC", "xyz"]))
   print = scan(plan, "ABC", each(1..=3))
   offset = each(0..=3)
-  expect print.kept[plan.kept_position(3, offset)] == crc.crc64(0, "ABC"[..offset])
-  expect print.sum == crc.crc64(0, "ABC") and print.digest == sha256.sha256("ABC")
+  expect print.kept[plan.kept_position(3, offset)] == plan.manifest.version.crc(0, "ABC"[..offset])
+  expect print.sum == plan.manifest.version.crc(0, "ABC") and print.digest == sha256.sha256("ABC")
 }

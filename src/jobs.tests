@@ -1,5 +1,4 @@
 // Builds jobs for the tests of several modules.
-import crc
 import ./fingerprint { Plan, Scanner }
 import ./hint_file
 import ./hints { Hints }
@@ -7,13 +6,15 @@ import ./layout { BlockSize, Layout }
 import ./loose { Places }
 import ./manifest { Manifest }
 import ./pool { Pool }
+import ./versions { Version }
 
 // The files are named f0, f1 and so on.
-pub fn manifest_of(block_size: BlockSize, files: [Text]) -> Manifest {
+pub fn manifest_of(block_size: BlockSize, files: [Text], version: Version = :xz) -> Manifest {
   Manifest {
+    version,
     layout: Layout.of(block_size, files.map(file => file.size)) else panic("it's small"),
     paths: List.filled_by(files.size, file => "f{file}"),
-    checksums: files.join("").bytes.chunks(block_size).map(block => crc.crc64(0, block)),
+    checksums: files.join("").bytes.chunks(block_size).map(block => version.crc(0, block)),
   }
 }
 
@@ -80,15 +81,20 @@ pub const disguise_size = 65
 
 // Changes the bytes from `start` on, so that any block that has the whole change keeps its
 // checksum. It flips a byte's lowest bit for each term of the CRC's polynomial.
-pub fn disguised(stream: Str, start: Size) -> Text {
-  polynomial: u64 = 0xc96c_5795_d787_0f42
+pub fn disguised(stream: Str, start: Size, version: Version = :xz) -> Text {
   var bytes = copy stream.bytes
   bytes[start] ^= 1
-  for term in 0..64 { bytes[start + 1 + term] ^= u8((polynomial >> term) & 1) }
+  for term in 0..64 {
+    bytes[start + 1 + term] ^= u8((version.polynomial >> term) & 1)
+  }
+
   bytes.into_text() else panic("it's still ASCII")
 }
 
-expect crc.crc64(0, disguised("o".repeat(70), each(0..=5))) == crc.crc64(0, "o".repeat(70))
+test "a disguise keeps the checksum" {
+  (version, plain) = (each(Version.all), "o".repeat(70))
+  expect version.crc(0, disguised(plain, each(0..=5), version)) == version.crc(0, plain)
+}
 
 // A name that's often one of those that a save uses for its own files, or is nearly so.
 pub data OddName { stem: Stem, ending: Ending, is_upper_case: Bool }

@@ -7,6 +7,7 @@ import server/scenarios {
   remove_file, run_command, write_file,
 }
 import ./jobs { Fate, OddName, Pattern, SmallBlock }
+import ./versions { Version }
 
 // In blocks of 4 bytes, this job is AAAA AABB BBBB cdDD DDDD.
 const job: List<(Text, Text)> = [
@@ -267,8 +268,48 @@ test "a bad manifest or folder stops the run" with scenarios {
   with_mishap(() => {
     expect run_command("check m gone") == refusal("\"gone\": no such file or folder")
     expect run_command("check loose/0 loose")
-      == refusal("loose/0, line 1: this isn't a manifest of version 1")
+      == refusal("loose/0, line 1: this isn't a manifest of version 1 or 2")
     expect run_command(each("check m", "check m loose --limit 0")).exit_code == 2
+  })
+}
+
+// Runs `check` on these loose files, with the manifest in the file m.
+fn check_with(manifest: Str, loose: Str, options: Str = "") -> CommandResult {
+  write_file("m", manifest)
+  for number, contents in loose.words().list() { write_file("loose/{number + 1}", contents) }
+  run_command("check m loose {options}")
+}
+
+test "a manifest of version 2 is read, and a damaged file still proves its neighbors"
+    with scenarios {
+  manifest = """
+    reblock manifest 2
+    block-size 4
+    file 6 a
+    file 16 b
+    file 6 c
+    block a434de4d43bca2fd
+    block e8463c10e980f3f0
+    block a58dc09fbe7407a2
+    block 21ff049b08493738
+    block 5dd1476765a2274e
+    block 08c2a18066573a03
+    block 9a23ffb375492ac6
+    end
+    """
+
+  scenarios.run(main, autostart: false, () => {
+    loose = "CCCCCC bc?efghijklmnopq AAAAAA"
+    expect check_with(manifest, loose) == reported(1, """
+      confirmed | a | loose/3
+      unproven | b | block 2 doesn't check out | closest: loose/2, with 4 of 5 blocks good
+      confirmed | c | loose/1
+      unused | loose/2
+      Confirmed 2 of 3 files.
+      """)
+
+    expect check_with(manifest.replace("manifest 2", "manifest 3"), loose)
+      == refusal("m, line 1: this isn't a manifest of version 1 or 2")
   })
 }
 
@@ -619,6 +660,7 @@ test "files that differ only in a serial number get no wrong places, whatever th
 type SmallJob = List<(Pattern, Fate)> where it.size <= 8
 
 test "on any job, the tree, the report and the exit code agree with the real files" (
+  version: Version,
   block_size: SmallBlock,
   fates: SmallJob,
   strays: List<Pattern>,
@@ -628,7 +670,7 @@ test "on any job, the tree, the report and the exit code agree with the real fil
   loose = jobs.after_mishap(fates, strays)
   limit = if is_limited { 3 } else { 1000 }
   scenarios.run(main, autostart: false, () => {
-    write_file("m", jobs.manifest_of(block_size, files).text())
+    write_file("m", jobs.manifest_of(block_size, files, version).text())
     write_file("loose/stray", "longer than any file")
     for number, contents in loose { write_file("loose/{number}", contents) }
     result = run_command("{rebuild_command} --limit {limit}")
@@ -672,13 +714,14 @@ fn number_after(words: Str, text: Str) -> Int? {
 }
 
 test "on any job, each suggested limit is higher, no line has a lower one, and one is enough" (
+  version: Version,
   block_size: SmallBlock,
   fates: SmallJob,
   strays: List<Pattern>,
 ) with scenarios {
   files = fates.map(((pattern, _)) => pattern.text())
   scenarios.run(main, autostart: false, () => {
-    write_file("m", jobs.manifest_of(block_size, files).text())
+    write_file("m", jobs.manifest_of(block_size, files, version).text())
     write_file("loose/stray", "longer than any file")
     for number, contents in jobs.after_mishap(fates, strays) {
       write_file("loose/{number}", contents)
@@ -1075,6 +1118,7 @@ fn is_below(path: Str, folder: Str) -> Bool {
 }
 
 test "on any job, --only gives the chosen files' part of the whole report and the whole tree" (
+  version: Version,
   block_size: SmallBlock,
   fates: SmallJob,
   strays: List<Pattern>,
@@ -1088,7 +1132,7 @@ test "on any job, --only gives the chosen files' part of the whole report and th
     + mixed_folders.filter(folder => folder == "." or paths.any(path => is_below(path, folder)))
   only = picks.map(pick => Text(known[pick % known.size]))
   scenarios.run(main, autostart: false, () => {
-    write_file("m", Manifest { ..jobs.manifest_of(block_size, files), paths }.text())
+    write_file("m", Manifest { ..jobs.manifest_of(block_size, files, version), paths }.text())
     write_file("h", "{known[hinted % known.size]}\tloose/{hinted % 5}\n")
     write_file("loose/stray", "longer than any file")
     for number, contents in jobs.after_mishap(fates, strays) {

@@ -2,15 +2,14 @@
 import codec
 import ./layout { BlockSize, Layout }
 import ./names
-
-const header = "reblock manifest 1"
+import ./versions { Version }
 
 // `paths[n]` is file n's place in the tree, and `checksums[n]` is block n's CRC-64.
-pub data Manifest { layout: Layout, paths: List<Text>, checksums: List<u64> }
+pub data Manifest { version: Version, layout: Layout, paths: List<Text>, checksums: List<u64> }
   where paths.size == layout.file_count(), checksums.size == layout.block_count()
 
 pub table Problem | message: Str {
-  not_a_manifest  | "this isn't a manifest of version 1"
+  not_a_manifest  | "this isn't a manifest of version 1 or 2"
   not_utf8        | "the line isn't UTF-8"
   bad_block_size  | "expected `block-size BYTES`, with at least 1 byte"
   bad_file        | "expected `file BYTES PATH`"
@@ -26,8 +25,10 @@ pub table Problem | message: Str {
 
 pub data Invalid { line_number: Int, problem: Problem }
 
+fn header_of(version: Version) -> Text { "reblock manifest {version.number}" }
+
 pub fn Manifest.text(self) -> Text {
-  var text = "{header}\nblock-size {@layout.block_size}\n"
+  var text = "{header_of(@version)}\nblock-size {@layout.block_size}\n"
   for file, path in @paths {
     text.add("file {@layout.file_bytes(file).size()} {names.escape(path)}\n")
   }
@@ -45,7 +46,7 @@ pub fn parse(bytes: [u8]) -> Manifest {
   }
 
   var lines = Lines { rest: bytes }
-  if lines.next() != header { lines.reject(:not_a_manifest) }
+  version = parse_header(lines.next()) else lines.reject(:not_a_manifest)
   block_size = parse_block_size(lines.next()) else lines.reject(:bad_block_size)
 
   var line = lines.next(), paths = List<Text>(), sizes = List<Size>(), taken = TakenPaths {}
@@ -72,7 +73,11 @@ pub fn parse(bytes: [u8]) -> Manifest {
 
   if checksums.size < layout.block_count() { lines.reject(:too_few_blocks) }
   if not lines.rest.trim().is_empty() { lines.reject(:after_end) }
-  Manifest { layout, paths, checksums }
+  Manifest { version, layout, paths, checksums }
+}
+
+fn parse_header(line: Str) -> Version? {
+  Version.all.first_where(version => line == header_of(version))
 }
 
 fn parse_block_size(line: Str) -> BlockSize? {

@@ -22,12 +22,23 @@ test "a manifest reads back as it was written" {
   expect parse(sample.replace("\n", "\r\n")).text() == sample
 }
 
+test "a manifest keeps its version" {
+  (header, version) = each(("reblock manifest 1", Version.xz), ("reblock manifest 2", Version.nvme))
+  text = sample.replace("reblock manifest 1", header)
+  expect parse(text).version == version and parse(text).text() == text
+}
+
 test "a job may have no files" {
   expect parse("reblock manifest 1\nblock-size 1\nend").paths.is_empty()
 }
 
 test "each mistake is named, with its line" {
-  expect_invalid("manifest 1", "manifest 2", 1, :not_a_manifest)
+  expect_invalid(
+    "fest 1",
+    each("fest 0", "fest 3", "fest 01", "fest 12", "fest 2 ", "fest +2", "fest"),
+    1,
+    :not_a_manifest,
+  )
   expect_invalid(
     "size 4",
     each("size 0", "size -4", "size 99999999999999999999"),

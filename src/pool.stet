@@ -72,7 +72,7 @@ pub fn Pool.candidates(self, plan: Plan, file: Size) -> List<Candidate> {
   contents = @contents_for(plan, file)
   if contents.is_empty() { return [] }
   (head, tail) = plan.manifest.layout.head_and_tail(file)
-  past_tail = Shift.by(tail.size())
+  past_tail = Shift.by(plan.manifest.version, tail.size())
 
   if @best_by_file.get(file) is some(best) {
     return List.filled_by(contents.size, at => Candidate {

@@ -1,5 +1,5 @@
-import crc
 import ./jobs { Pattern, SmallBlock }
+import ./versions { Version }
 
 fn contents_for(files: [Text], loose: [Text], file: Size) -> List<Size> {
   plan = Plan.new(jobs.manifest_of(4, files))
@@ -21,11 +21,12 @@ test "inner blocks choose the best contents of the right size" {
 }
 
 test "the right file is a candidate, and each has the sums of its real pieces" (
+  version: Version,
   block_size: SmallBlock,
   patterns: List<Pattern>,
 ) {
   files = patterns.map(pattern => pattern.text())
-  plan = Plan.new(jobs.manifest_of(block_size, files))
+  plan = Plan.new(jobs.manifest_of(block_size, files, version))
   pool = jobs.pool_of(plan, files)
   for file, right in files {
     candidates = pool.candidates(plan, file)
@@ -36,8 +37,8 @@ test "the right file is a candidate, and each has the sums of its real pieces" (
     (head, tail) = plan.manifest.layout.head_and_tail(file)
     for candidate in candidates {
       bytes = files[pool.contents[candidate.content].copies[0]].bytes
-      expect candidate.head == crc.crc64(0, bytes[..head.end])
-      expect candidate.tail == crc.crc64(0, bytes[tail.start..])
+      expect candidate.head == version.crc(0, bytes[..head.end])
+      expect candidate.tail == version.crc(0, bytes[tail.start..])
     }
   }
 }

@@ -4,7 +4,6 @@ import ./block_sums { BlockSums, Summed }
 import ./fingerprint { Plan }
 import ./hint_file { Hint }
 import ./hints { Hints }
-import ./layout { Layout }
 import ./loose { Loose }
 import ./manifest { Manifest }
 import ./pool { Content, Pool }
@@ -42,27 +41,30 @@ pub fn recover(
   pool = loose.survey(plan)
   hints = if lines.is_empty() { Hints.empty() } else { Hints.new(lines, loose.places(), pool) }
   proposal = search.propose(plan, pool, limit, hints)
-  summed = read_sums(plan.manifest.layout, proposal, loose, pool)
+  summed = read_sums(plan.manifest, proposal, loose, pool)
   findings = verdict.judge(Evidence { manifest: plan.manifest, proposal, summed })
   Recovery { loose, pool, hints, findings }
 }
 
 // This shares none of the search's arithmetic, so a slip there can't get a wrong file confirmed.
-fn read_sums(layout: Layout, proposal: Proposal, loose: Loose, pool: Pool) -> Summed {
-  require proposal.choices.size == layout.file_count()
-  claim if succeeds { verdict.is_laid_out(layout, proposal, result.stream) }
+fn read_sums(manifest: Manifest, proposal: Proposal, loose: Loose, pool: Pool) -> Summed {
+  require proposal.choices.size == manifest.paths.size
+  claim if succeeds {
+    verdict.is_laid_out(manifest.layout, proposal, result.stream)
+  }
 
   // What's read into a file's place is the content that was chosen for it.
   claim before add_content(sums, _, content, size) {
     any file, choice in proposal.choices {
-      sums.stream.size == layout.bounds[file]
-        and size == layout.bounds[file + 1] - layout.bounds[file]
+      sums.stream.size == manifest.layout.bounds[file]
+        and size == manifest.layout.bounds[file + 1] - manifest.layout.bounds[file]
         and choice is some(chosen)
         and pool.contents.get(chosen.content) == content
     }
   }
 
-  var sums = BlockSums.new(layout.block_size)
+  layout = manifest.layout
+  var sums = BlockSums.new(manifest.version, layout.block_size)
   for file, choice in proposal.choices {
     invariant sums.stream.size == layout.bounds[file]
 

@@ -19,11 +19,11 @@ test "files of the wrong sizes are never judged, even if they make up the right 
   pool = loose.survey(Plan.new(right))
   choices = List.filled_by(2, content => some(Choice { content, has_rivals: false }))
   proposal = Proposal { choices, over_limit: Map() }
-  expect read_sums(right.layout, proposal, loose, pool).sums == [some(right.checksums[0])]
+  expect read_sums(right, proposal, loose, pool).sums == [some(right.checksums[0])]
 
   wrong = jobs.manifest_of(4, ["ab", "c"])
   sim.allow_panics(1)
-  expect tasks.isolated(
-    () => read_sums(wrong.layout, proposal, loose, pool).sums
-  ) fails tasks.StopReport { .. }
+  expect tasks.isolated(() => read_sums(wrong, proposal, loose, pool).sums) fails tasks.StopReport {
+    ..,
+  }
 }

@@ -130,7 +130,7 @@ pub proof fn losses_elsewhere_do_no_harm(
   claim if propose(plan, pool, limit, hints) returns proposal {
     left = search_rules.left_after(plan, pool, proposal.narrowed)
     if search_rules.has_no_lucky_match(manifest, left, right) {
-      proposal.leaves_open(block) or search_rules.is_solved(manifest.layout, left, right, block)
+      proposal.leaves_open(block) or search_rules.is_solved(manifest, left, right, block)
     }
   }
 
@@ -142,10 +142,10 @@ pub proof fn losses_elsewhere_do_no_harm(
       }
 
       prove search_rules.can_give(
-        manifest.layout,
+        manifest,
         left,
         block,
-        search_rules.terms_of(manifest.layout, right, block),
+        search_rules.terms_of(manifest, right, block),
       )
       prove not is_ruled_out(manifest, left, block)
     }
@@ -541,9 +541,9 @@ fn Search.hinted_contents(self, file: Size, scope: Scope) -> Set<Size> {
 // Keeps every candidate that has the picked term, in any tier and whatever the hints say, for the
 // file's other block to judge.
 fn Search.narrow(edit self, block: Size, picks: [u64], scope: ProofOnly<Scope>) {
-  spec layout = (old @plan).manifest.layout
+  spec manifest = (old @plan).manifest
   proved require @is_sound() and @blocks.has(block)
-  proved require search_rules.can_give(layout, @left(), block, picks)
+  proved require search_rules.can_give(manifest, @left(), block, picks)
     and @plan.manifest.checksums[block] == combination.xor_of(picks)
 
   // Putting unused contents in any of the picks' places never gives another match. A file that goes
@@ -562,11 +562,18 @@ fn Search.narrow(edit self, block: Size, picks: [u64], scope: ProofOnly<Scope>) 
   files = copy @block(block).files
   for at, file in files {
     invariant identical(self, Search { ..old self, narrowed: @narrowed })
-    invariant is_narrowed_up_to(layout, (old self).left(), @left(), block, picks, at)
+    invariant is_narrowed_up_to(manifest, (old self).left(), @left(), block, picks, at)
 
     kept = @options(file, block).filter(option => option.term == picks[at])
     candidates = kept.map(option => option.candidate)
-    prove keeps_term(layout, left_for((old self).left(), file), candidates, file, block, picks[at])
+    prove keeps_term(
+      manifest,
+      left_for((old self).left(), file),
+      candidates,
+      file,
+      block,
+      picks[at],
+    )
     @narrowed[file] = candidates
   }
 
@@ -580,12 +587,13 @@ fn Search.options(self, file: Size, block: Size) -> List<Option> {
   proved require @plan.manifest.layout.touches(block, file)
   claim result.map(option => option.candidate) == left_for(@left(), file)
   claim every option in result {
-    option.term == search_rules.term(@plan.manifest.layout, file, block, option.candidate)
+    option.term == search_rules.term(@plan.manifest, file, block, option.candidate)
   }
 
   layout = @plan.manifest.layout
   piece = layout.piece(file, block)
-  past_rest = Shift.by(layout.block_bytes(block).end - layout.file_bytes(file).start - piece.end)
+  rest = layout.block_bytes(block).end - layout.file_bytes(file).start - piece.end
+  past_rest = Shift.by(@plan.manifest.version, rest)
   candidates = (copy @narrowed.get(file)) else @pool.candidates(@plan, file)
   candidates.map(candidate => {
     sum = if piece.start == 0 { candidate.head } else { candidate.tail }

@@ -3,7 +3,6 @@
 // `left[file]` has the candidates that the search has kept for that file.
 import ./combination { xor_of }
 import ./fingerprint { Plan }
-import ./layout { Layout }
 import ./manifest { Manifest }
 import ./pool { Candidate, Pool }
 import ./shift { Shift }
@@ -11,17 +10,14 @@ import ./shift { Shift }
 // Whether whichever candidates are left, they give the block its checksum.
 pub spec fn is_matched(manifest: Manifest, left: [List<Candidate>], block: Int) -> Bool {
   any terms: List<u64> {
-    manifest.checksums.get(block) == xor_of(terms)
-      and must_give(manifest.layout, left, block, terms)
+    manifest.checksums.get(block) == xor_of(terms) and must_give(manifest, left, block, terms)
   }
 }
 
 // Whether no combination of the candidates that are left gives the block its checksum.
 pub spec fn is_ruled_out(manifest: Manifest, left: [List<Candidate>], block: Int) -> Bool {
   every terms: List<u64> {
-    if can_give(manifest.layout, left, block, terms) {
-      manifest.checksums.get(block) != xor_of(terms)
-    }
+    if can_give(manifest, left, block, terms) { manifest.checksums.get(block) != xor_of(terms) }
   }
 }
 
@@ -35,7 +31,7 @@ pub spec fn is_contested(manifest: Manifest, left: [List<Candidate>], block: Int
 }
 
 pub spec fn fits(manifest: Manifest, left: [List<Candidate>], block: Int, terms: [u64]) -> Bool {
-  can_give(manifest.layout, left, block, terms) and manifest.checksums.get(block) == xor_of(terms)
+  can_give(manifest, left, block, terms) and manifest.checksums.get(block) == xor_of(terms)
 }
 
 // Whether the file has kept all that it was offered, but for those that disagree with a match.
@@ -62,19 +58,19 @@ pub spec fn disagrees(
   manifest.layout.touches(block, file)
     and is_matched(manifest, left, block)
     and not has_term(
-      manifest.layout,
+      manifest,
       left_for(left, file),
       file,
       block,
-      term(manifest.layout, file, block, candidate),
+      term(manifest, file, block, candidate),
     )
 }
 
 // Whether the block's files are all among the loose ones, and do give it its checksum.
 pub spec fn has_right_files(plan: Plan, pool: Pool, right: [Candidate], block: Int) -> Bool {
-  layout = plan.manifest.layout
-  plan.manifest.checksums.get(block) == xor_of(terms_of(layout, right, block))
-    and every file in layout.files_touching(block) {
+  manifest = plan.manifest
+  manifest.checksums.get(block) == xor_of(terms_of(manifest, right, block))
+    and every file in manifest.layout.files_touching(block) {
       right.get(file) is some(candidate) and offered(plan, pool, file).has(candidate)
     }
 }
@@ -92,58 +88,72 @@ pub spec fn has_no_lucky_match(
 
 // Whether each of the block's files still has its right candidate, and none with another term.
 pub spec fn is_solved(
-  layout: Layout,
+  manifest: Manifest,
   left: [List<Candidate>],
   right: [Candidate],
   block: Int,
 ) -> Bool {
-  must_give(layout, left, block, terms_of(layout, right, block))
-    and every file in layout.files_touching(block) {
+  must_give(manifest, left, block, terms_of(manifest, right, block))
+    and every file in manifest.layout.files_touching(block) {
       right.get(file) is some(candidate) and left_for(left, file).has(candidate)
     }
 }
 
-pub spec fn terms_of(layout: Layout, right: [Candidate], block: Int) -> [u64] {
-  layout.files_touching(block).map(file => if right.get(file) is some(candidate) {
-    term(layout, file, block, candidate)
+pub spec fn terms_of(manifest: Manifest, right: [Candidate], block: Int) -> [u64] {
+  manifest.layout.files_touching(block).map(file => if right.get(file) is some(candidate) {
+    term(manifest, file, block, candidate)
   } else {
     0
   })
 }
 
 // Whether each of the block's files has a candidate with its one of these terms.
-pub spec fn can_give(layout: Layout, left: [List<Candidate>], block: Int, terms: [u64]) -> Bool {
-  files = layout.files_touching(block)
+pub spec fn can_give(
+  manifest: Manifest,
+  left: [List<Candidate>],
+  block: Int,
+  terms: [u64],
+) -> Bool {
+  files = manifest.layout.files_touching(block)
   terms.size == files.size and every at, file in files {
-    has_term(layout, left_for(left, file), file, block, terms[at])
+    has_term(manifest, left_for(left, file), file, block, terms[at])
   }
 }
 
 // Whether they also have no others.
-pub spec fn must_give(layout: Layout, left: [List<Candidate>], block: Int, terms: [u64]) -> Bool {
-  can_give(layout, left, block, terms) and every at, file in layout.files_touching(block) {
-    every candidate in left_for(left, file) { term(layout, file, block, candidate) == terms[at] }
-  }
+pub spec fn must_give(
+  manifest: Manifest,
+  left: [List<Candidate>],
+  block: Int,
+  terms: [u64],
+) -> Bool {
+  can_give(manifest, left, block, terms)
+    and every at, file in manifest.layout.files_touching(block) {
+      every candidate in left_for(left, file) {
+        term(manifest, file, block, candidate) == terms[at]
+      }
+    }
 }
 
 pub spec fn has_term(
-  layout: Layout,
+  manifest: Manifest,
   candidates: [Candidate],
   file: Int,
   block: Int,
   wanted: u64,
 ) -> Bool {
-  any candidate in candidates { term(layout, file, block, candidate) == wanted }
+  any candidate in candidates { term(manifest, file, block, candidate) == wanted }
 }
 
 // What the candidate's piece XORs into the block's checksum: its sum, shifted past the rest.
-pub spec fn term(layout: Layout, file: Int, block: Int, candidate: Candidate) -> u64 {
+pub spec fn term(manifest: Manifest, file: Int, block: Int, candidate: Candidate) -> u64 {
   opaque
 
+  layout = manifest.layout
   if not layout.touches(block, file) { return 0 }
   begins_here = layout.bounds[file] >= block * layout.block_size
   block_end = min((block + 1) * layout.block_size, layout.total_size())
-  Shift.by(max(block_end - layout.bounds[file + 1], 0))
+  Shift.by(manifest.version, max(block_end - layout.bounds[file + 1], 0))
     .apply(if begins_here { candidate.head } else { candidate.tail })
 }
 

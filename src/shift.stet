@@ -1,26 +1,24 @@
-// A CRC is linear: crc(a + b) == Shift.by(b.size).apply(crc(a)) ^ crc(b). So the checksum of any
-// run of pieces follows from those of the pieces, and no candidate has to be read twice to be
-// tried.
-import crc
+// A CRC is linear: crc(a + b) == Shift.by(version, b.size).apply(crc(a)) ^ crc(b). So the checksum
+// of any run of pieces follows from those of the pieces, and no candidate has to be read twice to
+// be tried.
+import ./versions { Version }
 
-// CRC-64/XZ's polynomial, and the polynomial 1. The lowest power is in the highest bit.
-const polynomial: u64 = 0xc96c_5795_d787_0f42
+// The polynomial 1.
 const one: u64 = 1 << 63
-const xz = crc.Crc64.of(polynomial)
 
 // `products[n][digit]` is the result for a checksum whose hex digit n is the only one that isn't 0.
 // The table makes each use many times cheaper than a call of `combine`.
 pub type Shift { products: [[u64; 16]; 16] }
 
-pub fn Shift.by(size: Size) -> Shift {
-  var products = [[u64(0); 16]; 16], product = xz.combine(one, 0, size)
+pub fn Shift.by(version: Version, size: Size) -> Shift {
+  var products = [[u64(0); 16]; 16], product = version.combine(one, 0, size)
   for place in reverse 0..16 {
     for bit in [8, 4, 2, 1] {
       for digit in 0..16 {
         if digit & bit != 0 { products[place][digit] ^= product }
       }
 
-      product = (product >> 1) ^ ((product & 1) * polynomial)
+      product = (product >> 1) ^ ((product & 1) * version.polynomial)
     }
   }
 
@@ -33,11 +31,15 @@ pub fn Shift.apply(self, sum: u64) -> u64 {
   shifted
 }
 
-test "it gives the checksum of two pieces joined" (first: List<u8>, second: List<u8>) {
-  shifted = Shift.by(second.size).apply(crc.crc64(0, first))
-  expect shifted ^ crc.crc64(0, second) == crc.crc64(0, first + second)
+test "it gives the checksum of two pieces joined" (
+  version: Version,
+  first: List<u8>,
+  second: List<u8>,
+) {
+  shifted = Shift.by(version, second.size).apply(version.crc(0, first))
+  expect shifted ^ version.crc(0, second) == version.crc(0, first + second)
 }
 
-test "it agrees with the library at any size" (sum: u64, size: Size) {
-  expect Shift.by(size).apply(sum) == xz.combine(sum, 0, size)
+test "it agrees with the library at any size" (version: Version, sum: u64, size: Size) {
+  expect Shift.by(version, size).apply(sum) == version.combine(sum, 0, size)
 }

@@ -2,7 +2,7 @@
 // proposed files' real bytes, laid end to end.
 part proofs/verdict
 
-import ./block_sums { Summed, block_in, checksum }
+import ./block_sums { Summed, block_in, is_checksum }
 import ./layout { Layout }
 import ./manifest { Manifest }
 import ./search { Proposal }
@@ -18,6 +18,7 @@ pub type Verdict =
 // `summed` has the proposed files' bytes as they were read, and each block's checksum.
 pub data Evidence { manifest: Manifest, proposal: Proposal, summed: Summed }
   where proposal.choices.size == manifest.paths.size,
+    summed.version == manifest.version,
     summed.block_size == manifest.layout.block_size,
     summed.sums.size == manifest.checksums.size,
     every block, _ in proposal.over_limit { block < manifest.checksums.size }
@@ -58,7 +59,11 @@ pub type Findings { pub readonly evidence: Evidence, pub readonly verdicts: List
 
   // Nothing but a file's own choice and its own blocks can keep it from being confirmed.
   claim every file, verdict in @verdicts {
-    if @evidence.all_blocks_check_out(file) and @evidence.is_decided(file) { verdict is :confirmed }
+    if @evidence.manifest.version.has_right_arithmetic()
+        and @evidence.all_blocks_check_out(file)
+        and @evidence.is_decided(file) {
+      verdict is :confirmed
+    }
   }
 
 // Whether the stream has the job's size, with bytes in the place of each file that has a choice,
@@ -79,7 +84,8 @@ pub spec fn is_in_place(layout: Layout, proposal: Proposal, stream: [u8?], file:
 spec fn Evidence.all_blocks_check_out(self, file: Int) -> Bool {
   every block, expected in @manifest.checksums {
     if @manifest.layout.touches(block, file) {
-      checksum(block_in(@summed.stream, @manifest.layout.block_size, block)) == some(expected)
+      bytes = block_in(@summed.stream, @manifest.layout.block_size, block)
+      is_checksum(some(expected), @manifest.version, bytes)
     }
   }
 }
@@ -125,7 +131,12 @@ pub fn judge(take evidence: Evidence) -> Findings {
 fn Evidence.verdict(self, file: Size) -> Verdict {
   require file < @manifest.paths.size
   claim if result is :confirmed { @all_blocks_check_out(file) }
-  claim if @all_blocks_check_out(file) and @is_decided(file) { result is :confirmed }
+  claim if @manifest.version.has_right_arithmetic()
+      and @all_blocks_check_out(file)
+      and @is_decided(file) {
+    result is :confirmed
+  }
+
   claim if @is_empty_file(file) { result is :confirmed }
   claim if result is :confirmed { @is_empty_file(file) or @is_decided(file) }
 

@@ -1,15 +1,21 @@
-import crc
 import random
 import ./block_sums { BlockSums }
 import ./fingerprint { Plan }
 import ./jobs { Fate, Pattern, SmallBlock }
 import ./search { Choice, Limit }
+import ./versions { Version }
 
 fn Findings.confirmed_count(self) -> Size { @verdicts.count(verdict => verdict is :confirmed) }
 
 // Returns the findings, and the bytes that were chosen for each file.
-fn solve(block_size: Size, files: [Text], loose: [Text], limit: Limit) -> (Findings, List<Text>) {
-  solve_with_hints(block_size, files, loose.map(bytes => (0, Text(bytes))), limit, "")
+fn solve(
+  block_size: Size,
+  files: [Text],
+  loose: [Text],
+  limit: Limit,
+  version: Version = :xz,
+) -> (Findings, List<Text>) {
+  solve_with_hints(block_size, files, loose.map(bytes => (0, Text(bytes))), limit, "", version)
 }
 
 // Each loose file comes with its folder. If the third has folder 1, it's named loose/1/2.
@@ -19,14 +25,15 @@ fn solve_with_hints(
   filed: [(Int, Text)],
   limit: Limit,
   lines: Str,
+  version: Version = :xz,
 ) -> (Findings, List<Text>) {
   loose = filed.map(((_, bytes)) => Text(bytes))
-  plan = Plan.new(jobs.manifest_of(block_size, files))
+  plan = Plan.new(jobs.manifest_of(block_size, files, version))
   pool = jobs.pool_of(plan, loose)
   names = List.filled_by(filed.size, number => "{filed[number].0}/{number}")
   hints = jobs.hints_of(lines, plan.manifest.paths, names, pool)
   proposal = search.propose(plan, pool, limit, hints)
-  var sums = BlockSums.new(block_size), chosen = List<Text>()
+  var sums = BlockSums.new(version, block_size), chosen = List<Text>()
   for file, choice in proposal.choices {
     bytes = choice.map(each => loose[pool.contents[each.content].copies[0]])
     if bytes is some(known) { sums.add(known) } else { sums.skip(files[file].size) }
@@ -63,14 +70,16 @@ test "a lucky guess isn't confirmed if its block wasn't searched" {
 
 test "a wrong proposal isn't confirmed" {
   proposal = Proposal { choices: [Choice { content: 0, has_rivals: false }], over_limit: Map() }
-  var sums = BlockSums.new(4)
+  manifest = jobs.manifest_of(4, ["abcde"], each(Version.all))
+  var sums = BlockSums.new(manifest.version, 4)
   sums.add("abcd")
   if each(true, false) { sums.skip(1) } else { sums.add("?") }
-  evidence = Evidence { manifest: jobs.manifest_of(4, ["abcde"]), proposal, summed: sums.finish() }
+  evidence = Evidence { manifest, proposal, summed: sums.finish() }
   expect judge(evidence).verdicts == [:mismatch(1)]
 }
 
 test "only right files are confirmed, and losses only hold back files that share a block" (
+  version: Version,
   block_size: SmallBlock,
   job: List<(Pattern, Fate)>,
   strays: List<Pattern>,
@@ -78,7 +87,7 @@ test "only right files are confirmed, and losses only hold back files that share
   files = job.map(((pattern, _)) => pattern.text())
   loose = jobs.after_mishap(job, strays)
   limit = each(1, 4, 1000)  // No block here has as many as 1000 combinations.
-  (findings, chosen) = solve(block_size, files, loose, limit)
+  (findings, chosen) = solve(block_size, files, loose, limit, version)
   over_limit = findings.evidence.proposal.over_limit
   if limit == 1000 { expect over_limit.is_empty() }
 
@@ -127,19 +136,27 @@ type WideBlock = Int where 70 <= it <= 130
 type Starts = List<u16> where it.size <= 2
 
 test "wrong files that fit the checksums are never confirmed, and hold back no other block" (
+  version: Version,
   block_size: WideBlock,
   kinds: FileKinds,
   disguises: Starts,
   are_decoys_first: Bool,
 ) {
-  expect_no_decoy_confirmed(block_size, kinds, disguises, are_decoys_first)
+  expect_no_decoy_confirmed(version, block_size, kinds, disguises, are_decoys_first)
 }
 
 test "decoys of a repeated file can fit a block that they weren't made for" {
-  expect_no_decoy_confirmed(70, [:label, :blank_tile, :blank_tile, :blank_tile], [25, 0], false)
+  expect_no_decoy_confirmed(
+    :xz,
+    70,
+    [:label, :blank_tile, :blank_tile, :blank_tile],
+    [25, 0],
+    false,
+  )
 }
 
 fn expect_no_decoy_confirmed(
+  version: Version,
   block_size: WideBlock,
   kinds: [FileKind],
   disguises: [u16],
@@ -156,24 +173,33 @@ fn expect_no_decoy_confirmed(
   files = cut_into_files(layout, stream)
   decoys = disguises.flat_map(disguise => {
     start = Int(disguise) % (stream.size - jobs.disguise_size + 1)
-    cut_into_files(layout, jobs.disguised(stream, start)).filter(twin => not files.has(twin))
+    cut_into_files(layout, jobs.disguised(stream, start, version))
+      .filter(twin => not files.has(twin))
   })
 
   loose = if are_decoys_first { decoys + files } else { files + decoys }
-  (findings, chosen) = solve(block_size, files, loose, 1_000_000)
+  (findings, chosen) = solve(block_size, files, loose, 1_000_000, version)
   for file, verdict in findings.verdicts {
     if verdict is :confirmed {
       expect chosen[file] == files[file]
     } else {
       blocks = layout.blocks_of(file)
-      expect any block in blocks.start..blocks.end { is_in_doubt(layout, files, decoys, block) }
+      expect any block in blocks.start..blocks.end {
+        is_in_doubt(version, layout, files, decoys, block)
+      }
     }
   }
 }
 
 // Says whether some of the decoys give the block other bytes with the same checksum.
-fn is_in_doubt(layout: Layout, files: [Text], decoys: [Text], block: Size) -> Bool {
-  var versions: List<Text> = [""]  // The first is the right one.
+fn is_in_doubt(
+  version: Version,
+  layout: Layout,
+  files: [Text],
+  decoys: [Text],
+  block: Size,
+) -> Bool {
+  var readings: List<Text> = [""]  // The first is the right one.
   for file in layout.files_in(block) {
     piece = layout.piece(file, block)
     var pieces = List<Text>()
@@ -181,10 +207,10 @@ fn is_in_doubt(layout: Layout, files: [Text], decoys: [Text], block: Size) -> Bo
       pieces.push_unique(Text(bytes[piece.start..piece.end]))
     }
 
-    versions = versions.flat_map(start => pieces.map(rest => start + rest))
+    readings = readings.flat_map(start => pieces.map(rest => start + rest))
   }
 
-  versions[1..].any(version => crc.crc64(0, version) == crc.crc64(0, versions[0]))
+  readings[1..].any(reading => version.crc(0, reading) == version.crc(0, readings[0]))
 }
 
 // A disguise changes only the lowest bits.
@@ -231,6 +257,7 @@ fn in_three_folders(loose: [Text]) -> List<(Int, Text)> {
 }
 
 test "no hint costs a file, or gets a wrong one confirmed" (
+  version: Version,
   block_size: SmallBlock,
   job: List<(Pattern, Fate)>,
   strays: List<Pattern>,
@@ -240,9 +267,9 @@ test "no hint costs a file, or gets a wrong one confirmed" (
   loose = jobs.after_mishap(job, strays)
   filed = in_three_folders(loose)
   limit = each(1, 3, 8)
-  plain = solve(block_size, files, loose, limit).0
+  plain = solve(block_size, files, loose, limit, version).0
   lines = lines_of(guesses, files.size, filed)
-  (findings, chosen) = solve_with_hints(block_size, files, filed, limit, lines)
+  (findings, chosen) = solve_with_hints(block_size, files, filed, limit, lines, version)
   if not plain.has_reached_limit() { expect findings.verdicts == plain.verdicts }
 
   for file, verdict in findings.verdicts {
@@ -255,6 +282,7 @@ test "no hint costs a file, or gets a wrong one confirmed" (
 }
 
 test "if each file is pointed at its right loose file, one try confirms them all" (
+  version: Version,
   block_size: SmallBlock,
   patterns: List<Pattern>,
   strays: List<Pattern>,
@@ -271,7 +299,7 @@ test "if each file is pointed at its right loose file, one try confirms them all
   }
 
   (findings, chosen) =
-    solve_with_hints(block_size, files, in_three_folders(loose), each(1, 4), lines)
+    solve_with_hints(block_size, files, in_three_folders(loose), each(1, 4), lines, version)
   expect not findings.has_reached_limit()
   expect findings.confirmed_count() == files.size and chosen == files
 }

@@ -103,14 +103,14 @@ spec fn Search.is_column(
   column: [u64],
   has_all: Bool,
 ) -> Bool {
-  layout = @plan.manifest.layout
+  manifest = @plan.manifest
   (every term in column {
-    search_rules.has_term(layout, left_for(@left(), file), file, block, term)
+    search_rules.has_term(manifest, left_for(@left(), file), file, block, term)
       and column.count_of(term) == 1
   })
     and every candidate in left_for(@left(), file) {
       if @has_to_try(file, scope, candidate, has_all) {
-        column.has(search_rules.term(layout, file, block, candidate))
+        column.has(search_rules.term(manifest, file, block, candidate))
       }
     }
 }
@@ -139,12 +139,12 @@ spec fn Search.is_hinted(self, file: Int, scope: Scope, candidate: Candidate) ->
 // Whether each term is the picked one, or that of a candidate that's in no settled file. For a file
 // that goes by its hints, it's that of a hinted candidate instead.
 spec fn Search.is_variation(self, block: Size, scope: Scope, picks: [u64], terms: [u64]) -> Bool {
-  layout = @plan.manifest.layout
-  files = layout.files_touching(block)
+  manifest = @plan.manifest
+  files = manifest.layout.files_touching(block)
   terms.size == files.size and every at, file in files {
     picks.get(at) == terms[at] or any candidate in left_for(@left(), file) {
       @has_to_try(file, scope, candidate, false)
-        and search_rules.term(layout, file, block, candidate) == terms[at]
+        and search_rules.term(manifest, file, block, candidate) == terms[at]
     }
   }
 }
@@ -183,7 +183,7 @@ proof fn contests(search: Search, block: Size, scope: Scope, columns: [List<u64>
 
 // Whether `after` has just those of `before` that have the term.
 spec fn keeps_term(
-  layout: Layout,
+  manifest: Manifest,
   before: [Candidate],
   after: [Candidate],
   file: Int,
@@ -192,28 +192,28 @@ spec fn keeps_term(
 ) -> Bool {
   after.size <= before.size
     and (every kept in after {
-      before.has(kept) and search_rules.term(layout, file, block, kept) == pick
+      before.has(kept) and search_rules.term(manifest, file, block, kept) == pick
     })
     and every candidate in before {
-      search_rules.term(layout, file, block, candidate) != pick or after.has(candidate)
+      search_rules.term(manifest, file, block, candidate) != pick or after.has(candidate)
     }
 }
 
 spec fn is_narrowed_up_to(
-  layout: Layout,
+  manifest: Manifest,
   before: [List<Candidate>],
   after: [List<Candidate>],
   block: Int,
   picks: [u64],
   count: Int,
 ) -> Bool {
-  files = layout.files_touching(block)
+  files = manifest.layout.files_touching(block)
   0 <= count <= files.size
     and picks.size == files.size
     and after.size == before.size
     and (every at in 0..count {
       keeps_term(
-        layout,
+        manifest,
         left_for(before, files[at]),
         left_for(after, files[at]),
         files[at],
@@ -246,14 +246,14 @@ proof fn shrinking_keeps_outcome(
   claim if is_ruled_out(manifest, before, block) { is_ruled_out(manifest, after, block) }
 
   prove every terms: List<u64> {
-    if search_rules.must_give(manifest.layout, before, block, terms) {
-      search_rules.must_give(manifest.layout, after, block, terms)
+    if search_rules.must_give(manifest, before, block, terms) {
+      search_rules.must_give(manifest, after, block, terms)
     }
   }
 
   prove every terms: List<u64> {
-    if search_rules.can_give(manifest.layout, after, block, terms) {
-      search_rules.can_give(manifest.layout, before, block, terms)
+    if search_rules.can_give(manifest, after, block, terms) {
+      search_rules.can_give(manifest, before, block, terms)
     }
   }
 }
@@ -288,12 +288,12 @@ proof fn narrowing_matches(
   block: Size,
   picks: List<u64>,
 ) {
-  require search_rules.can_give(manifest.layout, before, block, picks)
+  require search_rules.can_give(manifest, before, block, picks)
     and manifest.checksums.get(block) == combination.xor_of(picks)
-  require is_narrowed_up_to(manifest.layout, before, after, block, picks, picks.size)
+  require is_narrowed_up_to(manifest, before, after, block, picks, picks.size)
   claim shrinks(before, after) and is_matched(manifest, after, block)
 
-  prove search_rules.must_give(manifest.layout, after, block, picks)
+  prove search_rules.must_give(manifest, after, block, picks)
 }
 
 proof fn narrowing_is_fair(
@@ -308,7 +308,7 @@ proof fn narrowing_is_fair(
   require shrinks(before, after)
     and is_matched(manifest, after, block)
     and block < manifest.checksums.size
-  require is_narrowed_up_to(manifest.layout, before, after, block, picks, picks.size)
+  require is_narrowed_up_to(manifest, before, after, block, picks, picks.size)
   require is_fairly_narrowed(manifest, before, file, all)
   claim is_fairly_narrowed(manifest, after, file, all)
 
@@ -333,9 +333,9 @@ proof fn stays_sound(before: Search, after: Search, block: Size, picks: List<u64
 
   require before.is_sound()
   require identical(after, Search { ..before, narrowed: after.narrowed })
-  require search_rules.can_give(manifest.layout, before.left(), block, picks)
+  require search_rules.can_give(manifest, before.left(), block, picks)
     and manifest.checksums.get(block) == combination.xor_of(picks)
-  require is_narrowed_up_to(manifest.layout, before.left(), after.left(), block, picks, picks.size)
+  require is_narrowed_up_to(manifest, before.left(), after.left(), block, picks, picks.size)
 
   claim after.is_sound() and is_matched(manifest, after.left(), block)
   claim shrinks(before.left(), after.left())

@@ -16,7 +16,7 @@ spec fn has_no_sums(evidence: Evidence, file: Int) -> Bool {
   layout = evidence.manifest.layout
   every block in 0..evidence.manifest.checksums.size {
     if layout.touches(block, file) {
-      checksum(block_in(evidence.summed.stream, layout.block_size, block)) is none
+      block_in(evidence.summed.stream, layout.block_size, block).has(none)
     }
   }
 }
