@@ -5,6 +5,7 @@ import ./folders
 import ./layout { BlockSize, Layout }
 import ./manifest { Manifest }
 import ./tree { check_can_hold }
+import ./versions
 
 // Fails if anything in the tree can't be read, since a manifest without it would look complete.
 // `output` is where the manifest is going, which is no part of the job even if it's in the tree.
@@ -22,11 +23,11 @@ pub fn describe(tree: Path, block_size: BlockSize, output: io.Stat?) -> Manifest
 
   sizes = listing.files.map(found => found.size)
   layout = Layout.of(block_size, sizes) else fail folder.error("", :too_large)
-  var sums = BlockSums.new(:xz, block_size)
+  var sums = BlockSums.new(versions.newest, block_size)
   for found in listing.files { folders.read(folder, found, chunk => sums.add(chunk)) }
 
   Manifest {
-    version: :xz,
+    version: versions.newest,
     layout,
     paths,
     checksums: sums.finish().sums.map(sum => sum else panic("nothing was skipped")),

@@ -9,7 +9,11 @@ import ./pool { Pool }
 import ./versions { Version }
 
 // The files are named f0, f1 and so on.
-pub fn manifest_of(block_size: BlockSize, files: [Text], version: Version = :xz) -> Manifest {
+pub fn manifest_of(
+  block_size: BlockSize,
+  files: [Text],
+  version: Version = versions.newest,
+) -> Manifest {
   Manifest {
     version,
     layout: Layout.of(block_size, files.map(file => file.size)) else panic("it's small"),
@@ -81,7 +85,7 @@ pub const disguise_size = 65
 
 // Changes the bytes from `start` on, so that any block that has the whole change keeps its
 // checksum. It flips a byte's lowest bit for each term of the CRC's polynomial.
-pub fn disguised(stream: Str, start: Size, version: Version = :xz) -> Text {
+pub fn disguised(stream: Str, start: Size, version: Version = versions.newest) -> Text {
   var bytes = copy stream.bytes
   bytes[start] ^= 1
   for term in 0..64 {

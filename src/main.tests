@@ -1,5 +1,4 @@
 // These tests run the real main on a simulated machine.
-import crc
 import random
 import sim
 import server/scenarios {
@@ -46,7 +45,7 @@ fn refusal(message: Str) -> CommandResult {
 
 test "a manifest lists the files, and the blocks that run across them" with scenarios {
   var expected = """
-    reblock manifest 1
+    reblock manifest 2
     block-size 8
     file 6 a.pat
     file 6 b.pat
@@ -57,12 +56,28 @@ test "a manifest lists the files, and the blocks that run across them" with scen
 
     """
   for block in ["AAAAAABB", "BBBBcdDD", "DDDD"] {
-    expected.add("block {crc.crc64(0, block).hex(16)}\n")
+    expected.add("block {Version.nvme.crc(0, block).hex(16)}\n")
   }
 
   with_job(() => {
     expect run_command("manifest job --block-size 8")
       == CommandResult { stdout: expected + "end\n" }
+  })
+}
+
+test "a new manifest has version 2, and CRC-64/NVME" with scenarios {
+  with_lettered_job(9, "1234 56789 CC", "", () => {
+    expect read_file("m") == """
+      reblock manifest 2
+      block-size 9
+      file 4 a
+      file 5 b
+      file 2 c
+      block ae8b14860a799888
+      block a1f8e86a416941dd
+      end
+
+      """
   })
 }
 
@@ -554,12 +569,22 @@ test "a chosen file that can't be read again stops the run, and is named" with s
   })
 }
 
+fn manifest_text(version: Version, block_size: Size, files: [(Text, List<u8>)]) -> Text {
+  var text = "reblock manifest {version.number}\nblock-size {block_size}\n"
+  for (path, bytes) in files { text.add("file {bytes.size} {path}\n") }
+  for block in files.flat_map(((_, bytes)) => bytes).chunks(block_size) {
+    text.add("block {version.crc(0, block).hex(16)}\n")
+  }
+
+  text + "end\n"
+}
+
 test "two different files with the same checksum leave their place unproven" with scenarios {
   // Any bytes that are followed by their own CRC have the same CRC as any others that are.
-  twins = ["a", "b"].map(start => concat([start, crc.crc64(0, start).le_bytes()]))
+  version = each(Version.all)
+  twins = ["a", "b"].map(start => concat([start, version.crc(0, start).le_bytes()]))
   scenarios.run(main, autostart: false, () => {
-    write_file("job/a", twins[0])
-    write_file("m", run_command("manifest job --block-size {each(9, 100)}").stdout)
+    write_file("m", manifest_text(version, each(9, 100), [("a", twins[0])]))
     for number, twin in twins { write_file("loose/{number}", twin) }
     expect run_command(rebuild_command) == reported(1, """
       unproven | a | different loose files have the same checksums
@@ -572,21 +597,26 @@ test "two different files with the same checksum leave their place unproven" wit
   })
 }
 
-// Most of this CRC's bits can't tell apart two places that are 32,767 bytes from each other.
+// Most of CRC-64/XZ's bits can't tell apart two places that are 32,767 bytes from each other.
 test "files whose block checks out in several orders aren't delivered in any" with scenarios {
-  var rng = random.new(1), expected = ""
+  var rng = random.new(1), expected = "", files = List<(Text, List<u8>)>()
   scenarios.run(main, autostart: false, () => {
     for number in 0..10 {
       contents = List.filled_by(32_767, _ => u8(rng.below(256)))
       write_file("job/{number}", contents)
       write_file("loose/{9 - number}", contents)
+      files.push(("{number}", contents))
       expected.add("unproven | {number} | several combinations of loose files fit block 0\n")
     }
 
     for number in 0..10 { expected.add("unused | loose/{number}\n") }
-    write_file("m", run_command("manifest job --block-size 1048576").stdout)
+    write_file("m", manifest_text(:xz, 1_048_576, files))
     expect run_command(rebuild_command) == reported(1, expected + "Confirmed 0 of 10 files.")
     for number in 0..10 { expect read_file_bytes("tree/{number}") is none }
+
+    // A new manifest tells them apart.
+    write_file("m", run_command("manifest job --block-size 1048576").stdout)
+    expect run_command("check m loose").exit_code == 0
   })
 }
 
@@ -625,9 +655,31 @@ test "a lost plate isn't replaced by others, and holds back just its own block" 
   })
 }
 
+test "the report says that a lost plate's block doesn't check out" with scenarios {
+  var expected = ""
+  for file in 0..12 {
+    expected.add(
+      if file < 8 {
+        "unproven | {file.zero_pad(2)} | block 0 doesn't check out\n"
+      } else {
+        "confirmed | {file.zero_pad(2)} | loose/{99 - file}\n"
+      }
+    )
+  }
+
+  for number in 92..=98 { expected.add("unused | loose/{number}\n") }
+  scenarios.run(main, autostart: false, () => {
+    files = numbered_plates(12, 4096, ".")
+    expect rebuild_after_loss(files, [0], "--block-size 32768") == (1, [8, 9, 10, 11])
+    expect (read_file("m") else "").ends_with("0cbd7e0d7872c0d4\nblock 5cb72982c8a3d201\nend\n")
+    expect run_command("check m loose") == reported(1, expected + "Confirmed 4 of 12 files.")
+  })
+}
+
 test "eight numbered plates in one block are all confirmed" with scenarios {
   scenarios.run(main, autostart: false, () => {
-    expect rebuild_after_loss(numbered_plates(8, 4096), []) == (0, [0, 1, 2, 3, 4, 5, 6, 7])
+    expect rebuild_after_loss(numbered_plates(8, 4096, each("\u{0}", ".")), [])
+      == (0, [0, 1, 2, 3, 4, 5, 6, 7])
   })
 }
 
@@ -890,8 +942,14 @@ test "a file tries all that its deepest lines point at" with scenarios {
 
 test "a hint doesn't choose between loose files with the same checksums" with scenarios {
   blank = "0".repeat(72)
-  twin = "110000011010111110100000101001101001100010100110000100100111000100000000"
+  (version, twin) = each(
+    (Version.xz, "110000011010111110100000101001101001100010100110000100100111000100000000"),
+    (Version.nvme, jobs.disguised(blank, 0, :nvme)),
+  )
+
   with_lettered_job(128, "{blank} B C", "{blank} {twin} C B", () => {
+    intact = jobs.manifest_of(128, [blank, "B", "C"], version)
+    write_file("m", Manifest { ..intact, paths: ["a", "b", "c"] }.text())
     write_file("h", "a\tloose/1\nb\tloose/4\nc\tloose/3\n")
     expect run_command("check m loose --hints h --limit 1") == reported(1, """
       unproven | a | different loose files have the same checksums

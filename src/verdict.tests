@@ -13,7 +13,7 @@ fn solve(
   files: [Text],
   loose: [Text],
   limit: Limit,
-  version: Version = :xz,
+  version: Version = versions.newest,
 ) -> (Findings, List<Text>) {
   solve_with_hints(block_size, files, loose.map(bytes => (0, Text(bytes))), limit, "", version)
 }
@@ -25,7 +25,7 @@ fn solve_with_hints(
   filed: [(Int, Text)],
   limit: Limit,
   lines: Str,
-  version: Version = :xz,
+  version: Version = versions.newest,
 ) -> (Findings, List<Text>) {
   loose = filed.map(((_, bytes)) => Text(bytes))
   plan = Plan.new(jobs.manifest_of(block_size, files, version))

@@ -7,6 +7,10 @@ pub table Version | number: Int | polynomial: u64 {
   nvme            | 2           | 0x9a6c_9329_ac4b_c9b5
 }
 
+// CRC-64/XZ's polynomial has small factors, so files of some sizes can trade places unnoticed.
+// CRC-64/NVME's is primitive.
+pub const newest = Version.nvme
+
 const xz_tables = crc.Crc64.of(Version.xz.polynomial)
 const nvme_tables = crc.Crc64.of(Version.nvme.polynomial)
 
