@@ -141,3 +141,18 @@ pub fn Layout.has_inner_block(self, file: Size) -> Bool { @inner_block_count(fil
 pub fn Layout.has_empty_file(self) -> Bool {
   any file in 0..@file_count() { @file_bytes(file).size() == 0 }
 }
+
+// Whether any block touches three or more files of one size.
+pub fn Layout.has_three_alike_in_a_block(self) -> Bool {
+  var blocks_by_size = Map<Int, List<Span>>()
+  for file in 0..@file_count() {
+    blocks = @blocks_of(file)
+    edit earlier = blocks_by_size.get_or_insert(@file_bytes(file).size(), [])
+
+    // If this file shares a block with the last but one of its size, so does the one between them.
+    if earlier.size >= 2 and blocks.start < earlier[earlier.size - 2].end { return true }
+    earlier.push(blocks)
+  }
+
+  false
+}

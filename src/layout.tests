@@ -42,3 +42,20 @@ test "it agrees with a list of each byte's file" (block_size: SmallBlock, sizes:
       == blocks.count(bytes => bytes.count(owner => owner == file) == block_size)
   }
 }
+
+type TinySize = Int where 0 <= it <= 3
+
+test "three files of one size are found in a block just if its bytes have three such owners" (
+  sizes: List<TinySize>,
+) {
+  block_size = each(1..=9)
+  var owners = List<Size>()
+  for file, size in sizes { owners.grow_by(size, file) }
+  has_three = owners.chunks(block_size).any(block => {
+    files = Set.of(block).keys()
+    files.any(file => files.count(other => sizes[other] == sizes[file]) >= 3)
+  })
+
+  layout = Layout.of(block_size, sizes.map(size => Size(size))) else panic("it's small")
+  expect layout.has_three_alike_in_a_block() == has_three
+}

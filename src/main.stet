@@ -71,10 +71,20 @@ type OutIsCurrent {}
 type OutAmongLoose { folder: Text }
 type InLeftover { path: Text }
 
+const version_1_warning = "this manifest is of version 1, whose checksums can confirm wrong files "
+  + "where three or more of one size share a block, as they do here. If the job is still intact, "
+  + "make a new manifest."
+
 fn read_manifest(manifest_file: cli.File) -> Manifest {
-  manifest.parse(io.read(manifest_file.path())) catch manifest.Invalid(invalid) {
+  job = manifest.parse(io.read(manifest_file.path())) catch manifest.Invalid(invalid) {
     fail BadManifest { path: manifest_file.text(), invalid }
   }
+
+  if job.version is :xz and job.layout.has_three_alike_in_a_block() {
+    Log.line("reblock: warning: {system.unquoted_line(version_1_warning)}")
+  }
+
+  job
 }
 
 fn read_hints(given: cli.File?, job: Manifest) -> List<Hint> {

@@ -611,7 +611,8 @@ test "files whose block checks out in several orders aren't delivered in any" wi
 
     for number in 0..10 { expected.add("unused | loose/{number}\n") }
     write_file("m", manifest_text(:xz, 1_048_576, files))
-    expect run_command(rebuild_command) == reported(1, expected + "Confirmed 0 of 10 files.")
+    report = reported(1, expected + "Confirmed 0 of 10 files.")
+    expect run_command(rebuild_command) == CommandResult { ..report, stderr: warning }
     for number in 0..10 { expect read_file_bytes("tree/{number}") is none }
 
     // A new manifest tells them apart.
@@ -706,6 +707,60 @@ test "files that differ only in a serial number get no wrong places, whatever th
       own = layout.blocks_of(file)
       expect delivered.has(file) or gaps.any(gap => gap.start < own.end and own.start < gap.end)
     }
+  })
+}
+
+const warning =
+  "reblock: warning: this manifest is of version 1, whose checksums can confirm wrong "
+    + "files where three or more of one size share a block, as they do here. If the job is still "
+    + "intact, make a new manifest.\n"
+
+test "both commands warn once of a version 1 that has three files of one size in a block"
+    with scenarios {
+  manifest = """
+    reblock manifest 1
+    block-size 8
+    file 3 a
+    file 3 b
+    file 3 c
+    file 7 d
+    block 5e27ca2d2a3a325b
+    block 31cac5c439279ccb
+    end
+    """
+
+  expected = reported(0, "confirmed | d | loose/1\nConfirmed 1 of 1 file.")
+  scenarios.run(main, autostart: false, () => {
+    result = check_with(manifest, "DDDDDDD CCC AAA BBB", "--only d")
+    expect result == CommandResult { ..expected, stderr: warning }
+    expect run_command("{rebuild_command} --only d") == result
+  })
+}
+
+test "no other manifest gets the warning" with scenarios {
+  (version, block_size, files) = each(
+    (Version.nvme, 8, "AAA,BBB,CCC"),
+    (Version.xz, 6, "AAA,BBB,CCC"),
+    (Version.xz, 8, "AAA,BBB,CC"),
+    (Version.xz, 8, "A,,,,B"),
+  )
+
+  intact = jobs.manifest_of(block_size, files.split(',').map(file => Text(file)), version)
+  scenarios.run(main, autostart: false, () => {
+    result = check_with(intact.text(), files.replace(",", " "))
+    expect result.exit_code == 0 and result.stderr.is_empty()
+  })
+}
+
+test "version 1 still confirms the wrong plates that fit its checksums, but warns" with scenarios {
+  files = numbered_plates(24, 16_384)
+  scenarios.run(main, autostart: false, () => {
+    write_file("m", jobs.manifest_of(65_536, files, :xz).text())
+    for file in 1..24 { write_file("loose/{file + 1}", files[file]) }
+    result = run_command("check m loose")
+    expect result.exit_code == 0 and result.stderr == warning
+    expect result.stdout.lines()[..4].map(line => line.cut_last('/').1 else "")
+      == ["3", "3", "23", "14"]
   })
 }
 
@@ -1189,8 +1244,9 @@ test "on any job, --only gives the chosen files' part of the whole report and th
   known = paths
     + mixed_folders.filter(folder => folder == "." or paths.any(path => is_below(path, folder)))
   only = picks.map(pick => Text(known[pick % known.size]))
+  intact = Manifest { ..jobs.manifest_of(block_size, files, version), paths }
   scenarios.run(main, autostart: false, () => {
-    write_file("m", Manifest { ..jobs.manifest_of(block_size, files, version), paths }.text())
+    write_file("m", intact.text())
     write_file("h", "{known[hinted % known.size]}\tloose/{hinted % 5}\n")
     write_file("loose/stray", "longer than any file")
     for number, contents in jobs.after_mishap(fates, strays) {
@@ -1221,7 +1277,9 @@ test "on any job, --only gives the chosen files' part of the whole report and th
       }
     }
 
+    exit_code = if confirmed == count { 0 } else { whole.exit_code }
+    is_warned = version is :xz and intact.layout.has_three_alike_in_a_block()
     expect chosen
-      == CommandResult { exit_code: if confirmed == count { 0 } else { whole.exit_code }, stdout }
+      == CommandResult { exit_code, stdout, stderr: if is_warned { warning } else { "" } }
   })
 }
