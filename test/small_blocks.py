@@ -1,0 +1,38 @@
+#!/usr/bin/env python3
+"""Checks that small blocks don't make an intact job much slower than the default ones do."""
+import os
+import random
+import resource
+import shutil
+import subprocess
+
+program = os.environ["PROGRAM"]
+rng = random.Random(1)
+
+
+def cpu_seconds_to_check(*options):
+    """It goes by CPU time, which the other scripts that run beside this one hardly change."""
+    with open("manifest", "wb") as manifest:
+        subprocess.run([program, "manifest", "job", *options], stdout=manifest, check=True)
+    before = resource.getrusage(resource.RUSAGE_CHILDREN).ru_utime
+    run = subprocess.run([program, "check", "manifest", "loose"], capture_output=True, text=True)
+    assert (run.returncode, run.stderr) == (0, ""), (run.stderr, run.stdout[-300:])
+    return resource.getrusage(resource.RUSAGE_CHILDREN).ru_utime - before
+
+
+def expect_quick(count, size, block_size):
+    os.mkdir("job")
+    os.mkdir("loose")
+    for file, name in enumerate(rng.sample(range(count), count)):
+        with open(f"job/{file}", "wb") as output:
+            output.write(rng.randbytes(size))
+        os.link(f"job/{file}", f"loose/{name}")
+
+    usual, small = cpu_seconds_to_check(), cpu_seconds_to_check("--block-size", str(block_size))
+    shutil.rmtree("job")
+    shutil.rmtree("loose")
+    print(f"{count} files of {size}: {usual:.2f} s, and {small:.2f} s in blocks of {block_size}")
+    assert small < 3 * usual + 0.5, "small blocks are too slow"
+
+
+expect_quick(500, 200_001, 512)
