@@ -1,4 +1,6 @@
-import ./jobs
+import ./jobs { SmallBlock }
+import ./layout { Span }
+import ./versions { Version }
 
 fn scan(plan: Plan, bytes: [u8], chunk_size: Size) -> Fingerprint {
   var scanner = Scanner.new(plan, bytes.size)
@@ -36,4 +38,58 @@ test "prefixes are kept for the files that have no inner block" {
   offset = each(0..=3)
   expect print.kept[plan.kept_position(3, offset)] == plan.manifest.version.crc(0, "ABC"[..offset])
   expect print.sum == plan.manifest.version.crc(0, "ABC") and print.digest == sha256.sha256("ABC")
+}
+
+// A slow model, which compares the bytes of each place's inner blocks with those of the loose file.
+fn best_places(manifest: Manifest, files: [Text], loose: Str) -> List<Hit> {
+  layout = manifest.layout
+  var places = List<Hit>()
+  for file, right in files {
+    if right.size != loose.size { continue }
+    var matches = 0, misses = 0
+    for block in layout.blocks_of(file).start..layout.blocks_of(file).end {
+      if not layout.is_inner(file, block) { continue }
+      Span { start, end } = layout.piece(file, block)
+      if right[start..end] == loose[start..end] { matches += 1 } else { misses += 1 }
+    }
+
+    if matches == 0 { continue }
+    (head, tail) = layout.head_and_tail(file)
+    head_prefix = manifest.version.crc(0, loose[..head.end])
+    tail_prefix = manifest.version.crc(0, loose[..tail.start])
+    places.push(Hit { file, misses, head_prefix, tail_prefix })
+  }
+
+  places.filter(place => places.all(other => place.misses <= other.misses))
+}
+
+// A file is blank but for its marks, so that files often have some of their blocks in common.
+type Marks = List<u8>
+type PlateSize = Int where 1 <= it <= 40
+
+fn marked(size: PlateSize, marks: Marks) -> Text {
+  var text = ""
+  for at in 0..size {
+    text.push('a' + u8(marks.count(mark => mark % size == at) % 26))
+  }
+
+  text
+}
+
+test "a loose file's hits are the places that it fits best, however it's damaged" (
+  version: Version,
+  block_size: SmallBlock,
+  size: PlateSize,
+  job: List<Marks?>,
+  damage: Marks,
+  chunk_size: SmallBlock,
+) {
+  files = job.map(marks => marks.map(some_marks => marked(size, some_marks)) else "?")
+  plan = Plan.new(jobs.manifest_of(block_size, files, version))
+  for marks in job.filter_map(marks => copy marks) {
+    for loose in [marked(size, marks), marked(size, marks + damage), marked(size, damage)] {
+      hits = scan(plan, loose, chunk_size).hits
+      expect hits.sorted_by(hit => hit.file) == best_places(plan.manifest, files, loose)
+    }
+  }
 }

@@ -20,12 +20,13 @@ def cpu_seconds_to_check(*options):
     return resource.getrusage(resource.RUSAGE_CHILDREN).ru_utime - before
 
 
-def expect_quick(count, size, block_size):
+def expect_quick(count, size, block_size, header=0, footer=0):
+    """The files are random, but for a blank header and footer."""
     os.mkdir("job")
     os.mkdir("loose")
     for file, name in enumerate(rng.sample(range(count), count)):
         with open(f"job/{file}", "wb") as output:
-            output.write(rng.randbytes(size))
+            output.write(bytes(header) + rng.randbytes(size - header - footer) + bytes(footer))
         os.link(f"job/{file}", f"loose/{name}")
 
     usual, small = cpu_seconds_to_check(), cpu_seconds_to_check("--block-size", str(block_size))
@@ -36,3 +37,9 @@ def expect_quick(count, size, block_size):
 
 
 expect_quick(500, 200_001, 512)
+
+# The more ways a size and a block size have of lining up, the more places there are to try.
+for block_size in [256, 1024, rng.randrange(256, 1024)]:
+    size = rng.randrange(200_000, 300_000) | 1
+    for alike in [{}, {"header": rng.randrange(5000), "footer": rng.randrange(100_000)}]:
+        expect_quick(400, size, block_size, **alike)
