@@ -1,11 +1,16 @@
+import random
 import ./jobs { SmallBlock }
-import ./layout { Span }
 import ./versions { Version }
 
-fn scan(plan: Plan, bytes: [u8], chunk_size: Size) -> Fingerprint {
-  var scanner = Scanner.new(plan, bytes.size)
-  for chunk in bytes.chunks(chunk_size) { scanner.add(chunk) }
-  scanner.finish()
+fn scan(
+  plan: Plan,
+  bytes: [u8],
+  chunk_size: Size,
+  lookup_cost: Size = bytes_per_lookup,
+) -> Fingerprint {
+  plan.scan(bytes.size, lookup_cost: lookup_cost, (edit scanner) => {
+    for chunk in bytes.chunks(chunk_size) { scanner.add(chunk) }
+  })
 }
 
 test "a file is recognized by its inner blocks, wherever they begin" {
@@ -88,8 +93,27 @@ test "a loose file's hits are the places that it fits best, however it's damaged
   plan = Plan.new(jobs.manifest_of(block_size, files, version))
   for marks in job.filter_map(marks => copy marks) {
     for loose in [marked(size, marks), marked(size, marks + damage), marked(size, damage)] {
-      hits = scan(plan, loose, chunk_size).hits
-      expect hits.sorted_by(hit => hit.file) == best_places(plan.manifest, files, loose)
+      expected = best_places(plan.manifest, files, loose)
+      for lookup_cost in [1, 3, 8, bytes_per_lookup] {
+        hits = scan(plan, loose, chunk_size, lookup_cost).hits
+        expect hits.sorted_by(hit => hit.file) == expected
+      }
     }
   }
+}
+
+test "only a stray or a badly damaged file is read twice" {
+  var rng = random.new(1)
+  files = List.filled_by(16, _ => List.filled_by(2049, _ => 'a' + u8(rng.below(26))).utf8_lossy())
+  plan = Plan.new(jobs.manifest_of(16, files))
+  (damaged_blocks, expected) = each((0, 1), (2, 1), (3, 2), (128, 2))
+  loose = "?".repeat(16 * damaged_blocks) + files[0][16 * damaged_blocks..]
+  var readings = 0
+  print = plan.scan(loose.size, (edit scanner) => {
+    readings += 1
+    scanner.add(loose)
+  })
+
+  expect readings == expected
+  expect print.hits == best_places(plan.manifest, files, loose)
 }

@@ -1,5 +1,5 @@
 // Builds jobs for the tests of several modules.
-import ./fingerprint { Plan, Scanner }
+import ./fingerprint { Plan }
 import ./hint_file
 import ./hints { Hints }
 import ./layout { BlockSize, Layout }
@@ -26,9 +26,7 @@ pub fn pool_of(plan: Plan, loose: [Text]) -> Pool {
   var pool = Pool.new()
   for number, contents in loose {
     if not plan.wants(contents.size) { continue }
-    var scanner = Scanner.new(plan, contents.size)
-    scanner.add(contents)
-    pool.add(number, scanner.finish())
+    pool.add(number, plan.scan(contents.size, (edit scanner) => scanner.add(contents)))
   }
 
   pool

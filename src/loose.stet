@@ -3,7 +3,7 @@ import cores
 import file_details
 import io
 import sha256
-import ./fingerprint { Fingerprint, Plan, Scanner }
+import ./fingerprint { Fingerprint, Plan }
 import ./folders { Found }
 import ./names
 import ./pool { Content, Pool }
@@ -79,9 +79,9 @@ pub fn Loose.survey(edit self, plan: Plan) -> Pool {
 
 fn Loose.scan(self, plan: Plan, number: Size) -> Fingerprint {
   file = @files[number]
-  var scanner = Scanner.new(plan, file.found.size)
-  folders.read(@roots[file.root], file.found, chunk => scanner.add(chunk))
-  scanner.finish()
+  plan.scan(file.found.size, (edit scanner) => {
+    folders.read(@roots[file.root], file.found, chunk => scanner.add(chunk))
+  })
 }
 
 // Passes on a content's bytes. If they aren't those that the survey saw, it fails afterward.

@@ -1,10 +1,13 @@
 #!/usr/bin/env python3
-"""Checks that small blocks don't make an intact job much slower than the default ones do."""
+"""Checks that small blocks don't make an intact job much slower than the default ones do.
+
+Given COUNT SIZE BLOCK_SIZE, it tries just that job."""
 import os
 import random
 import resource
 import shutil
 import subprocess
+import sys
 
 program = os.environ["PROGRAM"]
 rng = random.Random(1)
@@ -35,6 +38,10 @@ def expect_quick(count, size, block_size, header=0, footer=0):
     print(f"{count} files of {size}: {usual:.2f} s, and {small:.2f} s in blocks of {block_size}")
     assert small < 3 * usual + 0.5, "small blocks are too slow"
 
+
+if sys.argv[1:]:
+    expect_quick(*map(int, sys.argv[1:]))
+    sys.exit()
 
 expect_quick(500, 200_001, 512)
 
