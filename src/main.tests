@@ -904,6 +904,15 @@ test "a bad hints file stops the run before anything is searched or written" wit
   })
 }
 
+test "a second --hints is refused before anything is searched or written" with scenarios {
+  with_hints(scrambled, "p | loose/6\n", () => {
+    write_file("h2", "q\tloose/2\n")
+    result = run_command("rebuild m {each("loose", "gone")} --out new --hints h --hints h2")
+    expect result.exit_code == 2 and result.stdout.is_empty() and result.stderr.contains("--hints")
+    expect read_file("new/p/a") is none
+  })
+}
+
 test "a hints file in the leftover of a killed rebuild is refused, not removed" with scenarios {
   with_hints(scrambled, "", () => {
     path = ".partial-tree-of-new/h"
