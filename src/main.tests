@@ -913,6 +913,24 @@ test "a second --hints is refused before anything is searched or written" with s
   })
 }
 
+test "no hints file goes unread, and any other option still takes its last value" with scenarios {
+  command = each("check m loose", "rebuild m loose --out old --out new")
+  hints = List.filled_by(each(0..=3), _ => each("--hints h", "--hints=h"))
+  with_hints(scrambled, "q/e | loose/9\n", () => {
+    result = run_command("{command} --limit 1 {hints.join(" --limit 2 ")} --limit 128")
+    if hints.size > 1 {
+      expect result.exit_code == 2 and result.stderr.contains("--hints")
+    } else {
+      expect result.exit_code == 0
+    }
+
+    expect result.stdout.contains("hint\tline 1") == (hints.size == 1)
+    expect read_file("old/p/a") is none
+    expect (read_file("new/p/a") is not none)
+      == (command.starts_with("rebuild") and hints.size <= 1)
+  })
+}
+
 test "a hints file in the leftover of a killed rebuild is refused, not removed" with scenarios {
   with_hints(scrambled, "", () => {
     path = ".partial-tree-of-new/h"
