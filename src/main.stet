@@ -30,6 +30,9 @@ type Command =
 
 type Folders = List<cli.File> where it.size > 0
 
+// Any other kind of field would silently keep just the last.
+type HintsFile = List<cli.File> where it.size <= 1, "it can only be given once"
+
 const default_limit = 10_000_000
 
 data ManifestOptions {
@@ -38,14 +41,14 @@ data ManifestOptions {
 
 data CheckOptions {
   limit: Limit = default_limit,  // the most tries for one search of a block
-  hints: cli.File?,              // which loose file may be which, for blocks over the limit
+  hints: HintsFile,              // which loose file may be which, for blocks over the limit
   only: List<cli.AnyText>,       // report just this file or folder of the manifest
 }
 
 data RebuildOptions {
   out: cli.File,                 // the tree to make, which has to be new or an empty folder
   limit: Limit = default_limit,  // the most tries for one search of a block
-  hints: cli.File?,              // which loose file may be which, for blocks over the limit
+  hints: HintsFile,              // which loose file may be which, for blocks over the limit
   only: List<cli.AnyText>,       // report and copy just this file or folder of the manifest
 }
 
@@ -87,8 +90,8 @@ fn read_manifest(manifest_file: cli.File) -> Manifest {
   job
 }
 
-fn read_hints(given: cli.File?, job: Manifest) -> List<Hint> {
-  file = given else return []
+fn read_hints(given: HintsFile, job: Manifest) -> List<Hint> {
+  file = given.first() else return []
   hint_file.parse(io.read(file.path()), job.paths) catch hint_file.Invalid(invalid) {
     fail BadHints { path: file.text(), invalid }
   }
@@ -155,7 +158,7 @@ fn rebuild(manifest_file: cli.File, loose: [cli.File], options: RebuildOptions) 
   out = options.out_path()
   if tree.is_current_folder(out) { fail OutIsCurrent {} }
   check_not_in_leftover(manifest_file)
-  if options.hints is some(file) { check_not_in_leftover(file) }
+  for file in options.hints { check_not_in_leftover(file) }
   for folder in loose {
     if io.is_within(out, folder.path()) { fail OutAmongLoose { folder: folder.text() } }
     check_not_in_leftover(folder)
@@ -181,10 +184,10 @@ fn check_not_in_leftover(input: cli.File) {
   if tree.is_in_leftover(input.path()) { fail InLeftover { path: input.text() } }
 }
 
-spec fn are_safe(manifest_file: cli.File, hints: cli.File?, loose: [cli.File], out: Path) -> Bool {
+spec fn are_safe(manifest_file: cli.File, hints: [cli.File], loose: [cli.File], out: Path) -> Bool {
   is_not_current(out)
     and is_in_no_leftover(manifest_file)
-    and (if hints is some(file) { is_in_no_leftover(file) })
+    and (every file in hints { is_in_no_leftover(file) })
     and every folder in loose {
       is_in_no_leftover(folder) and any io.is_within(inner, outer) returned is_within {
         inner == out and outer == folder.path() and not is_within
@@ -277,7 +280,10 @@ fn main() -> u8 {
   claim every run(_) returned code { result == code }
   claim if run failed _ { result == 2 }
 
-  command = cli.read<Command>("reblock") catch e { return cli.report(e) }
+  command = cli.read<Command>("reblock", prints_help: false) catch e {
+    return if e.reason is :help { print_help(e.help) } else { cli.report(e) }
+  }
+
   run(command) catch failure {
     match failure {
       io.Error(e) => io.report(could_not_run, "reblock: {e}")
@@ -306,6 +312,17 @@ fn main() -> u8 {
       BadHints { path, invalid } => report_line(path, invalid.line_number, invalid.problem.message)
     }
   }
+}
+
+// The library says that any list can be repeated, which isn't so of a HintsFile.
+fn print_help(lines: [LogLine]) -> u8 {
+  for line in lines {
+    text = line.unquoted()
+    is_hints = text.trim_start().starts_with("--hints")
+    Console.print(if is_hints { text.trim_suffix(" (can be repeated)") } else { text })
+  }
+
+  success
 }
 
 fn report_line(path: Str, line_number: Int, message: Str) -> u8 {

@@ -931,6 +931,15 @@ test "no hints file goes unread, and any other option still takes its last value
   })
 }
 
+test "the help says that --only can be repeated, and no other option" with scenarios {
+  with_job(() => {
+    result = run_command("{each("check", "rebuild")} --help")
+    repeatable = result.stdout.lines().filter(line => line.contains("can be repeated"))
+    expect result.exit_code == 0 and result.stdout.contains("--hints FILE")
+    expect repeatable.map(line => line.words().first()) == ["--only"]
+  })
+}
+
 test "a hints file in the leftover of a killed rebuild is refused, not removed" with scenarios {
   with_hints(scrambled, "", () => {
     path = ".partial-tree-of-new/h"
