@@ -25,7 +25,7 @@ expect_text out usage
 mkdir special
 ln -s /etc/passwd special/link
 expect_exit 2 "$PROGRAM" manifest special
-expect_text err special/link
+expect_text err "special/link\": it's a symbolic link, and links aren't followed"
 rm special/link
 mkfifo special/pipe
 expect_exit 2 "$PROGRAM" manifest special
@@ -77,6 +77,7 @@ diff -r job tree
 expect_text out 'Confirmed 6 of 6 files.'
 expect_text out 'loose/%ff'
 test "$(grep -c '^skipped' out)" = 2
+expect_text out "loose/link$(printf '\t')it's a symbolic link, and links aren't followed"
 test "$(stat --printf '%a ' tree/.git/config tree/-x tree/empty)" = '600 755 644 '
 
 # An old tree is never replaced, and a link can't lead the new one in among the loose files.
