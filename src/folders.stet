@@ -18,7 +18,9 @@ pub fn list(folder: io.Folder, left_out: io.Stat? = none) -> Listing {
         :file if left_out is some(other) and stat.is_same_file(other) => {}
         :file => listing.files.push(Found { name, size: stat.size })
         :folder => for child in reverse folder.list_names(name) { pending.push("{name}/{child}") }
-        else => fail folder.error(name, :not_file)
+        :link => fail folder.error(name, :link)
+        :pipe | :socket | :char_device | :block_device | :unknown =>
+          fail folder.error(name, :not_file)
       }
     } catch e {
       listing.unusable.push(e)
@@ -26,6 +28,11 @@ pub fn list(folder: io.Folder, left_out: io.Stat? = none) -> Listing {
   }
 
   listing
+}
+
+// Says why a file couldn't be used.
+pub fn reason_for(e: io.Error) -> Text {
+  if e.reason is :link { "it's a symbolic link, and links aren't followed" } else { "{e.reason}" }
 }
 
 // Passes on the file's bytes in chunks, and fails if they aren't as many as were listed.

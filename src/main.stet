@@ -6,6 +6,7 @@ import io
 import sockets
 import system
 import ./describe
+import ./folders
 import ./hint_file { Hint }
 import ./layout { BlockSize }
 import ./manifest { Manifest }
@@ -286,6 +287,10 @@ fn main() -> u8 {
 
   run(command) catch failure {
     match failure {
+      io.Error(e) if e.reason is :link => io.report(
+        could_not_run,
+        "reblock: {quoted_line(e.path)}: {system.unquoted_line(folders.reason_for(e))}",
+      )
       io.Error(e) => io.report(could_not_run, "reblock: {e}")
       error.Error(e) => io.report(could_not_run, "reblock: {e.detail()}")
       OutIsCurrent {} => io.report(

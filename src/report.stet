@@ -1,6 +1,7 @@
 // The report: a line of tab-separated fields for each chosen file, and then a summary.
 part proofs/report
 
+import ./folders
 import ./names
 import ./recovery { Recovery }
 import ./selection { Selection }
@@ -243,7 +244,7 @@ fn unused_lines(recovery: Recovery) -> List<Text> {
 fn skipped_lines(recovery: Recovery) -> List<Text> {
   claim every line in result { not line.has('\n') and line.starts_with("skipped\t") }
 
-  recovery.loose.skipped.map(e => line_of("skipped", e.path, ["{e.reason}"]))
+  recovery.loose.skipped.map(e => line_of("skipped", e.path, [folders.reason_for(e)]))
 }
 
 fn hint_lines(recovery: Recovery) -> List<Text> {
