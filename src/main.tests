@@ -991,6 +991,19 @@ test "names that survived, and a file's own hint, bring a job under any limit" w
   })
 }
 
+test "a hints file may begin with a byte order mark" with scenarios {
+  loose = "p/a=A p/b=B p/c=C p/d=D q/e=E q/f=F q/g=G q/h=H"
+  with_hints(loose, "\u{feff}. | loose\r\np/a | loose/gone\r\n", () => {
+    expect run_command("check m loose --hints h --limit 1") == reported(
+      0,
+      confirmed_from("p/a p/b p/c p/d q/e q/f q/g q/h") + """
+        hint | line 2 | no loose file there
+        Confirmed 8 of 8 files.
+        """,
+    )
+  })
+}
+
 // Returns the lines that put the files of a block over the limit.
 fn over_the_limit(block: Size, tries: Int) -> Text {
   detail = "over the search limit: block {block} needs at least {tries} tries"
