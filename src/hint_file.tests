@@ -43,3 +43,26 @@ test "any names read back" (bytes: List<u8>) {
   expect parse("{names.escape(path)}\t{names.escape(loose)}\r\n", [path])
     == [Hint { line_number: 1, path, loose }]
 }
+
+const mark = "\u{feff}"
+
+test "one byte order mark at the very start is ignored, and any other is part of a name" (
+  lines: List<(Bool, Bool)>,
+  has_empty_first_line: Bool,
+) {
+  var text = if has_empty_first_line { "\r\n" } else { "" }, expected = List<Hint>()
+  for index, (is_path_marked, is_loose_marked) in lines {
+    (path, loose) =
+      (mark.repeat(Int(is_path_marked)) + "a", mark.repeat(Int(is_loose_marked)) + "x")
+    text.add("{path}\t{loose}\n")
+    expected.push(Hint { line_number: index + 1 + Int(has_empty_first_line), path, loose })
+  }
+
+  expect parse(mark + text, ["a", "{mark}a"]) == expected
+  if not text.starts_with(mark) { expect parse(text, ["a", "{mark}a"]) == expected }
+}
+
+test "a mark that's escaped, doubled or on a later line doesn't pass for nothing" {
+  (text, line_number) = each(("%ef%bb%bfa\tx", 1), ("{mark}{mark}a\tx", 1), ("\n{mark}a\tx", 2))
+  expect parse(text, paths) fails Invalid { line_number, problem: :unknown_path }
+}
