@@ -6,6 +6,8 @@ pub data Hint { line_number: Int, path: Text, loose: Text }
 
 pub const whole_job = "."
 
+const byte_order_mark = "\u{feff}"
+
 pub table Problem | message: Str {
   not_utf8        | "the line isn't UTF-8"
   bad_fields      | "expected PATH, a tab and LOOSE"
@@ -19,7 +21,8 @@ pub data Invalid { line_number: Int, problem: Problem }
 pub fn parse(bytes: [u8], paths: [Text]) -> List<Hint> {
   known = spellings(paths)
   var hints = List<Hint>()
-  for index, ended in bytes.split('\n').list() {
+  unmarked = bytes.strip_prefix(byte_order_mark) else bytes
+  for index, ended in unmarked.split('\n').list() {
     line = ended.strip_suffix("\r") else ended
     if line.is_empty() { continue }
     line_number = index + 1
