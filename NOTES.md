@@ -1,12 +1,7 @@
 # Notes
 
 ## Open questions
-- **With `--only`, should a limit that's reached among the other files still show?** For now it
-  does, as rule 3 asks. The report ends with the notice, even when the exit code is 0. If a chosen
-  file isn't confirmed, the code is then 3 and not 1, though a higher limit may not help that file.
-- **Should `rebuild --only` take a manifest in which some other file is named like an unfinished
-  tree?** That file would stay out of the tree, but the ticket doesn't lift the refusal, so for now
-  it stands.
+None.
 
 ## Rules that must always hold
 1. A file is called confirmed only when every block that touches it checks out.
@@ -27,10 +22,15 @@
    beside one may stay over the limit.
 10. `--only` never costs me a chosen file that's confirmed without it.
 11. No file that I didn't choose gets into the tree.
+12. With a new manifest, files that differ only in a serial number get no wrong places, whatever
+    their size, beyond the chance that README.md gives for ordinary files.
+13. A manifest of version 1 confirms just what it always has, with the same exit code. That comes
+    before rule 2, which can fail where several combinations fit its weaker checksum.
 
 ## Other rules
-- The checksum stays CRC-64, and the manifest keeps its format. A block that several combinations
-  fit stays unproven.
+- A block that several combinations fit stays unproven.
+- The warning about version 1 comes as soon as the manifest is read, so an error may follow it.
+  Empty files don't count toward its three files, since they touch no block.
 - A match stands, with no notice, where spare copies would have put its block over the limit. A
   backup folder mustn't make a job fail.
 - Unproven files stay out of the tree.
@@ -45,15 +45,14 @@
 - If different loose files fit one place with the same checksums, neither is confirmed.
 - A search whose tries are too many to count is over any limit. The report gives the largest
   64-bit number for it.
-- Loose folders are searched to any depth. Links below them aren't followed.
+- Loose folders are searched to any depth.
 - A loose file that can't be read at first is skipped. One that the search picked for any file of
   the job, and that then changes or can't be read again, stops the run even if it has another copy.
   The message names it, and no tree is made.
 - A loose file is `unused` if its bytes are in no confirmed file, so spare copies aren't listed.
 - `--out` has to be new or an empty folder, in a folder that exists, and outside the loose folders.
   It can't be the current folder, however that's spelled. For any other, `new/.` means `new`.
-- The manifest has no permissions, times or empty folders. A rebuilt file follows the umask, but is
-  private or executable if its loose file was.
+- The manifest has no permissions, times or empty folders. A rebuilt file follows the umask.
 - `manifest` refuses a tree that has a link, a pipe, a device or anything unreadable in it.
 - `manifest` leaves out its output file under all of its names, even when appending to it.
 - Blocks are numbered from 0.
@@ -63,8 +62,12 @@
   digits.
 - No tree can have a file whose path has a part of such a name. `manifest` refuses such a job, and
   `rebuild` refuses such a manifest before it searches or writes. `check` takes it.
+  `--only` doesn't lift the refusal, even if it leaves that file out.
 - A hint is malformed unless it's UTF-8 with just one tab, a name on each side, and two hex digits
   after each `%`.
+- Only a hints file may begin with a byte order mark. A manifest that does is refused.
+- A second `--hints` is refused even if it names the same file. A repeated `--limit`, `--out` or
+  `--block-size` takes its last value.
 - A hint's LOOSE goes by its spelling, so `./loose/1` isn't the report's `loose/1`. The loose folder
   `.` is spelled `.`, though the report leaves it out. A file's name can't end in `/`, on either
   side.
