@@ -78,6 +78,7 @@ pub fn BlockSums.skip(edit self, size: Size) {
 
   var rest = size
   while rest > 0 {
+    // What has gone by and what's left make up the whole gap.
     invariant @stream + unknown(rest) == old @stream + unknown(size)
 
     count = min(rest, @block_size - @filled)
