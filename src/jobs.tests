@@ -8,18 +8,45 @@ import ./manifest { Manifest }
 import ./pool { Pool }
 import ./versions { Version }
 
+pub data File { path: Text, bytes: List<u8> }
+
+pub fn File.new(path: Str, bytes: [u8]) -> File { File { path, bytes } }
+
+// `words` has one such as p/a=AAA for each file.
+pub fn files(words: Str) -> List<File> {
+  words.words().map(word => {
+    (path, contents) = word.cut('=')
+    File(path, contents else panic("each word has an ="))
+  })
+}
+
+// `path_of` is given each file's position.
+pub fn named(contents: [Text], path_of: fn(Size) -> Text) -> List<File> {
+  List.filled_by(contents.size, file => File(path_of(file), contents[file]))
+}
+
+// A job as it was while it was intact.
+pub data Job { block_size: BlockSize, files: List<File>, version: Version = versions.newest }
+
+pub fn Job.paths(self) -> List<Text> { @files.map(file => file.path) }
+
+pub fn Job.manifest(self) -> Manifest {
+  stream = @files.flat_map(file => file.bytes)
+  Manifest {
+    version: @version,
+    layout: Layout.of(@block_size, @files.map(file => file.bytes.size)) else panic("it's small"),
+    paths: @paths(),
+    checksums: stream.chunks(@block_size).map(block => @version.crc(0, block)),
+  }
+}
+
 // The files are named f0, f1 and so on.
 pub fn manifest_of(
   block_size: BlockSize,
-  files: [Text],
+  contents: [Text],
   version: Version = versions.newest,
 ) -> Manifest {
-  Manifest {
-    version,
-    layout: Layout.of(block_size, files.map(file => file.size)) else panic("it's small"),
-    paths: List.filled_by(files.size, file => "f{file}"),
-    checksums: files.join("").bytes.chunks(block_size).map(block => version.crc(0, block)),
-  }
+  Job { block_size, files: named(contents, file => "f{file}"), version }.manifest()
 }
 
 pub fn pool_of(plan: Plan, loose: [Text]) -> Pool {

@@ -276,7 +276,7 @@ fn run(command: Command) -> u8 {
   }
 }
 
-fn main() -> u8 {
+pub fn main() -> u8 {
   claim after cli.read<Command>(_, _, _, _, _) returned _ { run called }
   claim every run(_) returned code { result == code }
   claim if run failed _ { result == 2 }

@@ -6,6 +6,7 @@ import server/scenarios {
   remove_file, run_command, write_file,
 }
 import ./jobs { Fate, OddName, Pattern, SmallBlock }
+import ./scenes/stage { refusal, reported, reserved_name_refusal }
 import ./versions { Version }
 
 // In blocks of 4 bytes, this job is AAAA AABB BBBB cdDD DDDD.
@@ -31,61 +32,6 @@ fn with_mishap(scene: fn()) {
     write_file("m", run_command("manifest job --block-size 4").stdout)
     for number, (_, contents) in job { write_file("loose/{5 - number}", contents) }
     scene()
-  })
-}
-
-// In `lines`, " | " stands for a tab.
-fn reported(exit_code: Int, lines: Str) -> CommandResult {
-  CommandResult { exit_code, stdout: lines.replace(" | ", "\t") + "\n" }
-}
-
-fn refusal(message: Str) -> CommandResult {
-  CommandResult { exit_code: 2, stderr: "reblock: {message}\n" }
-}
-
-test "a manifest lists the files, and the blocks that run across them" with scenarios {
-  var expected = """
-    reblock manifest 2
-    block-size 8
-    file 6 a.pat
-    file 6 b.pat
-    file 1 notes/c
-    file 1 notes/d
-    file 0 notes/empty
-    file 6 z.pat
-
-    """
-  for block in ["AAAAAABB", "BBBBcdDD", "DDDD"] {
-    expected.add("block {Version.nvme.crc(0, block).hex(16)}\n")
-  }
-
-  with_job(() => {
-    expect run_command("manifest job --block-size 8")
-      == CommandResult { stdout: expected + "end\n" }
-  })
-}
-
-test "a new manifest has version 2, and CRC-64/NVME" with scenarios {
-  with_lettered_job(9, "1234 56789 CC", "", () => {
-    expect read_file("m") == """
-      reblock manifest 2
-      block-size 9
-      file 4 a
-      file 5 b
-      file 2 c
-      block ae8b14860a799888
-      block a1f8e86a416941dd
-      end
-
-      """
-  })
-}
-
-test "there's no manifest for a tree that can't all be read" with scenarios {
-  with_job(() => {
-    expect run_command("manifest gone") == refusal("\"gone\": no such file or folder")
-    main_host().edit_disk(disk => disk.denied = ["job/b.pat"])
-    expect run_command("manifest job") == refusal("\"job/b.pat\": access is denied")
   })
 }
 
@@ -417,21 +363,6 @@ test "the numbered leftover of a tree with a long name is refused too" with scen
     expect run_command("rebuild {inputs} --out {"a".repeat(250)}")
       == refusal("{path} is in an unfinished tree, which a rebuild may remove, so move it first")
     expect read_file("{folder}/m") == read_file("m")
-  })
-}
-
-fn reserved_name_refusal(path: Str) -> CommandResult {
-  refusal("{path} can't be rebuilt, since part of that path is named like an unfinished tree")
-}
-
-test "there's no manifest for a job that has an unfinished tree in it" with scenarios {
-  scenarios.run(main, autostart: false, () => {
-    write_file("job/a", "AAAAAA")
-    write_file("job/sub/.partial-tree-of-x/b", "BBB")
-    expect run_command("manifest job") == reserved_name_refusal("sub/.partial-tree-of-x/b")
-
-    // Only the path below the job's folder matters.
-    expect run_command("manifest job/sub/.partial-tree-of-x").exit_code == 0
   })
 }
 

@@ -1,0 +1,74 @@
+// The manifest command.
+import server/scenarios { CommandResult, main_host, read_file, run_command }
+import ../jobs { File, Job, Pattern, SmallBlock, files }
+import ../versions { Version }
+import ./stage { refusal, reserved_name_refusal, sample, stage }
+
+with scenarios
+
+test "a manifest lists the files, and the blocks that run across them" {
+  var expected = """
+    reblock manifest 2
+    block-size 8
+    file 6 a.pat
+    file 6 b.pat
+    file 1 notes/c
+    file 1 notes/d
+    file 0 notes/empty
+    file 6 z.pat
+
+    """
+  for block in ["AAAAAABB", "BBBBcdDD", "DDDD"] {
+    expected.add("block {Version.nvme.crc(0, block).hex(16)}\n")
+  }
+
+  stage(sample, [], () => {
+    expect run_command("manifest job --block-size 8")
+      == CommandResult { stdout: expected + "end\n" }
+  })
+}
+
+test "a new manifest has version 2, and CRC-64/NVME" {
+  stage(Job { block_size: 9, files: files("a=1234 b=56789 c=CC") }, [], () => {
+    expect run_command("manifest job --block-size 9").stdout == """
+      reblock manifest 2
+      block-size 9
+      file 4 a
+      file 5 b
+      file 2 c
+      block ae8b14860a799888
+      block a1f8e86a416941dd
+      end
+
+      """
+  })
+}
+
+test "it prints the manifest that the other scenes are given" (
+  block_size: SmallBlock,
+  patterns: List<Pattern>,
+) {
+  drawn = jobs.named(patterns.map(pattern => pattern.text()), file => "p/{file.zero_pad(4)}")
+  job = Job { block_size, files: [File("a\nconfirmed\t%", "AAAAAA")] + drawn }
+  stage(job, [], () => {
+    expect run_command("manifest job --block-size {block_size}")
+      == CommandResult { stdout: read_file("m") else "" }
+  })
+}
+
+test "there's no manifest for a tree that can't all be read" {
+  stage(sample, [], () => {
+    expect run_command("manifest gone") == refusal("\"gone\": no such file or folder")
+    main_host().edit_disk(disk => disk.denied = ["job/b.pat"])
+    expect run_command("manifest job") == refusal("\"job/b.pat\": access is denied")
+  })
+}
+
+test "there's no manifest for a job that has an unfinished tree in it" {
+  stage(Job { block_size: 4, files: files("a=AAAAAA sub/.partial-tree-of-x/b=BBB") }, [], () => {
+    expect run_command("manifest job") == reserved_name_refusal("sub/.partial-tree-of-x/b")
+
+    // Only the path below the job's folder matters.
+    expect run_command("manifest job/sub/.partial-tree-of-x").exit_code == 0
+  })
+}

@@ -1,0 +1,38 @@
+// The tests in this folder run the real main on a simulated machine, and each file has one subject.
+// This one has what they share.
+import server/scenarios { CommandResult, write_file }
+import ../jobs { File, Job, files }
+import ../main
+
+// Runs the scene with the intact job in job/, its manifest in m, the loose files in loose/ and the
+// hints in h. In `hints`, " | " stands for a tab.
+pub fn stage(job: Job, loose: [File], hints: Str = "", scene: fn()) {
+  scenarios.run(main.main, autostart: false, () => {
+    for file in job.files { write_file("job/{file.path}", file.bytes) }
+    for file in loose { write_file("loose/{file.path}", file.bytes) }
+    write_file("m", job.manifest().text())
+    write_file("h", hints.replace(" | ", "\t"))
+    scene()
+  })
+}
+
+// Its blocks are AAAA AABB BBBB cdDD DDDD.
+pub const sample = Job {
+  block_size: 4,
+  files: files("a.pat=AAAAAA b.pat=BBBBBB notes/c=c notes/d=d notes/empty= z.pat=DDDDDD"),
+}
+
+pub const sample_loose = files("5=AAAAAA 4=BBBBBB 3=c 2=d 1= 0=DDDDDD")
+
+// In `lines`, " | " stands for a tab.
+pub fn reported(exit_code: Int, lines: Str) -> CommandResult {
+  CommandResult { exit_code, stdout: lines.replace(" | ", "\t") + "\n" }
+}
+
+pub fn refusal(message: Str) -> CommandResult {
+  CommandResult { exit_code: 2, stderr: "reblock: {message}\n" }
+}
+
+pub fn reserved_name_refusal(path: Str) -> CommandResult {
+  refusal("{path} can't be rebuilt, since part of that path is named like an unfinished tree")
+}
