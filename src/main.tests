@@ -6,7 +6,7 @@ import server/scenarios {
   remove_file, run_command, write_file,
 }
 import ./jobs { Fate, OddName, Pattern, SmallBlock }
-import ./scenes/stage { refusal, reported, reserved_name_refusal }
+import ./scenes/stage { all_confirmed, refusal, reported, reserved_name_refusal }
 import ./versions { Version }
 
 // In blocks of 4 bytes, this job is AAAA AABB BBBB cdDD DDDD.
@@ -35,88 +35,6 @@ fn with_mishap(scene: fn()) {
   })
 }
 
-test "a wrong command line exits with 2" with scenarios {
-  with_job(() => {
-    expect run_command(each("", "manifest", "manifest job --block-size 0")).exit_code == 2
-  })
-}
-
-const all_confirmed = """
-  confirmed | a.pat | loose/5
-  confirmed | b.pat | loose/4
-  confirmed | notes/c | loose/3
-  confirmed | notes/d | loose/2
-  confirmed | notes/empty | (empty)
-  confirmed | z.pat | loose/0
-  Confirmed 6 of 6 files.
-  """
-
-test "check finds each file under its wrong name" with scenarios {
-  with_mishap(() => {
-    expect run_command("check m loose") == reported(0, all_confirmed)
-  })
-}
-
-test "a missing file holds back only the files that share a block with it" with scenarios {
-  with_mishap(() => {
-    remove_file("loose/5")
-    write_file("loose/deep/stray\n", "?")
-    expect run_command("check m loose") == reported(1, """
-      missing | a.pat | no loose file fits
-      unproven | b.pat | block 1 needs the missing a.pat | closest: loose/4, with 1 of 2 blocks good
-      confirmed | notes/c | loose/3
-      confirmed | notes/d | loose/2
-      confirmed | notes/empty | (empty)
-      confirmed | z.pat | loose/0
-      unused | loose/4
-      unused | loose/deep/stray%0a
-      Confirmed 4 of 6 files.
-      """)
-  })
-}
-
-test "a damaged file isn't confirmed, until a good copy turns up in another folder" with scenarios {
-  with_mishap(() => {
-    write_file("loose/0", "D?DDDD")
-    expect run_command("check m loose") == reported(1, """
-      confirmed | a.pat | loose/5
-      confirmed | b.pat | loose/4
-      unproven | notes/c | block 3 doesn't check out
-      unproven | notes/d | block 3 doesn't check out
-      confirmed | notes/empty | (empty)
-      unproven | z.pat | block 3 doesn't check out | closest: loose/0, with 1 of 2 blocks good
-      unused | loose/0
-      unused | loose/2
-      unused | loose/3
-      Confirmed 3 of 6 files.
-      """)
-
-    write_file("backup/x", "DDDDDD")
-    result = run_command("check m loose backup")
-    expect result.exit_code == 0 and result.stdout.contains("confirmed\tz.pat\tbackup/x\n")
-  })
-}
-
-test "the report says when the search limit is reached, and what it would take" with scenarios {
-  with_mishap(() => {
-    expect run_command("check m loose --limit 3") == reported(3, """
-      confirmed | a.pat | loose/5
-      confirmed | b.pat | loose/4
-      unproven | notes/c | over the search limit: block 3 needs at least 4 tries
-      unproven | notes/d | over the search limit: block 3 needs at least 4 tries
-      confirmed | notes/empty | (empty)
-      unproven | z.pat | over the search limit: block 3 needs at least 4 tries | closest: loose/0, with 1 of 2 blocks good
-      unused | loose/0
-      unused | loose/2
-      unused | loose/3
-      Confirmed 3 of 6 files.
-      The search limit was reached. Try --limit 4, which block 3 needs.
-      """)
-
-    expect run_command("check m loose --limit 4") == reported(0, all_confirmed)
-  })
-}
-
 // Leaves the manifest of a job whose files are named a, b, c and so on in the file m.
 fn with_lettered_job(block_size: Int, files: Str, loose: Str, scene: fn()) {
   scenarios.run(main, autostart: false, () => {
@@ -127,110 +45,6 @@ fn with_lettered_job(block_size: Int, files: Str, loose: Str, scene: fn()) {
     write_file("m", run_command("manifest job --block-size {block_size}").stdout)
     for number, contents in loose.words().list() { write_file("loose/{number + 1}", contents) }
     scene()
-  })
-}
-
-test "the notice gives the limit to try, even if no other line has it" with scenarios {
-  with_lettered_job(4, "AAAAAA BBB CCCCCC", "AAAAAA CCCCCC", () => {
-    expect run_command("check m loose --limit 1") == reported(3, """
-      unproven | a | block 1 needs the missing b | closest: loose/1, with 1 of 2 blocks good
-      missing | b | no loose file fits
-      unproven | c | block 2 needs the missing b
-      unused | loose/1
-      unused | loose/2
-      Confirmed 0 of 3 files.
-      The search limit was reached. Try --limit 2, which block 3 needs.
-      """)
-
-    expect run_command("check m loose --limit 2") == reported(1, """
-      unproven | a | block 1 needs the missing b | closest: loose/1, with 1 of 2 blocks good
-      missing | b | no loose file fits
-      unproven | c | block 2 needs the missing b | closest: loose/2, with 1 of 2 blocks good
-      unused | loose/1
-      unused | loose/2
-      Confirmed 0 of 3 files.
-      """)
-  })
-}
-
-test "the notice names the cheapest block, and the lowest of those that tie" with scenarios {
-  var expected = ""
-  for (names, block, tries) in [("a b c d", 0, 32), ("e f", 1, 8), ("g h", 2, 8)] {
-    detail = "over the search limit: block {block} needs at least {tries} tries"
-    for name in names.words() { expected.add("unproven | {name} | {detail}\n") }
-  }
-
-  for number in 1..=8 { expected.add("unused | loose/{number}\n") }
-  with_lettered_job(4, "A B C D EE FF GG HH", "HH GG FF EE D C B A", () => {
-    expect run_command("check m loose --limit 7") == reported(
-      3,
-      expected + """
-        Confirmed 0 of 8 files.
-        The search limit was reached. Try --limit 8, which block 1 needs.
-        """,
-    )
-  })
-}
-
-test "the notice suggests no limit if the tries are too many to count" with scenarios {
-  files = "A B C D E F G H I J K L M N O P Q R S T U V W X"
-  detail = "over the search limit: block 0 needs at least 9223372036854775807 tries"
-  var expected = ""
-  for name in files.lower_ascii().words() { expected.add("unproven | {name} | {detail}\n") }
-  for number in 0..24 { expected.add("unused | loose/{number.zero_pad(2)}\n") }
-  with_lettered_job(32, files, "", () => {
-    for number, contents in files.words().list() {
-      write_file("loose/{number.zero_pad(2)}", contents)
-    }
-
-    expect run_command("check m loose{each("", " --limit 9223372036854775807")}") == reported(
-      3,
-      expected + """
-        Confirmed 0 of 24 files.
-        The search limit was reached. No --limit is high enough.
-        """,
-    )
-  })
-}
-
-test "a block that can't be counted doesn't hide one that can" with scenarios {
-  files = "A B C D E F G H I J K L M N O P Q R S T U V W X YY ZZ"
-  with_lettered_job(24, files, files, () => {
-    expect run_command("check m loose --limit 3").stdout.lines().last()
-      == "The search limit was reached. Try --limit 4, which block 1 needs."
-  })
-}
-
-test "no name can pass for a line of the report, in any field" with scenarios {
-  scenarios.run(main, autostart: false, () => {
-    write_file("job/a\nconfirmed\t%", "AAAAAA")
-    write_file("job/b", "BBBBBB")
-    write_file("m", run_command("manifest job --block-size 4").stdout)
-    write_file("loose/\nconfirmed", "BBBBBB")
-    expect run_command("check m loose") == reported(1, """
-      missing | a%0aconfirmed%09%25 | no loose file fits
-      unproven | b | block 1 needs the missing a%0aconfirmed%09%25 | closest: loose/%0aconfirmed, with 1 of 2 blocks good
-      unused | loose/%0aconfirmed
-      Confirmed 0 of 2 files.
-      """)
-  })
-}
-
-test "a loose file that can't be read is listed, and the rest go on" with scenarios {
-  with_mishap(() => {
-    main_host().edit_disk(disk => disk.denied = ["loose/5"])
-    result = run_command("check m loose")
-    expect result.exit_code == 1
-    expect result.stdout.ends_with("skipped\tloose/5\taccess is denied\nConfirmed 4 of 6 files.\n")
-  })
-}
-
-test "a bad manifest or folder stops the run" with scenarios {
-  with_mishap(() => {
-    expect run_command("check m gone") == refusal("\"gone\": no such file or folder")
-    expect run_command("check loose/0 loose")
-      == refusal("loose/0, line 1: this isn't a manifest of version 1 or 2")
-    expect run_command(each("check m", "check m loose --limit 0")).exit_code == 2
   })
 }
 
@@ -859,15 +673,6 @@ test "no hints file goes unread, and any other option still takes its last value
     expect read_file("old/p/a") is none
     expect (read_file("new/p/a") is not none)
       == (command.starts_with("rebuild") and hints.size <= 1)
-  })
-}
-
-test "the help says that --only can be repeated, and no other option" with scenarios {
-  with_job(() => {
-    result = run_command("{each("check", "rebuild")} --help")
-    repeatable = result.stdout.lines().filter(line => line.contains("can be repeated"))
-    expect result.exit_code == 0 and result.stdout.contains("--hints FILE")
-    expect repeatable.map(line => line.words().first()) == ["--only"]
   })
 }
 

@@ -24,6 +24,16 @@ pub const sample = Job {
 
 pub const sample_loose = files("5=AAAAAA 4=BBBBBB 3=c 2=d 1= 0=DDDDDD")
 
+pub const all_confirmed = """
+  confirmed | a.pat | loose/5
+  confirmed | b.pat | loose/4
+  confirmed | notes/c | loose/3
+  confirmed | notes/d | loose/2
+  confirmed | notes/empty | (empty)
+  confirmed | z.pat | loose/0
+  Confirmed 6 of 6 files.
+  """
+
 // In `lines`, " | " stands for a tab.
 pub fn reported(exit_code: Int, lines: Str) -> CommandResult {
   CommandResult { exit_code, stdout: lines.replace(" | ", "\t") + "\n" }
