@@ -1,12 +1,11 @@
 // These tests run the real main on a simulated machine.
 import random
-import sim
 import server/scenarios {
-  CommandResult, check_all_or_nothing, check_concurrent, main_host, read_file, read_file_bytes,
-  remove_file, run_command, write_file,
+  CommandResult, check_concurrent, main_host, read_file, read_file_bytes, remove_file, run_command,
+  write_file,
 }
 import ./jobs { Fate, OddName, Pattern, SmallBlock }
-import ./scenes/stage { all_confirmed, refusal, reported, reserved_name_refusal }
+import ./scenes/stage { rebuild_command, refusal, reported, reserved_name_refusal }
 import ./versions { Version }
 
 // In blocks of 4 bytes, this job is AAAA AABB BBBB cdDD DDDD.
@@ -88,77 +87,6 @@ test "a manifest of version 2 is read, and a damaged file still proves its neigh
   })
 }
 
-const rebuild_command = "rebuild m loose --out tree"
-
-// Returns the job's paths that are in the tree, each of which has to have the right bytes.
-fn paths_in_tree() -> List<Text> {
-  var paths = List<Text>()
-  for (path, contents) in job {
-    found = read_file("tree/{path}") else continue
-    expect found == contents
-    paths.push(path)
-  }
-
-  paths
-}
-
-test "rebuild makes the tree, and leaves the loose files as they were" with scenarios {
-  with_mishap(() => {
-    expect run_command(rebuild_command) == reported(0, all_confirmed)
-    expect paths_in_tree().size == job.size
-    for number, (_, contents) in job { expect read_file("loose/{5 - number}") == contents }
-  })
-}
-
-test "the tree has only the confirmed files" with scenarios {
-  with_mishap(() => {
-    remove_file("loose/5")
-    expect run_command(rebuild_command) == run_command("check m loose")
-    expect paths_in_tree() == ["notes/c", "notes/d", "notes/empty", "z.pat"]
-  })
-}
-
-test "rebuild replaces nothing, and doesn't write among the loose files" with scenarios {
-  with_mishap(() => {
-    write_file("tree/mine", "mine")
-    expect run_command(rebuild_command) == refusal("\"tree\": it already exists")
-    expect read_file("tree/mine") == "mine" and paths_in_tree().is_empty()
-    expect run_command("rebuild m loose --out loose/tree")
-      == refusal("--out can't be inside the loose folder loose")
-  })
-}
-
-test "the current folder can't be the tree" with scenarios {
-  with_lettered_job(4, "AAAAAA BBB CCCCCC", "CCCCCC AAAAAA BBB", () => {
-    expect run_command("rebuild m {each("loose", ".")} --out .")
-      == refusal("--out can't be the current folder, since the tree would take its place")
-    expect read_file("a") is none
-  })
-}
-
-test "a rebuild by full paths doesn't need the current folder" with scenarios {
-  with_job(() => {
-    write_file("/data/m", run_command("manifest job").stdout)
-    for number, (_, contents) in job { write_file("/data/loose/{number}", contents) }
-    main_host().edit_disk(disk => disk.denied = ["."])
-    expect run_command("manifest .") == refusal("\".\": access is denied")
-    expect run_command("rebuild /data/m /data/loose --out /data/tree").exit_code == 0
-  })
-}
-
-test "--out new/. means --out new" with scenarios {
-  with_lettered_job(4, "AAAAAA BBB CCCCCC", "CCCCCC AAAAAA BBB", () => {
-    expect run_command("rebuild m loose --out new/.") == reported(0, """
-      confirmed | a | loose/2
-      confirmed | b | loose/3
-      confirmed | c | loose/1
-      Confirmed 3 of 3 files.
-      """)
-
-    for name in ["a", "b", "c"] { expect read_file("new/{name}") == read_file("job/{name}") }
-  })
-}
-
 test "loose files in the leftover of a killed rebuild are refused, not removed" with scenarios {
   with_mishap(() => {
     write_file(".partial-tree-of-tree/deep/copy", "AAAAAA")
@@ -221,96 +149,6 @@ test "whatever its files are called, a job is rebuilt or is refused from the sta
     }
 
     expect run_command("check m loose").exit_code == 0
-  })
-}
-
-// A read error makes a smaller tree on purpose, so disk errors are left to the next test.
-test "after a kill or a power cut, the tree is whole or isn't there" with scenarios {
-  with_mishap(() => check_all_or_nothing(rebuild_command, except: [:error]))
-}
-
-// What a read error leaves of the job. A run can save one of these and then fail to report it.
-const trees_after_loss: List<List<Text>> = [
-  ["notes/c", "notes/d", "notes/empty", "z.pat"],
-  ["a.pat", "b.pat", "notes/empty"],
-  ["notes/empty"],
-]
-
-test "a kill after a read error leaves the whole of the smaller tree" with scenarios {
-  with_mishap(() => {
-    faults = "error(Disk.read_at_yielding, 1, failed(other)), crash(FileControl.remove_in, 3)"
-    expect simulate(replay: faults, () => run_command(rebuild_command)).exit_code == 137
-    expect paths_in_tree() == ["a.pat", "b.pat", "notes/empty"]
-  })
-}
-
-test "whatever fails, the tree is what the report says, or isn't there" with scenarios {
-  with_mishap(() => {
-    result = simulate(() => run_command(rebuild_command))
-    paths = paths_in_tree()
-    confirmed = result.stdout.lines().filter(line => line.starts_with("confirmed\t"))
-    match result.exit_code {
-      0 => {
-        // The empty file is the only one that can be skipped and not be missed.
-        stdout = result.stdout.replace("skipped\tloose/1\tthe system reported an error\n", "")
-        expect paths.size == job.size and stdout == reported(0, all_confirmed).stdout
-      }
-      1 => {
-        expect paths.map(path => some(path[..])) == confirmed.map(line => line.split('\t').get(1))
-        expect result.stdout.contains("\nskipped\t")
-      }
-      else => expect paths.is_empty() or paths.size == job.size or trees_after_loss.has(paths)
-    }
-
-    for number, (_, contents) in job { expect read_file("loose/{5 - number}") == contents }
-  })
-}
-
-test "two rebuilds at once act as if one ran after the other" with scenarios {
-  with_mishap(() => check_concurrent(rebuild_command, rebuild_command, busy: ["busy"]))
-}
-
-test "a loose file that changes during the run never gets into the tree" with scenarios {
-  with_mishap(() => {
-    (operation, changed) = (each(1..=400), each("BB?BBB", "BBBBB", "BBBBBBB"))
-    (result, change) = sim.pause_at_file_operation(
-      operation,
-      1m,
-      () => run_command(rebuild_command),
-      _ => write_file("loose/4", changed),
-    )
-
-    if operation == 400 { expect change is none }  // So no operation was left out.
-    paths = paths_in_tree()
-    match result.exit_code {
-      0 => expect paths.size == job.size
-      1 => expect paths == ["notes/c", "notes/d", "notes/empty", "z.pat"]
-      else => {
-        expect paths.is_empty()
-        expect result == refusal("\"loose/4\": it has changed since it was read")
-      }
-    }
-  })
-}
-
-test "a chosen file that can't be read again stops the run, and is named" with scenarios {
-  with_mishap(() => {
-    write_file("loose/copy", "BBBBBB")
-    operation = each(1..=400)
-    (result, change) = sim.pause_at_file_operation(
-      operation,
-      1m,
-      () => run_command(rebuild_command),
-      _ => main_host().edit_disk(disk => disk.denied = ["loose/4"]),
-    )
-
-    if operation == 400 { expect change is none }  // So no operation was left out.
-    if result.exit_code == 0 {
-      // It was skipped from the start, or was already copied.
-      expect paths_in_tree().size == job.size
-    } else {
-      expect paths_in_tree().is_empty() and result == refusal("\"loose/4\": access is denied")
-    }
   })
 }
 

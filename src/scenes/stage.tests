@@ -1,6 +1,6 @@
 // The tests in this folder run the real main on a simulated machine, and each file has one subject.
 // This one has what they share.
-import server/scenarios { CommandResult, write_file }
+import server/scenarios { CommandResult, read_file_bytes, write_file }
 import ../jobs { File, Job, files }
 import ../main
 
@@ -15,6 +15,24 @@ pub fn stage(job: Job, loose: [File], hints: Str = "", scene: fn()) {
     scene()
   })
 }
+
+// Returns the job's paths that are in the folder, each of which has to have the right bytes.
+pub fn delivered(job: Job, folder: Str) -> List<Text> {
+  var paths = List<Text>()
+  for file in job.files {
+    found = read_file_bytes("{folder}/{file.path}") else continue
+    expect found == file.bytes
+    paths.push(file.path)
+  }
+
+  paths
+}
+
+pub fn expect_unchanged(loose: [File]) {
+  for file in loose { expect read_file_bytes("loose/{file.path}") == file.bytes }
+}
+
+pub const rebuild_command = "rebuild m loose --out tree"
 
 // Its blocks are AAAA AABB BBBB cdDD DDDD.
 pub const sample = Job {
