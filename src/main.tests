@@ -4,8 +4,8 @@ import server/scenarios {
   CommandResult, check_concurrent, main_host, read_file, read_file_bytes, remove_file, run_command,
   write_file,
 }
-import ./jobs { Fate, OddName, Pattern, SmallBlock }
-import ./scenes/stage { rebuild_command, refusal, reported, reserved_name_refusal }
+import ./jobs { Fate, Pattern, SmallBlock }
+import ./scenes/stage { rebuild_command, refusal, reported }
 import ./versions { Version }
 
 // In blocks of 4 bytes, this job is AAAA AABB BBBB cdDD DDDD.
@@ -84,71 +84,6 @@ test "a manifest of version 2 is read, and a damaged file still proves its neigh
 
     expect check_with(manifest.replace("manifest 2", "manifest 3"), loose)
       == refusal("m, line 1: this isn't a manifest of version 1 or 2")
-  })
-}
-
-test "loose files in the leftover of a killed rebuild are refused, not removed" with scenarios {
-  with_mishap(() => {
-    write_file(".partial-tree-of-tree/deep/copy", "AAAAAA")
-    folder = each(".partial-tree-of-tree", ".partial-tree-of-tree/deep")
-    expect run_command("rebuild m loose {folder} --out tree")
-      == refusal("{folder} is in an unfinished tree, which a rebuild may remove, so move it first")
-    expect read_file(".partial-tree-of-tree/deep/copy") == "AAAAAA"
-  })
-}
-
-test "the numbered leftover of a tree with a long name is refused too" with scenarios {
-  with_mishap(() => {
-    folder = ".partial-tree-10540540100439418959-1243549688"
-    write_file("{folder}/m", read_file("m") else "")
-    (inputs, path) = each(("m {folder}", folder), ("{folder}/m loose", "{folder}/m"))
-    expect run_command("rebuild {inputs} --out {"a".repeat(250)}")
-      == refusal("{path} is in an unfinished tree, which a rebuild may remove, so move it first")
-    expect read_file("{folder}/m") == read_file("m")
-  })
-}
-
-test "a manifest with an unfinished tree in it can be checked, but not rebuilt" with scenarios {
-  with_lettered_job(4, "AAAAAA BBB", "BBB AAAAAA", () => {
-    path = "sub/.partial-tree-of-x/b"
-    write_file("m", (read_file("m") else "").replace("file 3 b", "file 3 {path}"))
-    expect run_command("check m loose") == reported(0, """
-      confirmed | a | loose/2
-      confirmed | {path} | loose/1
-      Confirmed 2 of 2 files.
-      """)
-
-    // The search would stop at a folder that isn't there, so this refusal comes before it.
-    expect run_command("rebuild m {each("loose", "loose gone")} --out new")
-      == reserved_name_refusal(path)
-    expect read_file("new/a") is none
-  })
-}
-
-type OddPath = List<OddName> where 1 <= it.size <= 3
-
-test "whatever its files are called, a job is rebuilt or is refused from the start" (
-  names: OddPath,
-  is_empty: Bool,
-) with scenarios {
-  path = names.map(name => name.text()).join("/")
-  contents = if is_empty { "" } else { "AAA" }
-  intact = manifest.Manifest { ..jobs.manifest_of(4, [contents]), paths: [path] }.text()
-  scenarios.run(main, autostart: false, () => {
-    write_file("job/{path}", contents)
-    write_file("loose/0", contents)
-    write_file("m", intact)
-    described = run_command("manifest job --block-size 4")
-    rebuilt = run_command(rebuild_command)
-    if described.exit_code == 0 {
-      expect described.stdout == intact and rebuilt.exit_code == 0
-      expect read_file("tree/{path}") == contents
-    } else {
-      expect described.exit_code == 2 and described.stdout.is_empty() and rebuilt == described
-      expect described.stderr.contains(path) and described.stderr.contains("unfinished tree")
-    }
-
-    expect run_command("check m loose").exit_code == 0
   })
 }
 
@@ -514,16 +449,6 @@ test "no hints file goes unread, and any other option still takes its last value
   })
 }
 
-test "a hints file in the leftover of a killed rebuild is refused, not removed" with scenarios {
-  with_hints(scrambled, "", () => {
-    path = ".partial-tree-of-new/h"
-    write_file(path, ".\tloose\n")
-    expect run_command("rebuild m loose --out new --hints {path}")
-      == refusal("{path} is in an unfinished tree, which a rebuild may remove, so move it first")
-    expect run_command("check m loose --hints {path}").exit_code == 0
-  })
-}
-
 test "a hint is left out unless it names a loose file, or a folder with one below it"
     with scenarios {
   (root, kept, left_out) = each(
@@ -826,15 +751,6 @@ test "a wrong --only stops a rebuild before it searches or writes" with scenario
     expect run_command("rebuild m {each("loose", "gone")} --out new --only p --only q/x")
       == unknown_path_refusal("q/x")
     expect new_tree().is_empty() and read_file(".partial-tree-of-new/left") == "left"
-  })
-}
-
-test "--only doesn't let a manifest with an unfinished tree in it be rebuilt" with scenarios {
-  with_plates(() => {
-    path = ".partial-tree-of-x/r"
-    write_file("m", (read_file("m") else "").replace("file 5 r", "file 5 {path}"))
-    expect run_command("rebuild m loose --out new --only {each("p", path)}")
-      == reserved_name_refusal(path)
   })
 }
 

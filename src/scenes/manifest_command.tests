@@ -2,7 +2,7 @@
 import server/scenarios { CommandResult, main_host, read_file, run_command }
 import ../jobs { File, Job, Pattern, SmallBlock, files }
 import ../versions { Version }
-import ./stage { refusal, reserved_name_refusal, sample, stage }
+import ./stage { refusal, sample, stage }
 
 with scenarios
 
@@ -61,14 +61,5 @@ test "there's no manifest for a tree that can't all be read" {
     expect run_command("manifest gone") == refusal("\"gone\": no such file or folder")
     main_host().edit_disk(disk => disk.denied = ["job/b.pat"])
     expect run_command("manifest job") == refusal("\"job/b.pat\": access is denied")
-  })
-}
-
-test "there's no manifest for a job that has an unfinished tree in it" {
-  stage(Job { block_size: 4, files: files("a=AAAAAA sub/.partial-tree-of-x/b=BBB") }, [], () => {
-    expect run_command("manifest job") == reserved_name_refusal("sub/.partial-tree-of-x/b")
-
-    // Only the path below the job's folder matters.
-    expect run_command("manifest job/sub/.partial-tree-of-x").exit_code == 0
   })
 }

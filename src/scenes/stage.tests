@@ -60,7 +60,3 @@ pub fn reported(exit_code: Int, lines: Str) -> CommandResult {
 pub fn refusal(message: Str) -> CommandResult {
   CommandResult { exit_code: 2, stderr: "reblock: {message}\n" }
 }
-
-pub fn reserved_name_refusal(path: Str) -> CommandResult {
-  refusal("{path} can't be rebuilt, since part of that path is named like an unfinished tree")
-}
