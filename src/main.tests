@@ -1,5 +1,4 @@
 // These tests run the real main on a simulated machine.
-import random
 import server/scenarios {
   CommandResult, check_concurrent, main_host, read_file, read_file_bytes, remove_file, run_command,
   write_file,
@@ -44,241 +43,6 @@ fn with_lettered_job(block_size: Int, files: Str, loose: Str, scene: fn()) {
     write_file("m", run_command("manifest job --block-size {block_size}").stdout)
     for number, contents in loose.words().list() { write_file("loose/{number + 1}", contents) }
     scene()
-  })
-}
-
-// Runs `check` on these loose files, with the manifest in the file m.
-fn check_with(manifest: Str, loose: Str, options: Str = "") -> CommandResult {
-  write_file("m", manifest)
-  for number, contents in loose.words().list() { write_file("loose/{number + 1}", contents) }
-  run_command("check m loose {options}")
-}
-
-test "a manifest of version 2 is read, and a damaged file still proves its neighbors"
-    with scenarios {
-  manifest = """
-    reblock manifest 2
-    block-size 4
-    file 6 a
-    file 16 b
-    file 6 c
-    block a434de4d43bca2fd
-    block e8463c10e980f3f0
-    block a58dc09fbe7407a2
-    block 21ff049b08493738
-    block 5dd1476765a2274e
-    block 08c2a18066573a03
-    block 9a23ffb375492ac6
-    end
-    """
-
-  scenarios.run(main, autostart: false, () => {
-    loose = "CCCCCC bc?efghijklmnopq AAAAAA"
-    expect check_with(manifest, loose) == reported(1, """
-      confirmed | a | loose/3
-      unproven | b | block 2 doesn't check out | closest: loose/2, with 4 of 5 blocks good
-      confirmed | c | loose/1
-      unused | loose/2
-      Confirmed 2 of 3 files.
-      """)
-
-    expect check_with(manifest.replace("manifest 2", "manifest 3"), loose)
-      == refusal("m, line 1: this isn't a manifest of version 1 or 2")
-  })
-}
-
-fn manifest_text(version: Version, block_size: Size, files: [(Text, List<u8>)]) -> Text {
-  var text = "reblock manifest {version.number}\nblock-size {block_size}\n"
-  for (path, bytes) in files { text.add("file {bytes.size} {path}\n") }
-  for block in files.flat_map(((_, bytes)) => bytes).chunks(block_size) {
-    text.add("block {version.crc(0, block).hex(16)}\n")
-  }
-
-  text + "end\n"
-}
-
-test "two different files with the same checksum leave their place unproven" with scenarios {
-  // Any bytes that are followed by their own CRC have the same CRC as any others that are.
-  version = each(Version.all)
-  twins = ["a", "b"].map(start => concat([start, version.crc(0, start).le_bytes()]))
-  scenarios.run(main, autostart: false, () => {
-    write_file("m", manifest_text(version, each(9, 100), [("a", twins[0])]))
-    for number, twin in twins { write_file("loose/{number}", twin) }
-    expect run_command(rebuild_command) == reported(1, """
-      unproven | a | different loose files have the same checksums
-      unused | loose/0
-      unused | loose/1
-      Confirmed 0 of 1 file.
-      """)
-
-    expect read_file_bytes("tree/a") is none
-  })
-}
-
-// Most of CRC-64/XZ's bits can't tell apart two places that are 32,767 bytes from each other.
-test "files whose block checks out in several orders aren't delivered in any" with scenarios {
-  var rng = random.new(1), expected = "", files = List<(Text, List<u8>)>()
-  scenarios.run(main, autostart: false, () => {
-    for number in 0..10 {
-      contents = List.filled_by(32_767, _ => u8(rng.below(256)))
-      write_file("job/{number}", contents)
-      write_file("loose/{9 - number}", contents)
-      files.push(("{number}", contents))
-      expected.add("unproven | {number} | several combinations of loose files fit block 0\n")
-    }
-
-    for number in 0..10 { expected.add("unused | loose/{number}\n") }
-    write_file("m", manifest_text(:xz, 1_048_576, files))
-    report = reported(1, expected + "Confirmed 0 of 10 files.")
-    expect run_command(rebuild_command) == CommandResult { ..report, stderr: warning }
-    for number in 0..10 { expect read_file_bytes("tree/{number}") is none }
-
-    // A new manifest tells them apart.
-    write_file("m", run_command("manifest job --block-size 1048576").stdout)
-    expect run_command("check m loose").exit_code == 0
-  })
-}
-
-// Returns blank files that begin with "plate 01", "plate 02" and so on.
-fn numbered_plates(count: Size, size: Size, blank: Str = "\u{0}") -> List<Text> {
-  List.filled_by(count, file => "plate {(file + 1).zero_pad(2)}\n" + blank.repeat(size - 9))
-}
-
-// Makes a new manifest, loses some files and rebuilds the rest. Returns the exit code and the files
-// that are in the tree, each of which has to have the right bytes.
-fn rebuild_after_loss(files: [Text], lost: [Int], options: Str = "") -> (Int, List<Int>) {
-  for file, contents in files {
-    write_file("job/{file.zero_pad(2)}", contents)
-    if not lost.has(file) { write_file("loose/{99 - file}", contents) }
-  }
-
-  write_file("m", run_command("manifest job {options}").stdout)
-  result = run_command(rebuild_command)
-  var delivered = List<Int>()
-  for file, contents in files {
-    found = read_file("tree/{file.zero_pad(2)}") else continue
-    is_right = found == contents
-    expect is_right
-    delivered.push(file)
-  }
-
-  expect result.stdout.ends_with("Confirmed {delivered.size} of {files.size} files.\n")
-  (result.exit_code, delivered)
-}
-
-test "a lost plate isn't replaced by others, and holds back just its own block" with scenarios {
-  (count, lost) = each((24, 0), (40, 24))
-  others = List.filled_by(count, file => Int(file)).filter(file => file / 4 != lost / 4)
-  scenarios.run(main, autostart: false, () => {
-    expect rebuild_after_loss(numbered_plates(count, 16_384), [lost]) == (1, others)
-  })
-}
-
-test "the report says that a lost plate's block doesn't check out" with scenarios {
-  var expected = ""
-  for file in 0..12 {
-    expected.add(
-      if file < 8 {
-        "unproven | {file.zero_pad(2)} | block 0 doesn't check out\n"
-      } else {
-        "confirmed | {file.zero_pad(2)} | loose/{99 - file}\n"
-      }
-    )
-  }
-
-  for number in 92..=98 { expected.add("unused | loose/{number}\n") }
-  scenarios.run(main, autostart: false, () => {
-    files = numbered_plates(12, 4096, ".")
-    expect rebuild_after_loss(files, [0], "--block-size 32768") == (1, [8, 9, 10, 11])
-    expect (read_file("m") else "").ends_with("0cbd7e0d7872c0d4\nblock 5cb72982c8a3d201\nend\n")
-    expect run_command("check m loose") == reported(1, expected + "Confirmed 4 of 12 files.")
-  })
-}
-
-test "eight numbered plates in one block are all confirmed" with scenarios {
-  scenarios.run(main, autostart: false, () => {
-    expect rebuild_after_loss(numbered_plates(8, 4096, each("\u{0}", ".")), [])
-      == (0, [0, 1, 2, 3, 4, 5, 6, 7])
-  })
-}
-
-test "files that differ only in a serial number get no wrong places, whatever their size"
-    with scenarios {
-  // A CRC's blind spots are likeliest at a power of two, or just below one.
-  (power, count) = (1 << each(4..=15), 12)
-  var rng = random.new(power)
-  size = each(power, power - 1, power + rng.below(power))
-  block_size = size.round_up(2) * each(3, 4, 8)
-  before = " ".repeat(rng.below(size - 2))
-  first_serial = rng.below(1000 - count)
-  files = List.filled_by(count, file => {
-    "{before}{(first_serial + file).zero_pad(3)}" + " ".repeat(size - 3 - before.size)
-  })
-
-  lost: List<Int> = each([], [rng.below(count)])
-  layout = jobs.manifest_of(block_size, files).layout
-  gaps = lost.map(file => layout.blocks_of(file))
-  scenarios.run(main, autostart: false, () => {
-    (exit_code, delivered) = rebuild_after_loss(files, lost, "--block-size {block_size}")
-    expect exit_code == lost.size
-    for file in 0..count {
-      own = layout.blocks_of(file)
-      expect delivered.has(file) or gaps.any(gap => gap.start < own.end and own.start < gap.end)
-    }
-  })
-}
-
-const warning =
-  "reblock: warning: this manifest is of version 1, whose checksums can confirm wrong "
-    + "files where three or more of one size share a block, as they do here. If the job is still "
-    + "intact, make a new manifest.\n"
-
-test "both commands warn once of a version 1 that has three files of one size in a block"
-    with scenarios {
-  manifest = """
-    reblock manifest 1
-    block-size 8
-    file 3 a
-    file 3 b
-    file 3 c
-    file 7 d
-    block 5e27ca2d2a3a325b
-    block 31cac5c439279ccb
-    end
-    """
-
-  expected = reported(0, "confirmed | d | loose/1\nConfirmed 1 of 1 file.")
-  scenarios.run(main, autostart: false, () => {
-    result = check_with(manifest, "DDDDDDD CCC AAA BBB", "--only d")
-    expect result == CommandResult { ..expected, stderr: warning }
-    expect run_command("{rebuild_command} --only d") == result
-  })
-}
-
-test "no other manifest gets the warning" with scenarios {
-  (version, block_size, files) = each(
-    (Version.nvme, 8, "AAA,BBB,CCC"),
-    (Version.xz, 6, "AAA,BBB,CCC"),
-    (Version.xz, 8, "AAA,BBB,CC"),
-    (Version.xz, 8, "A,,,,B"),
-  )
-
-  intact = jobs.manifest_of(block_size, files.split(',').map(file => Text(file)), version)
-  scenarios.run(main, autostart: false, () => {
-    result = check_with(intact.text(), files.replace(",", " "))
-    expect result.exit_code == 0 and result.stderr.is_empty()
-  })
-}
-
-test "version 1 still confirms the wrong plates that fit its checksums, but warns" with scenarios {
-  files = numbered_plates(24, 16_384)
-  scenarios.run(main, autostart: false, () => {
-    write_file("m", jobs.manifest_of(65_536, files, :xz).text())
-    for file in 1..24 { write_file("loose/{file + 1}", files[file]) }
-    result = run_command("check m loose")
-    expect result.exit_code == 0 and result.stderr == warning
-    expect result.stdout.lines()[..4].map(line => line.cut_last('/').1 else "")
-      == ["3", "3", "23", "14"]
   })
 }
 
@@ -818,7 +582,10 @@ test "on any job, --only gives the chosen files' part of the whole report and th
 
     exit_code = if confirmed == count { 0 } else { whole.exit_code }
     is_warned = version is :xz and intact.layout.has_three_alike_in_a_block()
-    expect chosen
-      == CommandResult { exit_code, stdout, stderr: if is_warned { warning } else { "" } }
+    expect chosen == CommandResult {
+      exit_code,
+      stdout,
+      stderr: if is_warned { stage.version_1_warning } else { "" },
+    }
   })
 }

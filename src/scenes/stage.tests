@@ -52,6 +52,11 @@ pub const all_confirmed = """
   Confirmed 6 of 6 files.
   """
 
+pub const version_1_warning =
+  "reblock: warning: this manifest is of version 1, whose checksums can confirm wrong "
+    + "files where three or more of one size share a block, as they do here. If the job is still "
+    + "intact, make a new manifest.\n"
+
 // In `lines`, " | " stands for a tab.
 pub fn reported(exit_code: Int, lines: Str) -> CommandResult {
   CommandResult { exit_code, stdout: lines.replace(" | ", "\t") + "\n" }
