@@ -33,19 +33,6 @@ fn with_mishap(scene: fn()) {
   })
 }
 
-// Leaves the manifest of a job whose files are named a, b, c and so on in the file m.
-fn with_lettered_job(block_size: Int, files: Str, loose: Str, scene: fn()) {
-  scenarios.run(main, autostart: false, () => {
-    for number, contents in files.words().list() {
-      write_file("job/{Char('a' + u8(number))}", contents)
-    }
-
-    write_file("m", run_command("manifest job --block-size {block_size}").stdout)
-    for number, contents in loose.words().list() { write_file("loose/{number + 1}", contents) }
-    scene()
-  })
-}
-
 type SmallJob = List<(Pattern, Fate)> where it.size <= 8
 
 test "on any job, the tree, the report and the exit code agree with the real files" (
@@ -131,236 +118,6 @@ test "on any job, each suggested limit is higher, no line has a lower one, and o
   })
 }
 
-// The job has p/a to p/d in block 0, and q/e to q/h in block 1. Each file is its name in upper
-// case. `loose` has a word such as x/1=H for each loose file. In `hints`, " | " stands for a tab.
-fn with_hints(loose: Str, hints: Str, scene: fn()) {
-  scenarios.run(main, autostart: false, () => {
-    for path in hinted_paths { write_file("job/{path}", path[2..].upper_ascii()) }
-    write_file("m", run_command("manifest job --block-size 4").stdout)
-    for word in loose.words() {
-      (name, contents) = word.cut('=')
-      write_file("loose/{name}", contents else "")
-    }
-
-    write_file("h", hints.replace(" | ", "\t"))
-    scene()
-  })
-}
-
-const hinted_paths: List<Text> = ["p/a", "p/b", "p/c", "p/d", "q/e", "q/f", "q/g", "q/h"]
-const scrambled = "1=G 2=E 3=H 4=F 5=C 6=A 7=B 8=D"
-
-// Returns the lines that confirm the first files, from these loose ones.
-fn confirmed_from(sources: Str) -> Text {
-  var lines = ""
-  for file, source in sources.words().list() {
-    lines.add("confirmed | {hinted_paths[file]} | loose/{source}\n")
-  }
-
-  lines
-}
-
-// The first two are swapped, and the third leads nowhere.
-const wrong_hints = "p/a | loose/7\np/b | loose/6\nq/e | loose/9\np/c | loose/5\np/d | loose/8\n"
-
-test "wrong hints do no harm within the limit, and one that leads nowhere is reported"
-    with scenarios {
-  with_hints(scrambled, wrong_hints, () => {
-    expect run_command("check m loose --hints h --limit 128") == reported(
-      0,
-      confirmed_from("6 7 5 8 2 4 1 3") + """
-        hint | line 3 | no loose file there
-        Confirmed 8 of 8 files.
-        """,
-    )
-  })
-}
-
-test "a bad hints file stops the run before anything is searched or written" with scenarios {
-  with_hints(scrambled, "p/a | loose/6\n\np/z | loose/7\n", () => {
-    command = each("check m loose", "rebuild m loose --out new", "rebuild m gone --out new")
-    expect run_command("{command} --hints h")
-      == refusal("h, line 3: PATH isn't a file or a folder of the manifest")
-    expect run_command("{command} --hints lost") == refusal("\"lost\": no such file or folder")
-    expect read_file("new/p/a") is none
-  })
-}
-
-test "a second --hints is refused before anything is searched or written" with scenarios {
-  with_hints(scrambled, "p | loose/6\n", () => {
-    write_file("h2", "q\tloose/2\n")
-    result = run_command("rebuild m {each("loose", "gone")} --out new --hints h --hints h2")
-    expect result.exit_code == 2 and result.stdout.is_empty() and result.stderr.contains("--hints")
-    expect read_file("new/p/a") is none
-  })
-}
-
-test "no hints file goes unread, and any other option still takes its last value" with scenarios {
-  command = each("check m loose", "rebuild m loose --out old --out new")
-  hints = List.filled_by(each(0..=3), _ => each("--hints h", "--hints=h"))
-  with_hints(scrambled, "q/e | loose/9\n", () => {
-    result = run_command("{command} --limit 1 {hints.join(" --limit 2 ")} --limit 128")
-    if hints.size > 1 {
-      expect result.exit_code == 2 and result.stderr.contains("--hints")
-    } else {
-      expect result.exit_code == 0
-    }
-
-    expect result.stdout.contains("hint\tline 1") == (hints.size == 1)
-    expect read_file("old/p/a") is none
-    expect (read_file("new/p/a") is not none)
-      == (command.starts_with("rebuild") and hints.size <= 1)
-  })
-}
-
-test "a hint is left out unless it names a loose file, or a folder with one below it"
-    with scenarios {
-  (root, kept, left_out) = each(
-    ("loose", "loose loose/ loose/x loose/x/y/ loose/x/y/1 loose/big", "job job/p/a . ./loose /"),
-    ("loose/", "loose loose/ loose/x/y/1", "loose/x/y/1/ loose/x/1 loose/x/y/1/2 loos"),
-    ("loose/.", "loose/. loose/./ loose/./x", ". loose/x"),
-    ("loose/./", "loose loose/x", "loose/./"),
-    ("./loose", "./loose ./loose/x/y/1", "loose"),
-    ("loose/x", "loose/x loose/x/y", "loose loose/big"),
-    (".", ". ./ loose m job/p/a", "/ .. gone"),
-  )
-
-  var hints = "", expected = List<Text>()
-  for index, loose in "{left_out} {kept}".words().list() {
-    hints.add("p | {loose}\n")
-    if index < left_out.words().count() {
-      expected.push("hint\tline {index + 1}\tno loose file there")
-    }
-  }
-
-  with_hints("x/y/1=A big=unwanted", hints, () => {
-    expect run_command("check m {root} --hints h").stdout
-        .lines()
-        .filter(line => line.starts_with("hint"))
-        .map(line => Text(line))
-      == expected
-  })
-}
-
-test "names that survived, and a file's own hint, bring a job under any limit" with scenarios {
-  loose = "p/a=A p/b=B p/c=C p/d=D q/e=E q/f=F lost/g=G lost/50%=H"
-  with_hints(loose, ". | loose\nq/g | loose/lost\nq/h | loose/lost/50%25\n", () => {
-    expect run_command("rebuild m loose --out new --hints h --limit 1") == reported(
-      0,
-      confirmed_from("p/a p/b p/c p/d q/e q/f lost/g lost/50%25") + "Confirmed 8 of 8 files.",
-    )
-
-    for path in hinted_paths { expect read_file("new/{path}") == path[2..].upper_ascii() }
-  })
-}
-
-test "a hints file may begin with a byte order mark" with scenarios {
-  loose = "p/a=A p/b=B p/c=C p/d=D q/e=E q/f=F q/g=G q/h=H"
-  with_hints(loose, "\u{feff}. | loose\r\np/a | loose/gone\r\n", () => {
-    expect run_command("check m loose --hints h --limit 1") == reported(
-      0,
-      confirmed_from("p/a p/b p/c p/d q/e q/f q/g q/h") + """
-        hint | line 2 | no loose file there
-        Confirmed 8 of 8 files.
-        """,
-    )
-  })
-}
-
-// Returns the lines that put the files of a block over the limit.
-fn over_the_limit(block: Size, tries: Int) -> Text {
-  detail = "over the search limit: block {block} needs at least {tries} tries"
-  hinted_paths[4 * block..4 * block + 4].map(path => "unproven | {path} | {detail}\n").join("")
-}
-
-fn unused(sources: Str) -> Text {
-  sources.words().map(name => "unused | loose/{name}\n").join("")
-}
-
-test "a folder that survived narrows its block, and the notice goes by that" with scenarios {
-  with_hints("x/1=H x/2=F x/3=E x/4=G y/1=C y/2=A y/3=D y/4=B", "\r\np/ | loose/y/\r\n", () => {
-    expect run_command("check m loose --hints h --limit 32")
-      == reported(0, confirmed_from("y/2 y/4 y/1 y/3 x/3 x/2 x/4 x/1") + "Confirmed 8 of 8 files.")
-
-    expect run_command("check m loose --hints h --limit 31") == reported(
-      3,
-      over_the_limit(0, 32)
-        + over_the_limit(1, 128)
-        + unused("x/1 x/2 x/3 x/4 y/1 y/2 y/3 y/4")
-        + """
-          Confirmed 0 of 8 files.
-          The search limit was reached. Try --limit 32, which block 0 needs.
-          """,
-    )
-  })
-}
-
-test "a file tries all that its deepest lines point at" with scenarios {
-  with_hints(scrambled, "p | loose/5\np | loose/6\np | loose/7\np/d | loose/8\n", () => {
-    expect run_command("check m loose --hints h --limit 12") == reported(
-      3,
-      confirmed_from("6 7 5 8") + over_the_limit(1, 32) + unused("1 2 3 4") + """
-        Confirmed 4 of 8 files.
-        The search limit was reached. Try --limit 32, which block 1 needs.
-        """,
-    )
-  })
-}
-
-test "a hint doesn't choose between loose files with the same checksums" with scenarios {
-  blank = "0".repeat(72)
-  (version, twin) = each(
-    (Version.xz, "110000011010111110100000101001101001100010100110000100100111000100000000"),
-    (Version.nvme, jobs.disguised(blank, 0, :nvme)),
-  )
-
-  with_lettered_job(128, "{blank} B C", "{blank} {twin} C B", () => {
-    intact = jobs.manifest_of(128, [blank, "B", "C"], version)
-    write_file("m", Manifest { ..intact, paths: ["a", "b", "c"] }.text())
-    write_file("h", "a\tloose/1\nb\tloose/4\nc\tloose/3\n")
-    expect run_command("check m loose --hints h --limit 1") == reported(1, """
-      unproven | a | different loose files have the same checksums
-      confirmed | b | loose/4
-      confirmed | c | loose/3
-      unused | loose/1
-      unused | loose/2
-      Confirmed 2 of 3 files.
-      """)
-  })
-}
-
-test "the report says where the hints don't fit, and gives the tries that are left" with scenarios {
-  with_hints(scrambled, wrong_hints, () => {
-    expect run_command("check m loose --hints h --limit 127") == reported(
-      3,
-      over_the_limit(0, 128) + over_the_limit(1, 128) + unused("1 2 3 4 5 6 7 8") + """
-        hint | line 3 | no loose file there
-        hint | block 0 | doesn't fit
-        Confirmed 0 of 8 files.
-        The search limit was reached. Try --limit 128, which block 0 needs.
-        """,
-    )
-  })
-}
-
-test "hints that don't fit are listed by block, until the second search finds a match"
-    with scenarios {
-  loose = "x/1=H x/2=F x/3=E x/4=G y/1=C y/2=A y/3=D y/4=B"
-  with_hints(loose, "q | loose/x/1\np | loose/y/1\n", () => {
-    expect run_command("check m loose --hints h --limit 31").stdout.ends_with(
-      reported(3, """
-        hint | block 0 | doesn't fit
-        hint | block 1 | doesn't fit
-        Confirmed 0 of 8 files.
-        The search limit was reached. Try --limit 32, which block 0 needs.
-        """).stdout
-    )
-
-    expect run_command("check m loose --hints h --limit 32")
-      == reported(0, confirmed_from("y/2 y/4 y/1 y/3 x/3 x/2 x/4 x/1") + "Confirmed 8 of 8 files.")
-  })
-}
-
 // In blocks of 4 bytes, this job is AAAA AABB CCCC DDDE RRRR R.
 const plates: List<(Text, Text)> = [
   ("p/a", "AAAAAA"),
@@ -428,28 +185,6 @@ test "--only keeps the skipped lines, and a reason that names another file" with
       skipped | loose/5 | access is denied
       Confirmed 0 of 1 file.
       """)
-  })
-}
-
-test "with --only, hints may name the other files, and their lines stay" with scenarios {
-  loose = "p/a=A p/b=B p/c=C p/d=D q/e=E q/f=F q/g=G q/h=H"
-  with_hints(loose, ". | loose\np/a | loose/gone\n", () => {
-    expect run_command("check m loose --only q --hints h --limit 1") == reported(0, """
-      confirmed | q/e | loose/q/e
-      confirmed | q/f | loose/q/f
-      confirmed | q/g | loose/q/g
-      confirmed | q/h | loose/q/h
-      hint | line 2 | no loose file there
-      Confirmed 4 of 4 files.
-      """)
-  })
-}
-
-test "--only keeps a file that needs the match of a block that it isn't in" with scenarios {
-  with_hints(scrambled, "p/a | loose/6\np/b | loose/7\np/c | loose/5\np/d | loose/8\n", () => {
-    expect run_command("check m loose --only q/e --limit 32").exit_code == 3
-    expect run_command("check m loose --only q/e --limit 32 --hints h")
-      == reported(0, "confirmed | q/e | loose/2\nConfirmed 1 of 1 file.")
   })
 }
 

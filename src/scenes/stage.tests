@@ -52,6 +52,14 @@ pub const all_confirmed = """
   Confirmed 6 of 6 files.
   """
 
+// It has one folder in each block.
+pub const two_folders = Job {
+  block_size: 4,
+  files: files("p/a=A p/b=B p/c=C p/d=D q/e=E q/f=F q/g=G q/h=H"),
+}
+
+pub const scrambled = files("1=G 2=E 3=H 4=F 5=C 6=A 7=B 8=D")
+
 pub const version_1_warning =
   "reblock: warning: this manifest is of version 1, whose checksums can confirm wrong "
     + "files where three or more of one size share a block, as they do here. If the job is still "
