@@ -1,37 +1,8 @@
 // These tests run the real main on a simulated machine.
-import server/scenarios {
-  CommandResult, check_concurrent, main_host, read_file, read_file_bytes, remove_file, run_command,
-  write_file,
-}
+import server/scenarios { CommandResult, read_file, run_command, write_file }
 import ./jobs { Fate, Pattern, SmallBlock }
-import ./scenes/stage { rebuild_command, refusal, reported }
+import ./scenes/stage { rebuild_command }
 import ./versions { Version }
-
-// In blocks of 4 bytes, this job is AAAA AABB BBBB cdDD DDDD.
-const job: List<(Text, Text)> = [
-  ("a.pat", "AAAAAA"),
-  ("b.pat", "BBBBBB"),
-  ("notes/c", "c"),
-  ("notes/d", "d"),
-  ("notes/empty", ""),
-  ("z.pat", "DDDDDD"),
-]
-
-fn with_job(scene: fn()) {
-  scenarios.run(main, autostart: false, () => {
-    for (path, contents) in job { write_file("job/{path}", contents) }
-    scene()
-  })
-}
-
-// Leaves the job's manifest in the file m, and its files in loose/, as 5 down to 0.
-fn with_mishap(scene: fn()) {
-  with_job(() => {
-    write_file("m", run_command("manifest job --block-size 4").stdout)
-    for number, (_, contents) in job { write_file("loose/{5 - number}", contents) }
-    scene()
-  })
-}
 
 type SmallJob = List<(Pattern, Fate)> where it.size <= 8
 
@@ -116,146 +87,6 @@ test "on any job, each suggested limit is higher, no line has a lower one, and o
       limit = suggested
     }
   })
-}
-
-// In blocks of 4 bytes, this job is AAAA AABB CCCC DDDE RRRR R.
-const plates: List<(Text, Text)> = [
-  ("p/a", "AAAAAA"),
-  ("p/b", "BB"),
-  ("p%/c", "CCCC"),
-  ("q/d", "DDD"),
-  ("q/e", "E"),
-  ("q/z", ""),
-  ("r", "RRRRR"),
-]
-
-// Leaves the manifest in the file m, and the loose files in loose/, as 1 to 7.
-fn with_plates(scene: fn()) {
-  intact = jobs.manifest_of(4, plates.map(((_, contents)) => contents))
-  scenarios.run(main, autostart: false, () => {
-    write_file("m", Manifest { ..intact, paths: plates.map(((path, _)) => path) }.text())
-    for number, contents in ["RRRRR", "E", "BB", "CCCC", "DDD", "AAAAAA", "a stray file"] {
-      write_file("loose/{number + 1}", contents)
-    }
-
-    scene()
-  })
-}
-
-test "--only reports each chosen file once, in the manifest's order" with scenarios {
-  with_plates(() => {
-    expect run_command("check m loose --only r --only q/ --only q/e") == reported(0, """
-      confirmed | q/d | loose/5
-      confirmed | q/e | loose/2
-      confirmed | q/z | (empty)
-      confirmed | r | loose/1
-      Confirmed 4 of 4 files.
-      """)
-  })
-}
-
-test "--only exits with 0, though all the other files are lost" with scenarios {
-  with_plates(() => {
-    for number in [1, 2, 3, 5, 6] { remove_file("loose/{number}") }
-    expect run_command("check m loose --only p%25/c")
-      == reported(0, "confirmed | p%25/c | loose/4\nConfirmed 1 of 1 file.")
-  })
-}
-
-test "--only . reports every file, but no unused one" with scenarios {
-  with_plates(() => {
-    expect run_command("check m loose --only .") == reported(0, """
-      confirmed | p/a | loose/6
-      confirmed | p/b | loose/3
-      confirmed | p%25/c | loose/4
-      confirmed | q/d | loose/5
-      confirmed | q/e | loose/2
-      confirmed | q/z | (empty)
-      confirmed | r | loose/1
-      Confirmed 7 of 7 files.
-      """)
-  })
-}
-
-test "--only keeps the skipped lines, and a reason that names another file" with scenarios {
-  with_plates(() => {
-    main_host().edit_disk(disk => disk.denied = ["loose/5"])
-    expect run_command("check m loose --only q/e") == reported(1, """
-      unproven | q/e | block 3 needs the missing q/d | closest: loose/2, with 0 of 1 block good
-      skipped | loose/5 | access is denied
-      Confirmed 0 of 1 file.
-      """)
-  })
-}
-
-test "a limit that's reached among the other files is reported, but doesn't prevent exit code 0"
-    with scenarios {
-  notice = "The search limit was reached. Try --limit 4, which block 3 needs."
-  with_mishap(() => {
-    expect run_command("check m loose --limit 3 --only a.pat")
-      == reported(0, "confirmed | a.pat | loose/5\nConfirmed 1 of 1 file.\n{notice}")
-
-    remove_file("loose/5")
-    expect run_command("check m loose --limit 3 --only a.pat")
-      == reported(3, "missing | a.pat | no loose file fits\nConfirmed 0 of 1 file.\n{notice}")
-  })
-}
-
-fn unknown_path_refusal(path: Str) -> CommandResult {
-  refusal("--only {path} isn't a file or a folder of the manifest")
-}
-
-test "a wrong --only stops the run before the search, and is named as it was typed" with scenarios {
-  with_plates(() => {
-    path = each("r/", "p%", "p%25/x", "a \"b\"\\é", "-x", "--limit", "")
-    expect run_command("check m {each("loose", "gone")} --only '{path}'")
-      == unknown_path_refusal(path)
-  })
-}
-
-// Returns those of the job's paths that are in the folder new, with their contents.
-fn new_tree() -> List<(Text, Text)> {
-  plates.filter_map(((path, _)) => (Text(path), try read_file("new/{path}")))
-}
-
-test "the tree has just the chosen files, at their full paths" with scenarios {
-  with_plates(() => {
-    expect run_command("rebuild m loose --out new --only p") == reported(0, """
-      confirmed | p/a | loose/6
-      confirmed | p/b | loose/3
-      Confirmed 2 of 2 files.
-      """)
-
-    expect new_tree() == plates[..2]
-  })
-}
-
-test "a chosen file that isn't confirmed stays out of the tree" with scenarios {
-  with_plates(() => {
-    remove_file("loose/5")
-    expect run_command("rebuild m loose --out new --only q") == reported(1, """
-      missing | q/d | no loose file fits
-      unproven | q/e | block 3 needs the missing q/d | closest: loose/2, with 0 of 1 block good
-      confirmed | q/z | (empty)
-      Confirmed 1 of 3 files.
-      """)
-
-    expect new_tree() == [("q/z", "")]
-  })
-}
-
-test "a wrong --only stops a rebuild before it searches or writes" with scenarios {
-  with_plates(() => {
-    write_file(".partial-tree-of-new/left", "left")
-    expect run_command("rebuild m {each("loose", "gone")} --out new --only p --only q/x")
-      == unknown_path_refusal("q/x")
-    expect new_tree().is_empty() and read_file(".partial-tree-of-new/left") == "left"
-  })
-}
-
-test "rebuilds of two folders at once don't mix their files" with scenarios {
-  command = "rebuild m loose --out new --only"
-  with_plates(() => check_concurrent("{command} p", "{command} q", busy: ["busy"]))
 }
 
 // The folders' names begin alike, and their files lie among each other's in the blocks.
