@@ -1,32 +1,43 @@
-// These tests run the real main on a simulated machine.
-import server/scenarios { CommandResult, read_file, run_command, write_file }
-import ./jobs { Fate, Pattern, SmallBlock }
-import ./scenes/stage { rebuild_command }
-import ./versions { Version }
+// Rules that hold for any job, whatever became of its files.
+import server/scenarios { CommandResult, read_file, run_command }
+import ../jobs { Fate, File, Job, Pattern, SmallBlock }
+import ../versions { Version }
+import ./stage { expect_unchanged, rebuild_command, stage, version_1_warning }
 
-type SmallJob = List<(Pattern, Fate)> where it.size <= 8
+with scenarios
+
+data Mishap { version: Version, block_size: SmallBlock, fates: Fates, strays: List<Pattern> }
+type Fates = List<(Pattern, Fate)> where it.size <= 8
+
+// The folders' names begin alike, and their files lie among each other's in the blocks.
+const mixed_paths: List<Text> = ["p/a", "pp/a", "p/q/a", "q", "p/ab", "pp/p/a", "p/q/b", "qq"]
+
+fn Mishap.contents(self) -> List<Text> { @fates.map(((pattern, _)) => pattern.text()) }
+
+fn Mishap.job(self) -> Job {
+  files = jobs.named(@contents(), file => mixed_paths[file])
+  Job { block_size: @block_size, files, version: @version }
+}
+
+fn Mishap.loose(self) -> List<File> {
+  jobs.named(jobs.after_mishap(@fates, @strays), number => "{number}")
+    + [File("stray", "longer than any file")]
+}
 
 test "on any job, the tree, the report and the exit code agree with the real files" (
-  version: Version,
-  block_size: SmallBlock,
-  fates: SmallJob,
-  strays: List<Pattern>,
+  mishap: Mishap,
   is_limited: Bool,
-) with scenarios {
-  files = fates.map(((pattern, _)) => pattern.text())
-  loose = jobs.after_mishap(fates, strays)
+) {
+  (files, loose) = (mishap.contents(), jobs.after_mishap(mishap.fates, mishap.strays))
   limit = if is_limited { 3 } else { 1000 }
-  scenarios.run(main, autostart: false, () => {
-    write_file("m", jobs.manifest_of(block_size, files, version).text())
-    write_file("loose/stray", "longer than any file")
-    for number, contents in loose { write_file("loose/{number}", contents) }
+  stage(mishap.job(), mishap.loose(), () => {
     result = run_command("{rebuild_command} --limit {limit}")
     lines = result.stdout.lines()
 
     var confirmed = 0, is_over_limit = false
     for file, contents in files {
       [status, path, detail, ..] = lines[file].split('\t').list() else panic("it has three fields")
-      expect path == "f{file}"
+      expect path == mixed_paths[file]
       if status == "confirmed" {
         confirmed += 1
         expect read_file("tree/{path}") == contents
@@ -36,7 +47,7 @@ test "on any job, the tree, the report and the exit code agree with the real fil
         if detail.starts_with("over the search limit") {
           is_over_limit = true
         } else {
-          expect jobs.is_near_a_loss(block_size, files, loose, file)
+          expect jobs.is_near_a_loss(mishap.block_size, files, loose, file)
         }
       }
     }
@@ -51,7 +62,7 @@ test "on any job, the tree, the report and the exit code agree with the real fil
 
     expect lines.has("Confirmed {confirmed} of {files.size.with_noun("file")}.")
     expect result.exit_code == if has_notice { 3 } else { Int(confirmed < files.size) }
-    for number, contents in loose { expect read_file("loose/{number}") == contents }
+    expect_unchanged(mishap.loose())
   })
 }
 
@@ -61,19 +72,9 @@ fn number_after(words: Str, text: Str) -> Int? {
 }
 
 test "on any job, each suggested limit is higher, no line has a lower one, and one is enough" (
-  version: Version,
-  block_size: SmallBlock,
-  fates: SmallJob,
-  strays: List<Pattern>,
-) with scenarios {
-  files = fates.map(((pattern, _)) => pattern.text())
-  scenarios.run(main, autostart: false, () => {
-    write_file("m", jobs.manifest_of(block_size, files, version).text())
-    write_file("loose/stray", "longer than any file")
-    for number, contents in jobs.after_mishap(fates, strays) {
-      write_file("loose/{number}", contents)
-    }
-
+  mishap: Mishap,
+) {
+  stage(mishap.job(), mishap.loose(), () => {
     var limit = 1
     loop {
       result = run_command("check m loose --limit {limit}")
@@ -89,39 +90,27 @@ test "on any job, each suggested limit is higher, no line has a lower one, and o
   })
 }
 
-// The folders' names begin alike, and their files lie among each other's in the blocks.
-const mixed_paths: List<Text> = ["p/a", "pp/a", "p/q/a", "q", "p/ab", "pp/p/a", "p/q/b", "qq"]
 const mixed_folders: List<Text> = [".", "p", "p/", "pp", "p/q", "pp/p/"]
 
-type Picks = List<u8> where 1 <= it.size <= 3
+type Draws = List<u8> where 1 <= it.size <= 3
 
 fn is_below(path: Str, folder: Str) -> Bool {
   folder == "." or path.starts_with("{folder.trim_suffix("/")}/")
 }
 
 test "on any job, --only gives the chosen files' part of the whole report and the whole tree" (
-  version: Version,
-  block_size: SmallBlock,
-  fates: SmallJob,
-  strays: List<Pattern>,
-  picks: Picks,
+  mishap: Mishap,
+  draws: Draws,
   is_limited: Bool,
   hinted: u8,
-) with scenarios {
-  files = fates.map(((pattern, _)) => pattern.text())
-  paths = copy mixed_paths[..files.size]
+) {
+  job = mishap.job()
+  paths = job.paths()
   known = paths
     + mixed_folders.filter(folder => folder == "." or paths.any(path => is_below(path, folder)))
-  only = picks.map(pick => Text(known[pick % known.size]))
-  intact = Manifest { ..jobs.manifest_of(block_size, files, version), paths }
-  scenarios.run(main, autostart: false, () => {
-    write_file("m", intact.text())
-    write_file("h", "{known[hinted % known.size]}\tloose/{hinted % 5}\n")
-    write_file("loose/stray", "longer than any file")
-    for number, contents in jobs.after_mishap(fates, strays) {
-      write_file("loose/{number}", contents)
-    }
-
+  only = draws.map(draw => Text(known[draw % known.size]))
+  hints = "{known[hinted % known.size]} | loose/{hinted % 5}\n"
+  stage(job, mishap.loose(), hints, () => {
     job_and_options = "m loose --hints h --limit {if is_limited { 3 } else { 1000 }}"
     whole = run_command("rebuild {job_and_options} --out whole")
     choice = "--only {only.join(" --only ")}"
@@ -147,11 +136,8 @@ test "on any job, --only gives the chosen files' part of the whole report and th
     }
 
     exit_code = if confirmed == count { 0 } else { whole.exit_code }
-    is_warned = version is :xz and intact.layout.has_three_alike_in_a_block()
-    expect chosen == CommandResult {
-      exit_code,
-      stdout,
-      stderr: if is_warned { stage.version_1_warning } else { "" },
-    }
+    is_warned = job.version is :xz and job.manifest().layout.has_three_alike_in_a_block()
+    expect chosen
+      == CommandResult { exit_code, stdout, stderr: if is_warned { version_1_warning } else { "" } }
   })
 }
