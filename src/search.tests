@@ -1,4 +1,6 @@
-import ./jobs
+import ./jobs { Fate, Pattern, SmallBlock }
+import ./solutions { solve, verdicts }
+import ./versions { Version }
 
 // Shows each file's content, with ? for one that has rivals and - for one that has no candidate.
 fn search(block_size: Size, files: [Text], loose: [Text], limit: Limit) -> (Text, List<Size>) {
@@ -73,6 +75,35 @@ test "one loose file can be two files of the job" {
 test "the search goes on past a missing file" {
   files = words("aaaaa bbbbb ccccc ddddd eeeee")
   expect search(6, files, words("eeeee ddddd ccccc aaaaa"), 100) == ("? ? ccccc ddddd eeeee", [])
+}
+
+test "if a loss takes away the only cheap start, the limit is named and is enough" {
+  // The blocks are aaab bbcc c, and only the last has a single file.
+  files: List<Text> = ["aaa", "bbb", "ccc"]
+  expect verdicts(files, files, 3) == [:confirmed, :confirmed, :confirmed]
+  expect verdicts(files, files[..2], 3)[0] == :over_limit(0, 4)
+  expect verdicts(files, files[..2], 4)[0] == :confirmed
+}
+
+test "only right files are confirmed, and losses only hold back files that share a block" (
+  version: Version,
+  block_size: SmallBlock,
+  job: List<(Pattern, Fate)>,
+  strays: List<Pattern>,
+) {
+  files = job.map(((pattern, _)) => pattern.text())
+  loose = jobs.after_mishap(job, strays)
+  limit = each(1, 4, 1000)  // No block here has as many as 1000 combinations.
+  solved = solve(block_size, files, loose, limit, version)
+  over_limit = solved.proposal.over_limit
+  if limit == 1000 { expect over_limit.is_empty() }
+
+  for file, verdict in solved.verdicts {
+    if verdict is :confirmed { expect solved.picked[file] == files[file] }
+    if not jobs.is_near_a_loss(block_size, files, loose, file) {
+      expect verdict is :confirmed or (verdict is :over_limit(block, _) and over_limit.has(block))
+    }
+  }
 }
 
 test "a block with a file that nothing fits isn't blamed on the limit" {
