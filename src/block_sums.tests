@@ -1,4 +1,5 @@
-type SmallBlock = Int where 1 <= it <= 9
+import ./jobs { SmallBlock }
+
 type Gap = Int where 0 <= it <= 20
 type Step = add(List<u8>) | skip(Gap)
 

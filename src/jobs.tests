@@ -69,7 +69,7 @@ pub fn hints_of(text: Str, paths: [Text], below: [Text], pool: Pool) -> Hints {
 // With two letters and few sizes, files often share a size, a head, a tail or all of their bytes.
 pub data Pattern { size: PatternSize, bits: u16 }
 pub type PatternSize = Int where 0 <= it <= 9
-pub type SmallBlock = Int where 1 <= it <= 7
+pub type SmallBlock = Int where 1 <= it <= 9
 
 pub fn Pattern.text(self) -> Text {
   var text = ""

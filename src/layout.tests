@@ -1,5 +1,6 @@
+import ./jobs { SmallBlock }
+
 type Small = Int where 0 <= it <= 9
-type SmallBlock = Int where 1 <= it <= 6
 
 test "blocks run across the ends of files" {
   layout = Layout.of(4, [6, 0, 1, 3]) else panic("it's small")
