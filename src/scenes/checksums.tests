@@ -59,6 +59,25 @@ test "two different files with the same checksum leave their place unproven" {
   })
 }
 
+test "a block that two combinations fit keeps just its own files out of the tree" {
+  job = Job { block_size: 70, files: files("a={"b".repeat(30)} b={"d".repeat(40)} c=CCC") }
+  decoys = files("3=ccbcbccbccbbcbbccccbcbbcbbbccb 4=edeeddededdeeddeddeddeedeeddedeeddeddddd")
+  stage(job, files("1={"b".repeat(30)} 2={"d".repeat(40)} 5=CCC") + decoys, () => {
+    expect run_command("rebuild m loose --out new") == reported(1, """
+      unproven | a | several combinations of loose files fit block 0
+      unproven | b | several combinations of loose files fit block 0
+      confirmed | c | loose/5
+      unused | loose/1
+      unused | loose/2
+      unused | loose/3
+      unused | loose/4
+      Confirmed 1 of 3 files.
+      """)
+
+    expect delivered(job, "new") == ["c"]
+  })
+}
+
 // Most of CRC-64/XZ's bits can't tell apart two places that are 32,767 bytes from each other.
 test "files whose block checks out in several orders aren't delivered in any" {
   var rng = random.new(1), expected = ""

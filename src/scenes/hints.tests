@@ -1,5 +1,5 @@
 // --hints, from its file to its lines in the report.
-import server/scenarios { read_file, run_command }
+import server/scenarios { read_file, run_command, write_file }
 import ../jobs { Job, files }
 import ../versions { Version }
 import ./stage { delivered, refusal, reported, scrambled, stage, two_folders }
@@ -78,6 +78,24 @@ test "a hint is left out unless it names a loose file, or a folder with one belo
         .filter(line => line.starts_with("hint"))
         .map(line => Text(line))
       == expected
+  })
+}
+
+test "a hint is left out if it's above the loose folder, or misspells a file" {
+  job = Job { block_size: 4, files: files("p/a=A p/b=B q/c=C q/d=D") }
+  hints = "p | data\np/a | ./data/loose/p/b\nq/c | data/loose/q/d/\n./ | data/loose/\n"
+  stage(job, [], hints, () => {
+    for file in job.files { write_file("data/loose/{file.path}", file.bytes) }
+    expect run_command("check m data/loose --hints h --limit 1") == reported(0, """
+      confirmed | p/a | data/loose/p/a
+      confirmed | p/b | data/loose/p/b
+      confirmed | q/c | data/loose/q/c
+      confirmed | q/d | data/loose/q/d
+      hint | line 1 | no loose file there
+      hint | line 2 | no loose file there
+      hint | line 3 | no loose file there
+      Confirmed 4 of 4 files.
+      """)
   })
 }
 

@@ -2,7 +2,7 @@
 import server/scenarios { CommandResult, main_host, read_file, run_command }
 import ../jobs { File, Job, Pattern, SmallBlock, files }
 import ../versions { Version }
-import ./stage { refusal, sample, stage }
+import ./stage { refusal, reported, sample, stage }
 
 with scenarios
 
@@ -41,6 +41,22 @@ test "a new manifest has version 2, and CRC-64/NVME" {
       end
 
       """
+  })
+}
+
+test "the blocks have 65,536 bytes by default, and odd names are escaped" {
+  spaced = [File("p/a b", "56"), File("p/tab\there", "789")]
+  stage(Job { block_size: 65_536, files: files("50%=1234 empty=") + spaced }, [], () => {
+    expect run_command("manifest job") == reported(0, """
+      reblock manifest 2
+      block-size 65536
+      file 4 50%25
+      file 0 empty
+      file 2 p/a b
+      file 3 p/tab%09here
+      block ae8b14860a799888
+      end
+      """)
   })
 }
 

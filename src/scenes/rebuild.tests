@@ -24,6 +24,43 @@ test "the tree has only the confirmed files" {
   })
 }
 
+test "one loose file fills two places, and a spare copy in another folder isn't unused" {
+  job = Job { block_size: 4, files: files("a=AAA b=BBB c=AAA d=DDDDD") }
+  stage(job, files("1=BBB deep/2=AAA"), () => {
+    for file in files("3=BBB 4=DDDDD 5=XXX") { write_file("backup/{file.path}", file.bytes) }
+    expect run_command("rebuild m loose backup --out new") == reported(0, """
+      confirmed | a | loose/deep/2
+      confirmed | b | loose/1
+      confirmed | c | loose/deep/2
+      confirmed | d | backup/4
+      unused | backup/5
+      Confirmed 4 of 4 files.
+      """)
+
+    expect delivered(job, "new") == job.paths()
+  })
+}
+
+const two = Job { block_size: 4, files: files("a=AAA b=BB") }
+
+test "a manifest with a path that leads out of the tree is refused" {
+  stage(two, files("1=AAA 2=BB"), () => {
+    write_file("m", two.manifest().text().replace("file 2 b", "file 2 p/%2e%2e/%2e%2e/b"))
+    expect run_command("rebuild m loose --out new")
+      == refusal("m, line 4: a path has to be relative, with no NUL and no empty, . or .. part")
+    expect delivered(two, "new").is_empty() and read_file("b") is none
+  })
+}
+
+test "the tree can't be at any depth in any of the loose folders" {
+  stage(two, files("deep/2=BB"), () => {
+    write_file("backup/1", "AAA")
+    expect run_command("rebuild m backup loose --out loose/deep/new")
+      == refusal("--out can't be inside the loose folder loose")
+    expect delivered(two, "loose/deep/new").is_empty()
+  })
+}
+
 test "rebuild replaces nothing, and doesn't write among the loose files" {
   stage(sample, sample_loose, () => {
     write_file("tree/mine", "mine")
