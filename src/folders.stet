@@ -1,5 +1,6 @@
 // Lists and reads the files below a folder. No link is followed, and no pipe or device is opened.
 import io
+import system
 
 // `name` is the path below the folder.
 pub data Found { name: Text, size: Size }
@@ -33,6 +34,12 @@ pub fn list(folder: io.Folder, left_out: io.Stat? = none) -> Listing {
 // Says why a file couldn't be used.
 pub fn reason_for(e: io.Error) -> Text {
   if e.reason is :link { "it's a symbolic link, and links aren't followed" } else { "{e.reason}" }
+}
+
+// Says that and names the file, as the library's own message does.
+pub fn message_for(e: io.Error) -> LogLine {
+  if e.reason is not :link { return "{e}" }
+  "{quoted_line(e.path)}: {system.unquoted_line(reason_for(e))}"
 }
 
 // Passes on the file's bytes in chunks, and fails if they aren't as many as were listed.

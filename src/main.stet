@@ -69,19 +69,39 @@ const incomplete: u8 = 1
 const could_not_run: u8 = 2
 const limit_reached: u8 = 3
 
-type BadManifest { path: Text, invalid: manifest.Invalid }
-type BadHints { path: Text, invalid: hint_file.Invalid }
-type OutIsCurrent {}
-type OutAmongLoose { folder: Text }
-type InLeftover { path: Text }
+// A mistake in the manifest or in the hints.
+type BadLine { path: Text, line_number: Int, message: Text }
+
+BadLine is Shown {
+  fn text(self) -> LogLine {
+    "reblock: {@path}, line {@line_number}: {system.unquoted_line(@message)}"
+  }
+}
+
+type Hazard = out_is_current | out_among_loose(folder: Text) | in_leftover(path: Text)
+
+Hazard is Shown {
+  fn text(self) -> LogLine {
+    match self {
+      :out_is_current =>
+        "reblock: --out can't be the current folder, since the tree would take its place"
+      :out_among_loose(folder) => "reblock: --out can't be inside the loose folder {folder}"
+      :in_leftover(path) =>
+        "reblock: {path} is in an unfinished tree, which a rebuild may remove, so move it first"
+    }
+  }
+}
 
 const version_1_warning = "this manifest is of version 1, whose checksums can confirm wrong files "
   + "where three or more of one size share a block, as they do here. If the job is still intact, "
   + "make a new manifest."
 
 fn read_manifest(manifest_file: cli.File) -> Manifest {
-  job = manifest.parse(io.read(manifest_file.path())) catch manifest.Invalid(invalid) {
-    fail BadManifest { path: manifest_file.text(), invalid }
+  job = manifest.parse(io.read(manifest_file.path())) catch manifest.Invalid {
+    line_number,
+    problem,
+  } {
+    fail BadLine { path: manifest_file.text(), line_number, message: problem.message }
   }
 
   if job.version is :xz and job.layout.has_three_alike_in_a_block() {
@@ -93,8 +113,11 @@ fn read_manifest(manifest_file: cli.File) -> Manifest {
 
 fn read_hints(given: HintsFile, job: Manifest) -> List<Hint> {
   file = given.first() else return []
-  hint_file.parse(io.read(file.path()), job.paths) catch hint_file.Invalid(invalid) {
-    fail BadHints { path: file.text(), invalid }
+  hint_file.parse(io.read(file.path()), job.paths) catch hint_file.Invalid {
+    line_number,
+    problem,
+  } {
+    fail BadLine { path: file.text(), line_number, message: problem.message }
   }
 }
 
@@ -157,11 +180,11 @@ fn rebuild(manifest_file: cli.File, loose: [cli.File], options: RebuildOptions) 
   }
 
   out = options.out_path()
-  if tree.is_current_folder(out) { fail OutIsCurrent {} }
+  if tree.is_current_folder(out) { fail Hazard.out_is_current }
   check_not_in_leftover(manifest_file)
   for file in options.hints { check_not_in_leftover(file) }
   for folder in loose {
-    if io.is_within(out, folder.path()) { fail OutAmongLoose { folder: folder.text() } }
+    if io.is_within(out, folder.path()) { fail Hazard.out_among_loose(folder.text()) }
     check_not_in_leftover(folder)
   }
 
@@ -182,7 +205,7 @@ fn rebuild(manifest_file: cli.File, loose: [cli.File], options: RebuildOptions) 
 }
 
 fn check_not_in_leftover(input: cli.File) {
-  if tree.is_in_leftover(input.path()) { fail InLeftover { path: input.text() } }
+  if tree.is_in_leftover(input.path()) { fail Hazard.in_leftover(input.text()) }
 }
 
 spec fn are_safe(manifest_file: cli.File, hints: [cli.File], loose: [cli.File], out: Path) -> Bool {
@@ -285,37 +308,13 @@ pub fn main() -> u8 {
     return if e.reason is :help { print_help(e.help) } else { cli.report(e) }
   }
 
+  // Our own failures word their whole line, since a LogLine would quote a path that came first.
   run(command) catch failure {
-    match failure {
-      io.Error(e) if e.reason is :link => io.report(
-        could_not_run,
-        "reblock: {quoted_line(e.path)}: {system.unquoted_line(folders.reason_for(e))}",
-      )
-      io.Error(e) => io.report(could_not_run, "reblock: {e}")
-      error.Error(e) => io.report(could_not_run, "reblock: {e.detail()}")
-      OutIsCurrent {} => io.report(
-        could_not_run,
-        "reblock: --out can't be the current folder, since the tree would take its place",
-      )
-      OutAmongLoose { folder } => {
-        io.report(could_not_run, "reblock: --out can't be inside the loose folder {folder}")
-      }
-      InLeftover { path } => io.report(
-        could_not_run,
-        "reblock: {path} is in an unfinished tree, which a rebuild may remove, so move it first",
-      )
-      tree.ReservedName { path } => io.report(
-        could_not_run,
-        "reblock: {path} can't be rebuilt, since part of that path is named like an unfinished tree",
-      )
-      selection.UnknownPath { spelling } => io.report(
-        could_not_run,
-        "reblock: --only {system.unquoted_line(spelling)} isn't a file or a folder of the manifest",
-      )
-      BadManifest { path, invalid } =>
-        report_line(path, invalid.line_number, invalid.problem.message)
-      BadHints { path, invalid } => report_line(path, invalid.line_number, invalid.problem.message)
-    }
+    io.report(could_not_run, match failure {
+      io.Error(e) => "reblock: {folders.message_for(e)}"
+      error.Error(e) => "reblock: {e.detail()}"
+      else => "{failure}"
+    })
   }
 }
 
@@ -328,8 +327,4 @@ fn print_help(lines: [LogLine]) -> u8 {
   }
 
   success
-}
-
-fn report_line(path: Str, line_number: Int, message: Str) -> u8 {
-  io.report(could_not_run, "reblock: {path}, line {line_number}: {system.unquoted_line(message)}")
 }

@@ -20,6 +20,12 @@ pub type Selection {
 
 pub data UnknownPath { spelling: Text }
 
+pub UnknownPath is Shown {
+  fn text(self) -> LogLine {
+    "reblock: --only {system.unquoted_line(@spelling)} isn't a file or a folder of the manifest"
+  }
+}
+
 // `only` has each PATH as it was typed, and `paths` are the manifest's.
 pub fn select(only: [Text], paths: [Text]) -> Selection {
   claim if succeeds {

@@ -41,6 +41,12 @@ fn is_reserved(name: Str) -> Bool {
 
 pub data ReservedName { path: Text }
 
+pub ReservedName is Shown {
+  fn text(self) -> LogLine {
+    "reblock: {@path} can't be rebuilt, since part of that path is named like an unfinished tree"
+  }
+}
+
 // Fails if a save would refuse one of these paths, so that a job is refused before the long work.
 pub fn check_can_hold(paths: [Text]) {
   for path in paths {
