@@ -5,10 +5,10 @@ import file_trees
 import io
 import sockets
 import system
+import ./command_line { Command, HintsFile, RebuildOptions }
 import ./describe
 import ./folders
 import ./hint_file { Hint }
-import ./layout { BlockSize }
 import ./manifest { Manifest }
 import ./recovery { Recovery }
 import ./report
@@ -22,47 +22,6 @@ claim never uses files except [files.read, tree.check_can_save, tree.save]
 claim never uses file_trees.TreeWriter.add_file except [tree.add_file]
 claim never uses tree.check_can_save except [rebuild]
 claim never uses tree.save except [rebuild]
-
-// Rebuilds a delivery tree from misnamed files, by the block checksums in its manifest.
-type Command =
-  | manifest(tree: cli.File, ManifestOptions)  // print the manifest of an intact tree
-  | check(manifest: cli.File, loose: Folders, CheckOptions)  // report what can be confirmed
-  | rebuild(manifest: cli.File, loose: Folders, RebuildOptions)  // copy confirmed files to a tree
-
-type Folders = List<cli.File> where it.size > 0
-
-// Any other kind of field would silently keep just the last.
-type HintsFile = List<cli.File> where it.size <= 1, "it can only be given once"
-
-const default_limit = 10_000_000
-
-data ManifestOptions {
-  block_size: BlockSize = 65536,  // the bytes that each checksum covers
-}
-
-data CheckOptions {
-  limit: Limit = default_limit,  // the most tries for one search of a block
-  hints: HintsFile,              // which loose file may be which, for blocks over the limit
-  only: List<cli.AnyText>,       // report just this file or folder of the manifest
-}
-
-data RebuildOptions {
-  out: cli.File,                 // the tree to make, which has to be new or an empty folder
-  limit: Limit = default_limit,  // the most tries for one search of a block
-  hints: HintsFile,              // which loose file may be which, for blocks over the limit
-  only: List<cli.AnyText>,       // report and copy just this file or folder of the manifest
-}
-
-Command is cli.Cli
-ManifestOptions is cli.Cli { block_size as "--block-size BYTES" }
-
-CheckOptions is cli.Cli {
-  limit as "--limit TRIES", hints as "--hints FILE", only as "--only PATH"
-}
-
-RebuildOptions is cli.Cli {
-  out as "--out TREE", limit as "--limit TRIES", hints as "--hints FILE", only as "--only PATH"
-}
 
 const success: u8 = 0
 const incomplete: u8 = 1
@@ -152,20 +111,15 @@ fn print_report(outcome: Recovery, chosen: Selection) -> u8 {
   if findings.has_reached_limit() { limit_reached } else { incomplete }
 }
 
-// A save takes new/./ to mean new, but refuses new/. without the last slash.
-fn RebuildOptions.out_path(self) -> Path {
-  if @out.text().ends_with("/.") { "{@out.setting()}/" } else { @out.path() }
-}
-
 fn rebuild(manifest_file: cli.File, loose: [cli.File], options: RebuildOptions) -> u8 {
   // Nothing is written until the current folder, and all that's given to be read, are known to be
   // out of the way.
   claim before tree.check_can_save(to) {
-    to == options.out_path() and are_safe(manifest_file, options.hints, loose, to)
+    to == options.out_path() and are_safe(manifest_file, options.search.hints, loose, to)
   }
 
   claim before tree.save(to, _, _) {
-    to == options.out_path() and are_safe(manifest_file, options.hints, loose, to)
+    to == options.out_path() and are_safe(manifest_file, options.search.hints, loose, to)
   }
 
   // Nor until --only is known to be right, and then the tree gets just what it chose.
@@ -182,19 +136,19 @@ fn rebuild(manifest_file: cli.File, loose: [cli.File], options: RebuildOptions) 
   out = options.out_path()
   if tree.is_current_folder(out) { fail Hazard.out_is_current }
   check_not_in_leftover(manifest_file)
-  for file in options.hints { check_not_in_leftover(file) }
+  for file in options.search.hints { check_not_in_leftover(file) }
   for folder in loose {
     if io.is_within(out, folder.path()) { fail Hazard.out_among_loose(folder.text()) }
     check_not_in_leftover(folder)
   }
 
   job = read_manifest(manifest_file)
-  hints = read_hints(options.hints, job)
+  hints = read_hints(options.search.hints, job)
   chosen = selection.select(texts_of(options.only), job.paths)
   tree.check_can_hold(job.paths)
   tree.check_can_save(out)
   prove chosen.files_in_job == job.paths.size
-  outcome = recover(job, loose, options.limit, hints)
+  outcome = recover(job, loose, options.search.limit, hints)
   prove chosen.files_in_job == outcome.findings.evidence.manifest.paths.size
   prove chosen.files_in_job == outcome.findings.verdicts.size
 
@@ -269,8 +223,8 @@ fn run(command: Command) -> u8 {
   claim before recovery.recover(_, _, limit, _) {
     match command {
       :manifest(_, _) => false
-      :check(_, _, options) => limit == options.limit
-      :rebuild(_, _, options) => limit == options.limit
+      :check(_, _, options) => limit == options.search.limit
+      :rebuild(_, _, options) => limit == options.search.limit
     }
   }
 
@@ -291,9 +245,9 @@ fn run(command: Command) -> u8 {
     }
     :check(manifest_file, loose, options) => {
       job = read_manifest(manifest_file)
-      hints = read_hints(options.hints, job)
+      hints = read_hints(options.search.hints, job)
       chosen = selection.select(texts_of(options.only), job.paths)
-      print_report(recover(job, loose, options.limit, hints), chosen)
+      print_report(recover(job, loose, options.search.limit, hints), chosen)
     }
     :rebuild(manifest_file, loose, options) => rebuild(manifest_file, loose, options)
   }
@@ -305,7 +259,9 @@ pub fn main() -> u8 {
   claim if run failed _ { result == 2 }
 
   command = cli.read<Command>("reblock", prints_help: false) catch e {
-    return if e.reason is :help { print_help(e.help) } else { cli.report(e) }
+    if e.reason is not :help { return cli.report(e) }
+    command_line.print_help(e.help)
+    return success
   }
 
   // Our own failures word their whole line, since a LogLine would quote a path that came first.
@@ -316,15 +272,4 @@ pub fn main() -> u8 {
       else => "{failure}"
     })
   }
-}
-
-// The library says that any list can be repeated, which isn't so of a HintsFile.
-fn print_help(lines: [LogLine]) -> u8 {
-  for line in lines {
-    text = line.unquoted()
-    is_hints = text.trim_start().starts_with("--hints")
-    Console.print(if is_hints { text.trim_suffix(" (can be repeated)") } else { text })
-  }
-
-  success
 }
