@@ -4,15 +4,12 @@ import error
 import file_trees
 import io
 import sockets
-import system
-import ./command_line { Command, HintsFile, RebuildOptions }
+import ./command_line { Command }
 import ./describe
 import ./folders
-import ./hint_file { Hint }
-import ./manifest { Manifest }
 import ./recovery { Recovery }
 import ./report
-import ./search { Limit }
+import ./request { Request, texts_of }
 import ./selection { Selection }
 import ./tree
 
@@ -28,15 +25,6 @@ const incomplete: u8 = 1
 const could_not_run: u8 = 2
 const limit_reached: u8 = 3
 
-// A mistake in the manifest or in the hints.
-type BadLine { path: Text, line_number: Int, message: Text }
-
-BadLine is Shown {
-  fn text(self) -> LogLine {
-    "reblock: {@path}, line {@line_number}: {system.unquoted_line(@message)}"
-  }
-}
-
 type Hazard = out_is_current | out_among_loose(folder: Text) | in_leftover(path: Text)
 
 Hazard is Shown {
@@ -49,43 +37,6 @@ Hazard is Shown {
         "reblock: {path} is in an unfinished tree, which a rebuild may remove, so move it first"
     }
   }
-}
-
-const version_1_warning = "this manifest is of version 1, whose checksums can confirm wrong files "
-  + "where three or more of one size share a block, as they do here. If the job is still intact, "
-  + "make a new manifest."
-
-fn read_manifest(manifest_file: cli.File) -> Manifest {
-  job = manifest.parse(io.read(manifest_file.path())) catch manifest.Invalid {
-    line_number,
-    problem,
-  } {
-    fail BadLine { path: manifest_file.text(), line_number, message: problem.message }
-  }
-
-  if job.version is :xz and job.layout.has_three_alike_in_a_block() {
-    Log.line("reblock: warning: {system.unquoted_line(version_1_warning)}")
-  }
-
-  job
-}
-
-fn read_hints(given: HintsFile, job: Manifest) -> List<Hint> {
-  file = given.first() else return []
-  hint_file.parse(io.read(file.path()), job.paths) catch hint_file.Invalid {
-    line_number,
-    problem,
-  } {
-    fail BadLine { path: file.text(), line_number, message: problem.message }
-  }
-}
-
-fn texts_of(arguments: [cli.AnyText]) -> List<Text> { arguments.map(argument => argument.text()) }
-
-fn recover(take job: Manifest, loose: [cli.File], limit: Limit, hints: [Hint]) -> Recovery {
-  claim if succeeds { result.findings.evidence.manifest.paths == (old job).paths }
-
-  recovery.recover(job, loose.map(folder => io.Folder.open_to_read(folder.path())), limit, hints)
 }
 
 // The exit code is 0 just if every chosen file is confirmed. Otherwise it's 3 just if the search
@@ -111,20 +62,21 @@ fn print_report(outcome: Recovery, chosen: Selection) -> u8 {
   if findings.has_reached_limit() { limit_reached } else { incomplete }
 }
 
-fn rebuild(manifest_file: cli.File, loose: [cli.File], options: RebuildOptions) -> u8 {
+fn check(request: Request) -> u8 {
+  inputs = request.read()
+  print_report(request.recover(inputs.job, inputs.hints), inputs.chosen)
+}
+
+fn rebuild(request: Request, out: Path) -> u8 {
   // Nothing is written until the current folder, and all that's given to be read, are known to be
   // out of the way.
-  claim before tree.check_can_save(to) {
-    to == options.out_path() and are_safe(manifest_file, options.search.hints, loose, to)
-  }
+  claim before tree.check_can_save(to) { to == out and are_safe(request, to) }
 
-  claim before tree.save(to, _, _) {
-    to == options.out_path() and are_safe(manifest_file, options.search.hints, loose, to)
-  }
+  claim before tree.save(to, _, _) { to == out and are_safe(request, to) }
 
   // Nor until --only is known to be right, and then the tree gets just what it chose.
   claim before tree.check_can_save(_) { selection.select returned _ }
-  claim before tree.save(_, saved, chosen) { is_chosen_by(options.only, saved, chosen) }
+  claim before tree.save(_, saved, chosen) { is_chosen_by(request.only, saved, chosen) }
 
   // A job that no tree can hold is refused before anything is written or searched.
   claim before tree.check_can_save(_) { tree.check_can_hold returned _ }
@@ -133,40 +85,34 @@ fn rebuild(manifest_file: cli.File, loose: [cli.File], options: RebuildOptions) 
     any tree.check_can_hold(paths) returned _ { paths == searched.paths }
   }
 
-  out = options.out_path()
   if tree.is_current_folder(out) { fail Hazard.out_is_current }
-  check_not_in_leftover(manifest_file)
-  for file in options.search.hints { check_not_in_leftover(file) }
-  for folder in loose {
+  check_not_in_leftover(request.manifest_file)
+  for file in request.search.hints { check_not_in_leftover(file) }
+  for folder in request.loose {
     if io.is_within(out, folder.path()) { fail Hazard.out_among_loose(folder.text()) }
     check_not_in_leftover(folder)
   }
 
-  job = read_manifest(manifest_file)
-  hints = read_hints(options.search.hints, job)
-  chosen = selection.select(texts_of(options.only), job.paths)
-  tree.check_can_hold(job.paths)
+  inputs = request.read()
+  tree.check_can_hold(inputs.job.paths)
   tree.check_can_save(out)
-  prove chosen.files_in_job == job.paths.size
-  outcome = recover(job, loose, options.search.limit, hints)
-  prove chosen.files_in_job == outcome.findings.evidence.manifest.paths.size
-  prove chosen.files_in_job == outcome.findings.verdicts.size
+  outcome = request.recover(inputs.job, inputs.hints)
 
   // A signal makes the save fail and remove its hidden folder. Before this, there's nothing to
   // undo.
-  _ = sockets.until_signal([:int, :term, :hup], 30s, () => tree.save(out, outcome, chosen))
-  print_report(outcome, chosen)
+  _ = sockets.until_signal([:int, :term, :hup], 30s, () => tree.save(out, outcome, inputs.chosen))
+  print_report(outcome, inputs.chosen)
 }
 
 fn check_not_in_leftover(input: cli.File) {
   if tree.is_in_leftover(input.path()) { fail Hazard.in_leftover(input.text()) }
 }
 
-spec fn are_safe(manifest_file: cli.File, hints: [cli.File], loose: [cli.File], out: Path) -> Bool {
+spec fn are_safe(request: Request, out: Path) -> Bool {
   is_not_current(out)
-    and is_in_no_leftover(manifest_file)
-    and (every file in hints { is_in_no_leftover(file) })
-    and every folder in loose {
+    and is_in_no_leftover(request.manifest_file)
+    and (every file in request.search.hints { is_in_no_leftover(file) })
+    and every folder in request.loose {
       is_in_no_leftover(folder) and any io.is_within(inner, outer) returned is_within {
         inner == out and outer == folder.path() and not is_within
       }
@@ -215,8 +161,8 @@ fn run(command: Command) -> u8 {
 
   // Whatever is chosen, the search is of the whole job, with all of the hints.
   claim before recovery.recover(job, _, _, hints) {
-    (any read_manifest(_) returned whole { identical(job, whole) })
-      and any read_hints(_, _) returned all { hints == all }
+    (any request.read_manifest(_) returned whole { identical(job, whole) })
+      and any request.read_hints(_, _) returned all { hints == all }
   }
 
   // The search has the limit that the user gave.
@@ -226,6 +172,13 @@ fn run(command: Command) -> u8 {
       :check(_, _, options) => limit == options.search.limit
       :rebuild(_, _, options) => limit == options.search.limit
     }
+  }
+
+  // A rebuild checks the hints that the user gave, and writes where the user said.
+  claim before rebuild(given, out) {
+    command is :rebuild(_, _, options)
+      and identical(given.search, options.search)
+      and out == options.out_path()
   }
 
   // A rebuild saves the very files that it reports, and the other commands write nothing.
@@ -243,13 +196,12 @@ fn run(command: Command) -> u8 {
       io.write_stdout(describe.describe(intact.path(), options.block_size, output).text())
       success
     }
-    :check(manifest_file, loose, options) => {
-      job = read_manifest(manifest_file)
-      hints = read_hints(options.search.hints, job)
-      chosen = selection.select(texts_of(options.only), job.paths)
-      print_report(recover(job, loose, options.search.limit, hints), chosen)
+    :check(manifest_file, loose, options) =>
+      check(Request { manifest_file, loose, search: options.search, only: options.only })
+    :rebuild(manifest_file, loose, options) => {
+      given = Request { manifest_file, loose, search: options.search, only: options.only }
+      rebuild(given, options.out_path())
     }
-    :rebuild(manifest_file, loose, options) => rebuild(manifest_file, loose, options)
   }
 }
 
