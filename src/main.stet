@@ -1,4 +1,4 @@
-// The command line: its options, its messages and its exit codes.
+// Runs the three commands, and gives their exit codes.
 import cli
 import error
 import file_trees
@@ -7,6 +7,7 @@ import sockets
 import ./command_line { Command }
 import ./describe
 import ./folders
+import ./hazards
 import ./recovery { Recovery }
 import ./report
 import ./request { Request, texts_of }
@@ -24,20 +25,6 @@ const success: u8 = 0
 const incomplete: u8 = 1
 const could_not_run: u8 = 2
 const limit_reached: u8 = 3
-
-type Hazard = out_is_current | out_among_loose(folder: Text) | in_leftover(path: Text)
-
-Hazard is Shown {
-  fn text(self) -> LogLine {
-    match self {
-      :out_is_current =>
-        "reblock: --out can't be the current folder, since the tree would take its place"
-      :out_among_loose(folder) => "reblock: --out can't be inside the loose folder {folder}"
-      :in_leftover(path) =>
-        "reblock: {path} is in an unfinished tree, which a rebuild may remove, so move it first"
-    }
-  }
-}
 
 // The exit code is 0 just if every chosen file is confirmed. Otherwise it's 3 just if the search
 // limit was reached. For the whole job, reaching the limit always gives 3.
@@ -70,9 +57,9 @@ fn check(request: Request) -> u8 {
 fn rebuild(request: Request, out: Path) -> u8 {
   // Nothing is written until the current folder, and all that's given to be read, are known to be
   // out of the way.
-  claim before tree.check_can_save(to) { to == out and are_safe(request, to) }
+  claim before tree.check_can_save(to) { to == out and hazards.are_ruled_out(request, to) }
 
-  claim before tree.save(to, _, _) { to == out and are_safe(request, to) }
+  claim before tree.save(to, _, _) { to == out and hazards.are_ruled_out(request, to) }
 
   // Nor until --only is known to be right, and then the tree gets just what it chose.
   claim before tree.check_can_save(_) { selection.select returned _ }
@@ -85,14 +72,7 @@ fn rebuild(request: Request, out: Path) -> u8 {
     any tree.check_can_hold(paths) returned _ { paths == searched.paths }
   }
 
-  if tree.is_current_folder(out) { fail Hazard.out_is_current }
-  check_not_in_leftover(request.manifest_file)
-  for file in request.search.hints { check_not_in_leftover(file) }
-  for folder in request.loose {
-    if io.is_within(out, folder.path()) { fail Hazard.out_among_loose(folder.text()) }
-    check_not_in_leftover(folder)
-  }
-
+  hazards.rule_out(request, out)
   inputs = request.read()
   tree.check_can_hold(inputs.job.paths)
   tree.check_can_save(out)
@@ -102,29 +82,6 @@ fn rebuild(request: Request, out: Path) -> u8 {
   // undo.
   _ = sockets.until_signal([:int, :term, :hup], 30s, () => tree.save(out, outcome, inputs.chosen))
   print_report(outcome, inputs.chosen)
-}
-
-fn check_not_in_leftover(input: cli.File) {
-  if tree.is_in_leftover(input.path()) { fail Hazard.in_leftover(input.text()) }
-}
-
-spec fn are_safe(request: Request, out: Path) -> Bool {
-  is_not_current(out)
-    and is_in_no_leftover(request.manifest_file)
-    and (every file in request.search.hints { is_in_no_leftover(file) })
-    and every folder in request.loose {
-      is_in_no_leftover(folder) and any io.is_within(inner, outer) returned is_within {
-        inner == out and outer == folder.path() and not is_within
-      }
-    }
-}
-
-spec fn is_not_current(out: Path) -> Bool {
-  any tree.is_current_folder(asked) returned is_current { asked == out and not is_current }
-}
-
-spec fn is_in_no_leftover(input: cli.File) -> Bool {
-  any tree.is_in_leftover(asked) returned is_in { asked == input.path() and not is_in }
 }
 
 // Whether it's what those arguments of --only chose, from the job that was searched.
