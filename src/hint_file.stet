@@ -1,10 +1,9 @@
 // The text of a hints file, which README.md describes.
+import ./job_paths { JobPaths }
 import ./names
 
-// `path` is a file or folder of the manifest, without a last slash, or `whole_job`.
+// `path` is as `JobPaths.resolve` returns it.
 pub data Hint { line_number: Int, path: Text, loose: Text }
-
-pub const whole_job = "."
 
 const byte_order_mark = "\u{feff}"
 
@@ -19,7 +18,7 @@ pub data Invalid { line_number: Int, problem: Problem }
 
 // `paths` are the manifest's.
 pub fn parse(bytes: [u8], paths: [Text]) -> List<Hint> {
-  known = spellings(paths)
+  known = JobPaths.new(paths)
   var hints = List<Hint>()
   unmarked = bytes.strip_prefix(byte_order_mark) else bytes
   for index, ended in unmarked.split('\n').list() {
@@ -33,24 +32,17 @@ pub fn parse(bytes: [u8], paths: [Text]) -> List<Hint> {
   hints
 }
 
-fn parse_line(line: [u8], known: Set<Text>) -> (Text, Text) {
+fn parse_line(line: [u8], known: JobPaths) -> (Text, Text) {
   text = line.utf8() else fail Problem.not_utf8
   [first, second] = text.split('\t').list() else fail Problem.bad_fields
   if first.is_empty() or second.is_empty() { fail Problem.bad_fields }
-  path = names.unescape(first) else fail Problem.bad_escape
   loose = names.unescape(second) else fail Problem.bad_escape
-  if not known.has(path) { fail Problem.unknown_path }
-  (path.trim_suffix("/"), loose)
-}
-
-// Returns all that a PATH may be.
-pub fn spellings(paths: [Text]) -> Set<Text> {
-  var known = Set<Text>()
-  known.extend([whole_job, "{whole_job}/"])
-  for path in paths {
-    known.add(path)
-    for folder in names.folders_above(path) { known.extend([folder, "{folder}/"]) }
+  path = known.resolve(first) catch bad {
+    fail match bad {
+      :bad_escape => Problem.bad_escape
+      :unknown => Problem.unknown_path
+    }
   }
 
-  known
+  (path, loose)
 }

@@ -29,7 +29,7 @@ fn expect_refused(line: [u8], problem: Problem) {
 
 test "a malformed line is refused by its number" {
   expect_refused(each("a", "a x", " ", "\t", "a\t", "\tx", "a\tx\t", "a\t\tx"), :bad_fields)
-  expect_refused(each("p/q/50%\tx", "a\t%4"), :bad_escape)
+  expect_refused(each("p/q/50%\tx", "a\t%4", "unknown\t%4"), :bad_escape)
   expect_refused(['a', '\t', 0xff], :not_utf8)
 }
 

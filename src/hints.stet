@@ -1,6 +1,7 @@
 // Works out which loose files the user's hints point each file at. It goes by names alone, so a
 // hint can't add a loose file.
-import ./hint_file { Hint, whole_job }
+import ./hint_file { Hint }
+import ./job_paths { whole_job }
 import ./loose { Places }
 import ./names
 import ./pool { Pool }

@@ -119,12 +119,9 @@ fn TakenPaths.add(edit self, path: Str) -> Bool {
 
   if @files.has(path) or @folders.has(path) { return false }
   @files.add(path)
-
-  var below = path
-  while below.cut_last('/') is (folder, some(_)) {
+  for folder in names.folders_above(path) {
     if @files.has(folder) { return false }
     @folders.add(folder)
-    below = folder
   }
 
   true

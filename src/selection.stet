@@ -1,7 +1,7 @@
 // Which of the job's files the user chose by --only. The search never sees this, since a chosen
 // file may only be found by working outward from the others.
 import system
-import ./hint_file { whole_job }
+import ./job_paths { JobPaths, whole_job }
 import ./names
 
 // `files` has the chosen files' numbers, and `is_given` is false if there was no --only.
@@ -51,7 +51,9 @@ pub fn select(only: [Text], paths: [Text]) -> Selection {
   Selection { files: covered, is_given: true, files_in_job: paths.size }
 }
 
-spec fn meaning_of(spelling: Str) -> [u8] { (unescape(spelling) else "").trim_suffix("/") }
+spec fn meaning_of(spelling: Str) -> [u8] {
+  (names.unescape(as_field(spelling) else "") else "").trim_suffix("/")
+}
 
 spec fn covers(named: [u8], path: [u8]) -> Bool {
   named == "." or named == path or path.starts_with(named + "/")
@@ -74,19 +76,19 @@ fn parse(only: [Text], paths: [Text]) -> Set<Text> {
       }
   }
 
-  known = hint_file.spellings(paths)
+  known = JobPaths.new(paths)
   var named = Set<Text>()
   for spelling in only {
-    path = unescape(spelling) else fail UnknownPath { spelling }
-    if not known.has(path) { fail UnknownPath { spelling } }
-    named.add(path.trim_suffix("/"))
+    field = as_field(spelling) else fail UnknownPath { spelling }
+    path = known.resolve(field) catch _ { fail UnknownPath { spelling } }
+    named.add(path)
   }
 
   named
 }
 
 // An argument can hold any bytes, but a hint's field is UTF-8, with no tab or line feed.
-fn unescape(argument: Str) -> Text? {
+fn as_field(argument: Str) -> Text? {
   if argument.has('\t') or argument.has('\n') { return none }
-  names.unescape(try system.raw_name_bytes(argument).utf8())
+  system.raw_name_bytes(argument).into_text()
 }
