@@ -2,7 +2,7 @@
 // hint can't add a loose file.
 import ./hint_file { Hint }
 import ./job_paths { whole_job }
-import ./loose { Places }
+import ./loose { LooseNames }
 import ./names
 import ./pool { Pool }
 
@@ -21,13 +21,13 @@ type Targets { files: Set<Text> = Set(), folders: Set<Text> = Set() }
 
 pub fn Hints.empty() -> Hints { Hints {} }
 
-pub fn Hints.new(lines: [Hint], places: Places, pool: Pool) -> Hints {
+pub fn Hints.new(lines: [Hint], loose_names: LooseNames, pool: Pool) -> Hints {
   var hints = Hints.empty()
-  loose_names = Set.of(places.names)
+  loose_files = Set.of(loose_names.files)
   for line in lines {
-    if loose_names.has(line.loose) {
+    if loose_files.has(line.loose) {
       hints.targets_by_path.get_or_insert(line.path, Targets {}).files.add(line.loose)
-    } else if places.prefix_of(line.loose) is some(folder) {
+    } else if loose_names.start_in(line.loose) is some(folder) {
       hints.targets_by_path.get_or_insert(line.path, Targets {}).folders.add(folder)
     } else {
       hints.left_out.push(line.line_number)
@@ -36,7 +36,7 @@ pub fn Hints.new(lines: [Hint], places: Places, pool: Pool) -> Hints {
 
   for number, content in pool.contents {
     for loose_number in content.copies {
-      name = places.names[loose_number]
+      name = loose_names.files[loose_number]
       hints.content_by_name[name] = number
       hints.contents_by_folder_and_size.get_or_insert((folder_of(name), content.size), [])
         .push(number)

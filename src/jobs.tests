@@ -3,7 +3,7 @@ import ./fingerprint { Plan }
 import ./hint_file
 import ./hints { Hints }
 import ./layout { BlockSize, Layout }
-import ./loose { Places }
+import ./loose { LooseNames }
 import ./manifest { Manifest }
 import ./pool { Pool }
 import ./versions { Version }
@@ -61,9 +61,9 @@ pub fn pool_of(plan: Plan, loose: [Text]) -> Pool {
 
 // `below` has each loose file's path in the folder loose.
 pub fn hints_of(text: Str, paths: [Text], below: [Text], pool: Pool) -> Hints {
-  var places = Places {}
-  for path in below { places.add("loose/{path}", path) }
-  Hints.new(hint_file.parse(text, paths), places, pool)
+  var loose_names = LooseNames {}
+  for path in below { loose_names.add("loose/{path}", path) }
+  Hints.new(hint_file.parse(text, paths), loose_names, pool)
 }
 
 // With two letters and few sizes, files often share a size, a head, a tail or all of their bytes.

@@ -35,27 +35,33 @@ pub fn Loose.name(self, number: Size) -> Text {
   @roots[file.root].name_of(file.found.name)
 }
 
-// The loose files and their folders, by name. `names[n]` is file n's. `prefixes` has each folder
-// that has a loose file below it, with a last slash, and how the names of those files begin.
-pub data Places { names: List<Text> = [], prefixes: Map<Text, Text> = Map() }
+// The names of the loose files and their folders, for hints to go by. `files[n]` is file n's.
+// `starts_by_folder` has each folder that has a loose file below it, with a last slash, and how the
+// names of those files start.
+pub data LooseNames { files: List<Text> = [], starts_by_folder: Map<Text, Text> = Map() }
 
-pub fn Loose.places(self) -> Places {
-  var places = Places {}
-  for number, file in @files { places.add(@name(number), file.found.name) }
-  places
+pub fn Loose.all_names(self) -> LooseNames {
+  var all = LooseNames {}
+  for number, file in @files { all.add(@name(number), file.found.name) }
+  all
 }
 
 // The file's name ends with `below`, which is its path in the folder that the user gave. If that's
 // . it has nothing in front.
-pub fn Places.add(edit self, take name: Text, below: Str) {
+pub fn LooseNames.add(edit self, take name: Text, below: Str) {
   start = name.strip_suffix(below) else panic("a name ends with the path below its root")
-  @prefixes[if start.is_empty() { "./" } else { start }] = start
-  for folder in names.folders_above(below) { @prefixes["{start}{folder}/"] = "{start}{folder}/" }
-  @names.push(name)
+  @starts_by_folder[if start.is_empty() { "./" } else { start }] = start
+  for folder in names.folders_above(below) {
+    @starts_by_folder["{start}{folder}/"] = "{start}{folder}/"
+  }
+
+  @files.push(name)
 }
 
-// Returns how the names of the files in the folder begin, or none if no loose file is below it.
-pub fn Places.prefix_of(self, folder: Str) -> Str? { @prefixes.get("{folder.trim_suffix("/")}/") }
+// Returns how the names of the files in the folder start, or none if no loose file is below it.
+pub fn LooseNames.start_in(self, folder: Str) -> Str? {
+  @starts_by_folder.get("{folder.trim_suffix("/")}/")
+}
 
 type Scan = read(Size, Fingerprint) | failed(io.Error)
 

@@ -39,7 +39,7 @@ pub fn recover(
   plan = Plan.new(manifest)
   var loose = Loose.list(roots)
   pool = loose.survey(plan)
-  hints = if lines.is_empty() { Hints.empty() } else { Hints.new(lines, loose.places(), pool) }
+  hints = if lines.is_empty() { Hints.empty() } else { Hints.new(lines, loose.all_names(), pool) }
   proposal = search.propose(plan, pool, limit, hints)
   summed = read_sums(plan.manifest, proposal, loose, pool)
   findings = verdict.judge(Evidence { manifest: plan.manifest, proposal, summed })
@@ -48,29 +48,29 @@ pub fn recover(
 
 // This shares none of the search's arithmetic, so a slip there can't get a wrong file confirmed.
 fn read_sums(manifest: Manifest, proposal: Proposal, loose: Loose, pool: Pool) -> Summed {
-  require proposal.choices.size == manifest.paths.size
+  require proposal.picks.size == manifest.paths.size
   claim if succeeds {
     verdict.is_laid_out(manifest.layout, proposal, result.stream)
   }
 
-  // What's read into a file's place is the content that was chosen for it.
+  // What's read into a file's place is the content that was picked for it.
   claim before add_content(sums, _, content, size) {
-    any file, choice in proposal.choices {
+    any file, pick in proposal.picks {
       sums.stream.size == manifest.layout.bounds[file]
         and size == manifest.layout.bounds[file + 1] - manifest.layout.bounds[file]
-        and choice is some(chosen)
-        and pool.contents.get(chosen.content) == content
+        and pick is some(picked)
+        and pool.contents.get(picked.content) == content
     }
   }
 
   layout = manifest.layout
   var sums = BlockSums.new(manifest.version, layout.block_size)
-  for file, choice in proposal.choices {
+  for file, pick in proposal.picks {
     invariant sums.stream.size == layout.bounds[file]
 
     size = layout.file_bytes(file).size()
-    if choice is some(chosen) {
-      add_content(edit sums, loose, pool.contents[chosen.content], size)
+    if pick is some(picked) {
+      add_content(edit sums, loose, pool.contents[picked.content], size)
     } else {
       sums.skip(size)
     }

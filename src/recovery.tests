@@ -2,7 +2,7 @@ import sim
 import system { FakeDisk }
 import tasks
 import ./jobs
-import ./search { Choice }
+import ./search { Pick }
 
 fn disk_with_loose_files() -> FakeDisk {
   var disk = FakeDisk.new()
@@ -17,8 +17,8 @@ test "files of the wrong sizes are never judged, even if they make up the right 
   right = jobs.manifest_of(4, ["a", "bc"])
   var loose = Loose.list([io.Folder.open_to_read("loose")])
   pool = loose.survey(Plan.new(right))
-  choices = List.filled_by(2, content => some(Choice { content, has_rivals: false }))
-  proposal = Proposal { choices, over_limit: Map() }
+  picks = List.filled_by(2, content => some(Pick { content, has_rivals: false }))
+  proposal = Proposal { picks, over_limit: Map() }
   expect read_sums(right, proposal, loose, pool).sums == [some(right.checksums[0])]
 
   wrong = jobs.manifest_of(4, ["ab", "c"])

@@ -176,10 +176,10 @@ fn file_lines(recovery: Recovery, chosen: Selection) -> List<Text> {
     }
 
     var details: List<Text> = [detail]
-    if findings.evidence.proposal.choices[file] is some(choice)
-        and not choice.has_rivals
-        and not used.has(choice.content) {
-      details.push("closest: {source(recovery, choice.content)}, {score(findings.evidence, file)}")
+    if findings.evidence.proposal.picks[file] is some(pick)
+        and not pick.has_rivals
+        and not used.has(pick.content) {
+      details.push("closest: {source(recovery, pick.content)}, {score(findings.evidence, file)}")
     }
 
     lines.push(line_of(status, findings.evidence.manifest.paths[file], details))

@@ -25,14 +25,14 @@ import ./shift { Shift }
 pub type Limit = Int where it >= 1
 
 // `has_rivals` says that other contents fit just as well.
-pub data Choice { content: Size, has_rivals: Bool }
+pub data Pick { content: Size, has_rivals: Bool }
 
-// `choices` has an item for each file. `over_limit` has the tries that each such block would take,
+// `picks` has an item for each file. `over_limit` has the tries that each such block would take,
 // and `contested` has the blocks that several combinations fit. `misfits` has the blocks over the
 // limit where a hinted search ruled out all its combinations.
 // Only claims can see `narrowed`, which has the candidates of the files in matched blocks.
 pub data Proposal {
-  choices: List<Choice?>,
+  picks: List<Pick?>,
   over_limit: Map<Size, Int>,
   contested: Set<Size> = Set(),
   misfits: Set<Size> = Set(),
@@ -44,7 +44,7 @@ pub spec fn Proposal.leaves_open(self, block: Int) -> Bool {
 }
 
 // Whether no block has been opened or has lost its match, and each file that had just one
-// candidate has the same choice.
+// candidate has the same pick.
 pub spec fn Proposal.keeps_all_of(self, plain: Proposal, plan: Plan, pool: Pool) -> Bool {
   before = search_rules.left_after(plan, pool, plain.narrowed)
   after = search_rules.left_after(plan, pool, @narrowed)
@@ -52,8 +52,8 @@ pub spec fn Proposal.keeps_all_of(self, plain: Proposal, plan: Plan, pool: Pool)
     (plain.leaves_open(block) or not @leaves_open(block))
       and if is_matched(plan.manifest, before, block) { is_matched(plan.manifest, after, block) }
   })
-    and every file, choice in plain.choices {
-      if left_for(before, file).size == 1 { @choices.get(file) == some(choice) }
+    and every file, pick in plain.picks {
+      if left_for(before, file).size == 1 { @picks.get(file) == some(pick) }
     }
 }
 
@@ -78,8 +78,8 @@ pub fn propose(plan: Plan, pool: Pool, limit: Limit, hints: Hints) -> Proposal {
     is_fairly_narrowed(manifest, left, file, offered(plan, pool, file))
   }
 
-  claim result.choices.size == manifest.paths.size
-  claim every file, choice in result.choices { is_choice_from(choice, left_for(left, file)) }
+  claim result.picks.size == manifest.paths.size
+  claim every file, pick in result.picks { is_pick_from(pick, left_for(left, file)) }
 
   // Hints, however wrong, undo nothing that the search does without them.
   claim if search_without_hints(plan, pool, limit) returns first {
@@ -152,10 +152,10 @@ pub proof fn losses_elsewhere_do_no_harm(
   }
 }
 
-// Whether the choice is the first of the candidates, and any others are its rivals.
-pub spec fn is_choice_from(choice: Choice?, candidates: [Candidate]) -> Bool {
+// Whether the pick is the first of the candidates, and any others are its rivals.
+pub spec fn is_pick_from(pick: Pick?, candidates: [Candidate]) -> Bool {
   if candidates.first() is some(first) {
-    choice == Choice { content: first.content, has_rivals: candidates.size > 1 }
+    pick == Pick { content: first.content, has_rivals: candidates.size > 1 }
   }
 }
 
@@ -406,14 +406,14 @@ fn Search.attempt(edit self, block: Size, scope: Scope) -> State {
     columns = @columns_to_search(block, scope, tier) else return :over_limit(Int.max_value())
     if columns != searched {
       match combination.find(columns, @plan.manifest.checksums[block], @limit) {
-        :found(picks) => {
+        :found(picked_terms) => {
           prove every terms: List<u64> {
-            if @is_variation(block, scope, picks, terms) {
+            if @is_variation(block, scope, picked_terms, terms) {
               terms.size == columns.size and every place, term in terms { columns[place].has(term) }
             }
           }
 
-          @narrow(block, picks, proof_only(scope))
+          @narrow(block, picked_terms, proof_only(scope))
           return :matched
         }
         :several => {
@@ -540,18 +540,18 @@ fn Search.hinted_contents(self, file: Size, scope: Scope) -> Set<Size> {
 
 // Keeps every candidate that has the picked term, in any tier and whatever the hints say, for the
 // file's other block to judge.
-fn Search.narrow(edit self, block: Size, picks: [u64], scope: ProofOnly<Scope>) {
+fn Search.narrow(edit self, block: Size, picked_terms: [u64], scope: ProofOnly<Scope>) {
   spec manifest = (old @plan).manifest
   proved require @is_sound() and @blocks.has(block)
-  proved require search_rules.can_give(manifest, @left(), block, picks)
-    and @plan.manifest.checksums[block] == combination.xor_of(picks)
+  proved require search_rules.can_give(manifest, @left(), block, picked_terms)
+    and @plan.manifest.checksums[block] == combination.xor_of(picked_terms)
 
-  // Putting unused contents in any of the picks' places never gives another match. A file that goes
-  // by its hints is only compared with its other hinted candidates.
+  // Putting unused contents in any of the picked_terms' places never gives another match. A file
+  // that goes by its hints is only compared with its other hinted candidates.
   proved require every terms: List<u64> {
-    if @is_variation(block, scope, picks, terms)
+    if @is_variation(block, scope, picked_terms, terms)
         and @plan.manifest.checksums[block] == combination.xor_of(terms) {
-      terms == picks
+      terms == picked_terms
     }
   }
 
@@ -562,9 +562,9 @@ fn Search.narrow(edit self, block: Size, picks: [u64], scope: ProofOnly<Scope>) 
   files = copy @block(block).files
   for at, file in files {
     invariant identical(self, Search { ..old self, narrowed: @narrowed })
-    invariant is_narrowed_up_to(manifest, (old self).left(), @left(), block, picks, at)
+    invariant is_narrowed_up_to(manifest, (old self).left(), @left(), block, picked_terms, at)
 
-    kept = @options(file, block).filter(option => option.term == picks[at])
+    kept = @options(file, block).filter(option => option.term == picked_terms[at])
     candidates = kept.map(option => option.candidate)
     prove keeps_term(
       manifest,
@@ -572,12 +572,12 @@ fn Search.narrow(edit self, block: Size, picks: [u64], scope: ProofOnly<Scope>) 
       candidates,
       file,
       block,
-      picks[at],
+      picked_terms[at],
     )
     @narrowed[file] = candidates
   }
 
-  proof stays_sound(old self, self, block, picks)
+  proof stays_sound(old self, self, block, picked_terms)
 }
 
 // `term` is what the candidate's piece would XOR into one block's checksum.
@@ -613,7 +613,7 @@ fn Search.tier_of(self, content: Size) -> Tier {
 // missing file could take a content that only begins as it does.
 fn Search.settle(edit self, file: Size) {
   if @shared_blocks_of(file).any(block => @block(block).state is not :matched) { return }
-  if @choice(file) is some(choice) and not choice.has_rivals { @uses[choice.content] += 1 }
+  if @pick(file) is some(pick) and not pick.has_rivals { @uses[pick.content] += 1 }
 }
 
 fn Search.shared_blocks_of(self, file: Size) -> List<Size> {
@@ -628,8 +628,8 @@ fn Search.candidate_count(self, file: Size) -> Size {
   @narrowed.get(file)?.size else @pool.contents_for(@plan, file).size
 }
 
-fn Search.choice(self, file: Size) -> Choice? {
-  claim is_choice_from(result, left_for(@left(), file))
+fn Search.pick(self, file: Size) -> Pick? {
+  claim is_pick_from(result, left_for(@left(), file))
 
   content = if @narrowed.get(file) is some(kept) {
     kept[0].content
@@ -637,11 +637,11 @@ fn Search.choice(self, file: Size) -> Choice? {
     try @pool.contents_for(@plan, file).first()
   }
 
-  Choice { content, has_rivals: @candidate_count(file) > 1 }
+  Pick { content, has_rivals: @candidate_count(file) > 1 }
 }
 
 fn Search.proposal(self) -> Proposal {
-  claim identical(result.narrowed, @narrowed) and result.choices.size == @plan.manifest.paths.size
+  claim identical(result.narrowed, @narrowed) and result.picks.size == @plan.manifest.paths.size
   claim every block, shared in @blocks {
     if shared.state is :over_limit(_) { result.over_limit.has(block) }
   }
@@ -655,7 +655,7 @@ fn Search.proposal(self) -> Proposal {
   }
 
   claim every block in result.misfits { result.over_limit.has(block) }
-  claim every file, choice in result.choices { is_choice_from(choice, left_for(@left(), file)) }
+  claim every file, pick in result.picks { is_pick_from(pick, left_for(@left(), file)) }
   claim if (every _, shared in @blocks { shared.state is not :waiting }) { @is_behind(result) }
 
   var over_limit = Map<Size, Int>(), contested = Set<Size>(), misfits = Set<Size>()
@@ -668,8 +668,8 @@ fn Search.proposal(self) -> Proposal {
     if shared.state is :contested { contested.add(block) }
   }
 
-  choices = List.filled_by(@plan.manifest.paths.size, file => @choice(file))
-  Proposal { choices, over_limit, contested, misfits, narrowed: proof_only(@narrowed) }
+  picks = List.filled_by(@plan.manifest.paths.size, file => @pick(file))
+  Proposal { picks, over_limit, contested, misfits, narrowed: proof_only(@narrowed) }
 }
 
 fn SharedBlock.has_misfit(self) -> Bool {

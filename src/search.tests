@@ -7,9 +7,9 @@ fn search(block_size: Size, files: [Text], loose: [Text], limit: Limit) -> (Text
   plan = Plan.new(jobs.manifest_of(block_size, files))
   pool = jobs.pool_of(plan, loose)
   proposal = propose(plan, pool, limit, Hints.empty())
-  shown = proposal.choices.map(choice => {
-    chosen = choice else return "-"
-    if chosen.has_rivals { "?" } else { loose[pool.contents[chosen.content].copies[0]] }
+  shown = proposal.picks.map(pick => {
+    picked = pick else return "-"
+    if picked.has_rivals { "?" } else { loose[pool.contents[picked.content].copies[0]] }
   })
 
   (shown.join(" "), proposal.over_limit.keys())

@@ -37,8 +37,8 @@ pub fn solve_with_hints(
   hints = jobs.hints_of(lines, plan.manifest.paths, names, pool)
   proposal = search.propose(plan, pool, limit, hints)
   var sums = BlockSums.new(version, block_size), picked = List<Text>()
-  for file, choice in proposal.choices {
-    bytes = choice.map(each => loose[pool.contents[each.content].copies[0]])
+  for file, pick in proposal.picks {
+    bytes = pick.map(each => loose[pool.contents[each.content].copies[0]])
     if bytes is some(known) { sums.add(known) } else { sums.skip(files[file].size) }
     picked.push(bytes else "")
   }

@@ -101,11 +101,10 @@ fn add_file(edit tree: file_trees.TreeWriter, recovery: Recovery, file: Size) {
 
   // It's filled from the loose file that was judged in its place, and from no other.
   claim before Loose.read(_, content, _) {
-    evidence.proposal.choices[file] is some(choice)
-      and content == recovery.pool.contents[choice.content]
+    evidence.proposal.picks[file] is some(pick) and content == recovery.pool.contents[pick.content]
   }
 
-  claim if succeeds and evidence.proposal.choices[file] is not none { Loose.read returned _ }
+  claim if succeeds and evidence.proposal.picks[file] is not none { Loose.read returned _ }
 
   path = recovery.findings.evidence.manifest.paths[file]
   if recovery.findings.confirmed_content(file) is some(number) {

@@ -17,7 +17,7 @@ pub type Verdict =
 
 // `summed` has the proposed files' bytes as they were read, and each block's checksum.
 pub data Evidence { manifest: Manifest, proposal: Proposal, summed: Summed }
-  where proposal.choices.size == manifest.paths.size,
+  where proposal.picks.size == manifest.paths.size,
     summed.version == manifest.version,
     summed.block_size == manifest.layout.block_size,
     summed.sums.size == manifest.checksums.size,
@@ -57,7 +57,7 @@ pub type Findings { pub readonly evidence: Evidence, pub readonly verdicts: List
   claim @evidence.proposal.over_limit.is_empty()
     or any verdict in @verdicts { verdict is not :confirmed }
 
-  // Nothing but a file's own choice and its own blocks can keep it from being confirmed.
+  // Nothing but a file's own pick and its own blocks can keep it from being confirmed.
   claim every file, verdict in @verdicts {
     if @evidence.manifest.version.has_right_arithmetic()
         and @evidence.all_blocks_check_out(file)
@@ -66,7 +66,7 @@ pub type Findings { pub readonly evidence: Evidence, pub readonly verdicts: List
     }
   }
 
-// Whether the stream has the job's size, with bytes in the place of each file that has a choice,
+// Whether the stream has the job's size, with bytes in the place of each file that has a pick,
 // and gaps in the place of each that hasn't.
 pub spec fn is_laid_out(layout: Layout, proposal: Proposal, stream: [u8?]) -> Bool {
   stream.size == layout.total_size()
@@ -76,7 +76,7 @@ pub spec fn is_laid_out(layout: Layout, proposal: Proposal, stream: [u8?]) -> Bo
 pub spec fn is_in_place(layout: Layout, proposal: Proposal, stream: [u8?], file: Int) -> Bool {
   every at in (layout.bounds.get(file) else 0)..(layout.bounds.get(file + 1) else 0) {
     stream.get(at) is some(byte)
-      and (byte is not none) == (proposal.choices.get(file) is some(some(_)))
+      and (byte is not none) == (proposal.picks.get(file) is some(some(_)))
   }
 }
 
@@ -91,10 +91,10 @@ spec fn Evidence.all_blocks_check_out(self, file: Int) -> Bool {
 }
 
 spec fn Evidence.has_all_neighbors(self, file: Int) -> Bool {
-  every other, choice in @proposal.choices {
+  every other, pick in @proposal.picks {
     every block in 0..@manifest.checksums.size {
       if @manifest.layout.touches(block, file) and @manifest.layout.touches(block, other) {
-        choice is not none
+        pick is not none
       }
     }
   }
@@ -106,8 +106,8 @@ spec fn Evidence.is_empty_file(self, file: Int) -> Bool {
 
 // Whether the search finished all of the file's blocks, and left it just one content.
 spec fn Evidence.is_decided(self, file: Int) -> Bool {
-  @proposal.choices.get(file) is some(some(choice))
-    and not choice.has_rivals
+  @proposal.picks.get(file) is some(some(pick))
+    and not pick.has_rivals
     and every block in 0..@manifest.checksums.size {
       if @manifest.layout.touches(block, file) { not @proposal.leaves_open(block) }
     }
@@ -142,7 +142,7 @@ fn Evidence.verdict(self, file: Size) -> Verdict {
 
   blocks = @manifest.layout.blocks_of(file)
   if blocks.size() == 0 { return :confirmed }  // It's empty, so it needs no loose file.
-  choice = @proposal.choices[file] else return :missing
+  pick = @proposal.picks[file] else return :missing
 
   // A higher limit can't help a file that has a block that's known to be wrong, so that comes
   // first.
@@ -157,7 +157,7 @@ fn Evidence.verdict(self, file: Size) -> Verdict {
     }
   }
 
-  unfinished else if choice.has_rivals { :ambiguous } else { :confirmed }
+  unfinished else if pick.has_rivals { :ambiguous } else { :confirmed }
 }
 
 pub fn Evidence.checks_out(self, block: Size) -> Bool {
@@ -175,5 +175,5 @@ pub fn Findings.confirmed_content(self, file: Size) -> Size? {
   claim if result is not none { @verdicts[file] is :confirmed }
 
   if @verdicts[file] is not :confirmed { return none }
-  @evidence.proposal.choices[file]?.content
+  @evidence.proposal.picks[file]?.content
 }

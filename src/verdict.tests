@@ -1,6 +1,6 @@
 import ./block_sums { BlockSums }
 import ./jobs
-import ./search { Choice }
+import ./search { Pick }
 import ./solutions { verdicts }
 import ./versions { Version }
 
@@ -26,7 +26,7 @@ test "a lucky guess isn't confirmed if its block wasn't searched" {
 }
 
 test "a wrong proposal isn't confirmed" {
-  proposal = Proposal { choices: [Choice { content: 0, has_rivals: false }], over_limit: Map() }
+  proposal = Proposal { picks: [Pick { content: 0, has_rivals: false }], over_limit: Map() }
   manifest = jobs.manifest_of(4, ["abcde"], each(Version.all))
   var sums = BlockSums.new(manifest.version, 4)
   sums.add("abcd")

@@ -138,11 +138,17 @@ spec fn Search.is_hinted(self, file: Int, scope: Scope, candidate: Candidate) ->
 
 // Whether each term is the picked one, or that of a candidate that's in no settled file. For a file
 // that goes by its hints, it's that of a hinted candidate instead.
-spec fn Search.is_variation(self, block: Size, scope: Scope, picks: [u64], terms: [u64]) -> Bool {
+spec fn Search.is_variation(
+  self,
+  block: Size,
+  scope: Scope,
+  picked_terms: [u64],
+  terms: [u64],
+) -> Bool {
   manifest = @plan.manifest
   files = manifest.layout.files_touching(block)
   terms.size == files.size and every at, file in files {
-    picks.get(at) == terms[at] or any candidate in left_for(@left(), file) {
+    picked_terms.get(at) == terms[at] or any candidate in left_for(@left(), file) {
       @has_to_try(file, scope, candidate, false)
         and search_rules.term(manifest, file, block, candidate) == terms[at]
     }
@@ -152,7 +158,7 @@ spec fn Search.is_variation(self, block: Size, scope: Scope, picks: [u64], terms
 spec fn Search.is_unused(self, candidate: Candidate) -> Bool { @uses.get(candidate.content) == 0 }
 
 spec fn has_no_match(columns: [List<u64>], target: u64) -> Bool {
-  every picks: List<u64> { not combination.is_match(columns, target, picks) }
+  every picked_terms: List<u64> { not combination.is_match(columns, target, picked_terms) }
 }
 
 proof fn rules_out(search: Search, block: Size, columns: [List<u64>]) {
@@ -188,14 +194,14 @@ spec fn keeps_term(
   after: [Candidate],
   file: Int,
   block: Int,
-  pick: u64,
+  picked_term: u64,
 ) -> Bool {
   after.size <= before.size
     and (every kept in after {
-      before.has(kept) and search_rules.term(manifest, file, block, kept) == pick
+      before.has(kept) and search_rules.term(manifest, file, block, kept) == picked_term
     })
     and every candidate in before {
-      search_rules.term(manifest, file, block, candidate) != pick or after.has(candidate)
+      search_rules.term(manifest, file, block, candidate) != picked_term or after.has(candidate)
     }
 }
 
@@ -204,12 +210,12 @@ spec fn is_narrowed_up_to(
   before: [List<Candidate>],
   after: [List<Candidate>],
   block: Int,
-  picks: [u64],
+  picked_terms: [u64],
   count: Int,
 ) -> Bool {
   files = manifest.layout.files_touching(block)
   0 <= count <= files.size
-    and picks.size == files.size
+    and picked_terms.size == files.size
     and after.size == before.size
     and (every at in 0..count {
       keeps_term(
@@ -218,7 +224,7 @@ spec fn is_narrowed_up_to(
         left_for(after, files[at]),
         files[at],
         block,
-        picks[at],
+        picked_terms[at],
       )
     })
     and every file, candidates in before {
@@ -258,13 +264,13 @@ proof fn shrinking_keeps_outcome(
   }
 }
 
-// Whether the proposal has the search's candidates and choices, and leaves open just its undecided
+// Whether the proposal has the search's candidates and picks, and leaves open just its undecided
 // blocks.
 spec fn Search.is_behind(self, proposal: Proposal) -> Bool {
   identical(proposal.narrowed, @narrowed)
-    and proposal.choices.size == @plan.manifest.paths.size
+    and proposal.picks.size == @plan.manifest.paths.size
     and (every block: Size { proposal.leaves_open(block) == @is_undecided(block) })
-    and every file, choice in proposal.choices { is_choice_from(choice, left_for(@left(), file)) }
+    and every file, pick in proposal.picks { is_pick_from(pick, left_for(@left(), file)) }
 }
 
 proof fn following_keeps_all(earlier: Search, later: Search, plain: Proposal, hinted: Proposal) {
@@ -286,14 +292,14 @@ proof fn narrowing_matches(
   before: [List<Candidate>],
   after: [List<Candidate>],
   block: Size,
-  picks: List<u64>,
+  picked_terms: List<u64>,
 ) {
-  require search_rules.can_give(manifest, before, block, picks)
-    and manifest.checksums.get(block) == combination.xor_of(picks)
-  require is_narrowed_up_to(manifest, before, after, block, picks, picks.size)
+  require search_rules.can_give(manifest, before, block, picked_terms)
+    and manifest.checksums.get(block) == combination.xor_of(picked_terms)
+  require is_narrowed_up_to(manifest, before, after, block, picked_terms, picked_terms.size)
   claim shrinks(before, after) and is_matched(manifest, after, block)
 
-  prove search_rules.must_give(manifest, after, block, picks)
+  prove search_rules.must_give(manifest, after, block, picked_terms)
 }
 
 proof fn narrowing_is_fair(
@@ -301,14 +307,14 @@ proof fn narrowing_is_fair(
   before: [List<Candidate>],
   after: [List<Candidate>],
   block: Size,
-  picks: [u64],
+  picked_terms: [u64],
   file: Int,
   all: [Candidate],
 ) {
   require shrinks(before, after)
     and is_matched(manifest, after, block)
     and block < manifest.checksums.size
-  require is_narrowed_up_to(manifest, before, after, block, picks, picks.size)
+  require is_narrowed_up_to(manifest, before, after, block, picked_terms, picked_terms.size)
   require is_fairly_narrowed(manifest, before, file, all)
   claim is_fairly_narrowed(manifest, after, file, all)
 
@@ -328,19 +334,26 @@ proof fn narrowing_is_fair(
   }
 }
 
-proof fn stays_sound(before: Search, after: Search, block: Size, picks: List<u64>) {
+proof fn stays_sound(before: Search, after: Search, block: Size, picked_terms: List<u64>) {
   spec manifest = before.plan.manifest
 
   require before.is_sound()
   require identical(after, Search { ..before, narrowed: after.narrowed })
-  require search_rules.can_give(manifest, before.left(), block, picks)
-    and manifest.checksums.get(block) == combination.xor_of(picks)
-  require is_narrowed_up_to(manifest, before.left(), after.left(), block, picks, picks.size)
+  require search_rules.can_give(manifest, before.left(), block, picked_terms)
+    and manifest.checksums.get(block) == combination.xor_of(picked_terms)
+  require is_narrowed_up_to(
+    manifest,
+    before.left(),
+    after.left(),
+    block,
+    picked_terms,
+    picked_terms.size,
+  )
 
   claim after.is_sound() and is_matched(manifest, after.left(), block)
   claim shrinks(before.left(), after.left())
 
-  narrowing_matches(manifest, before.left(), after.left(), block, picks)
+  narrowing_matches(manifest, before.left(), after.left(), block, picked_terms)
   prove every file in 0..manifest.paths.size {
     is_fairly_narrowed(manifest, after.left(), file, offered(after.plan, after.pool, file))
   } by {
@@ -349,7 +362,7 @@ proof fn stays_sound(before: Search, after: Search, block: Size, picks: List<u64
       before.left(),
       after.left(),
       block,
-      picks,
+      picked_terms,
       file,
       offered(after.plan, after.pool, file),
     )

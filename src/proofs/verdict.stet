@@ -5,8 +5,8 @@ proof fn good_blocks_have_no_gaps(evidence: Evidence, file: Int) {
   require evidence.all_blocks_check_out(file)
   claim evidence.has_all_neighbors(file)
 
-  prove every other, choice in evidence.proposal.choices {
-    if choice is none { has_no_sums(evidence, other) }
+  prove every other, pick in evidence.proposal.picks {
+    if pick is none { has_no_sums(evidence, other) }
   } by {
     gap_spoils_blocks(evidence, other)
   }
@@ -26,7 +26,7 @@ proof fn gap_spoils_blocks(evidence: Evidence, file: Int) {
   spec stream = evidence.summed.stream
 
   require is_laid_out(layout, evidence.proposal, stream)
-  require evidence.proposal.choices.get(file) is some(none)
+  require evidence.proposal.picks.get(file) is some(none)
 
   claim has_no_sums(evidence, file)
 
