@@ -1,6 +1,6 @@
 // Proposes a content for each file. It only proposes: verdict.stet decides what's confirmed.
 //
-// Inner blocks have already chosen the candidates of the larger files, so the search is over the
+// Inner blocks have already decided the candidates of the larger files, so the search is over the
 // other blocks, which are called shared. It takes the one with the fewest combinations first. A
 // match narrows the candidates of the files at that block's ends, which makes their other blocks
 // cheaper, and so the search works outward.
@@ -161,12 +161,11 @@ pub spec fn is_pick_from(pick: Pick?, candidates: [Candidate]) -> Bool {
 
 type State = waiting | matched | no_match | contested | over_limit(Int)
 
-// `failed_tiers` has a count for each scope. It saves a later sweep from repeating the searches
-// that found nothing. `tie` has the columns in which a search last found several matches.
+// `tie` has the columns in which a search last found several matches.
 type SharedBlock {
   files: List<Size>,
   state: State = :waiting,
-  failed_tiers: [Size; 3] = [0; 3],
+  failed_tiers: FailedTiers = FailedTiers {},
   tie: List<List<u64>>? = none,
 }
 
@@ -180,6 +179,19 @@ type Tier =
   | unused   // in no settled file
   | spare    // has more copies than settled files
   | used_up  // still possible, as two files may have the same bytes and one copy between them
+
+const tier_count = Tier.all.size
+
+// How many tiers have had no match in each scope, so that a later sweep needn't repeat them.
+type FailedTiers { unhinted: Size = 0, pointed_at: Size = 0, same_folder: Size = 0 }
+
+fn FailedTiers.in_scope(self, scope: Scope) -> edit Size {
+  match scope {
+    :unhinted => @unhinted
+    :pointed_at => @pointed_at
+    :same_folder => @same_folder
+  }
+}
 
 type Search {
   plan: read Plan,
@@ -213,7 +225,7 @@ fn shared_blocks(layout: Layout) -> Map<Size, SharedBlock> {
   claim every block, shared in result {
     lists_files(layout, block, shared.files)
       and shared.state is :waiting
-      and shared.failed_tiers[0] == 0
+      and shared.failed_tiers.unhinted == 0
       and shared.tie is none
   }
 
@@ -226,6 +238,9 @@ fn shared_blocks(layout: Layout) -> Map<Size, SharedBlock> {
   blocks
 }
 
+// Whether a block that's over the limit may go on to its hints.
+type Mode = without_hints | with_hints
+
 // Goes as far as it can without hints.
 fn Search.exhaust(edit self) {
   proved require @is_sound()
@@ -233,7 +248,7 @@ fn Search.exhaust(edit self) {
   claim every _, shared in @blocks { shared.state is not :waiting }
 
   // Each match leaves fewer unused contents, which may bring any block under the limit.
-  while @sweep(uses_hints: false) {}
+  while @sweep(:without_hints) {}
 }
 
 // Goes on from there, with hints for the blocks that stay over the limit.
@@ -245,11 +260,11 @@ fn Search.use_hints(edit self, hints: Hints) {
   claim every _, shared in @blocks { shared.state is not :waiting }
 
   @hints = hints
-  while @sweep(uses_hints: true) { @exhaust() }
+  while @sweep(:with_hints) { @exhaust() }
 }
 
 // Tries each undecided block, cheapest first. Returns whether any of them matched.
-fn Search.sweep(edit self, uses_hints: Bool) -> Bool {
+fn Search.sweep(edit self, mode: Mode) -> Bool {
   proved require @is_sound()
   claim @is_sound() and @follows(old self)
   claim every _, shared in @blocks { shared.state is not :waiting }
@@ -262,20 +277,22 @@ fn Search.sweep(edit self, uses_hints: Bool) -> Bool {
       shared.state is not :waiting or is_queued(queue, each) or blocks[at..].has(each)
     }
 
-    @enqueue(edit queue, block, uses_hints)
+    @enqueue(edit queue, block, mode)
   }
 
-  while queue.pop(is_sooner) is some((is_hinted_turn, _, block)) {
+  while queue.pop(is_sooner) is some(turn) {
     invariant @is_sound() and @follows(old self) and @has_queued_all(queue)
 
+    block = turn.block
     if @block(block).state is not :waiting { continue }
-    match @decide(block, is_hinted_turn) {
+    match @decide(block, turn.mode) {
       :matched => {
         has_matched = true
         @work_outward(edit queue, block)
       }
       // Its hints wait, since working outward from the last match may yet bring it under the limit.
-      :over_limit(_) if uses_hints and not is_hinted_turn => @enqueue(edit queue, block, true)
+      :over_limit(_) if mode is :with_hints and turn.mode is :without_hints =>
+        @enqueue(edit queue, block, :with_hints)
       else => {}
     }
   }
@@ -284,7 +301,7 @@ fn Search.sweep(edit self, uses_hints: Bool) -> Bool {
 }
 
 // Gives the block its new state, and returns that.
-fn Search.decide(edit self, block: Size, uses_hints: Bool) -> State {
+fn Search.decide(edit self, block: Size, mode: Mode) -> State {
   proved require @is_sound() and @is_waiting(block)
   claim @is_sound() and @follows(old self)
   claim every each: Size {
@@ -292,7 +309,10 @@ fn Search.decide(edit self, block: Size, uses_hints: Bool) -> State {
   }
 
   var state = @attempt(block, :unhinted)
-  if uses_hints and state is :over_limit(tries) { state = @attempt_with_hints(block, tries) }
+  if mode is :with_hints and state is :over_limit(tries) {
+    state = @attempt_with_hints(block, tries)
+  }
+
   @block(block).state = state
   state
 }
@@ -309,18 +329,21 @@ fn Search.work_outward(edit self, edit queue: Heap<Turn>, block: Size) {
     for neighbor in @shared_blocks_of(file) {
       invariant @is_sound() and @follows(old self) and @has_queued_all(queue)
 
-      @block(neighbor).failed_tiers = [0; 3]
-      @enqueue(edit queue, neighbor, false)
+      @block(neighbor).failed_tiers = FailedTiers {}
+      @enqueue(edit queue, neighbor, :without_hints)
     }
   }
 }
 
-// Whether the block may use its hints, its cost and its number. So hinted turns come last.
-type Turn = (Bool, F64, Size)
+// `cost` is the logarithm of the block's combinations, which may be too many for a number.
+type Turn { mode: Mode, cost: F64, block: Size }
 
-fn is_sooner(a: Turn, b: Turn) -> Bool { a < b }
+// Turns with hints come last.
+fn is_sooner(a: Turn, b: Turn) -> Bool {
+  (a.mode is :with_hints, a.cost, a.block) < (b.mode is :with_hints, b.cost, b.block)
+}
 
-fn Search.enqueue(edit self, edit queue: Heap<Turn>, block: Size, is_hinted_turn: Bool) {
+fn Search.enqueue(edit self, edit queue: Heap<Turn>, block: Size, mode: Mode) {
   proved require @is_sound()
   claim @is_sound() and @follows(old self)
   claim every each, shared in @blocks {
@@ -333,7 +356,7 @@ fn Search.enqueue(edit self, edit queue: Heap<Turn>, block: Size, is_hinted_turn
   if @block(block).state is :matched | :no_match { return }
   @block(block).state = :waiting
   cost = @block(block).files.sum(file => F64(max(@candidate_count(file), 1)).ln())
-  queue.push((is_hinted_turn, cost, block), is_sooner)
+  queue.push(Turn { mode, cost, block }, is_sooner)
 }
 
 // The block would take `tries` without hints. If it stays over the limit, it needs the fewest tries
@@ -393,14 +416,14 @@ fn Search.attempt(edit self, block: Size, scope: Scope) -> State {
   if @block(block).files.any(file => @candidate_count(file) == 0) { return :no_match }
 
   var searched = List<List<u64>>()
-  first = @block(block).failed_tiers[Int(scope)]
+  first = @block(block).failed_tiers.in_scope(scope)
   for at, tier in Tier.all[first..] {
     invariant @follows(old self) and @has_same_states(old self)
     invariant @is_sound_if(
       block,
-      if first + at < 3 or scope is not :unhinted { :waiting } else { :no_match },
+      if first + at < tier_count or scope is not :unhinted { :waiting } else { :no_match },
     )
-    invariant @blocks[block].failed_tiers[Int(scope)] == first + at
+    invariant @blocks[block].failed_tiers.in_scope(scope) == first + at
     invariant searched.is_empty() or has_no_match(searched, @plan.manifest.checksums[block])
 
     columns = @columns_to_search(block, scope, tier) else return :over_limit(Int.max_value())
@@ -432,7 +455,7 @@ fn Search.attempt(edit self, block: Size, scope: Scope) -> State {
       rules_out(self, block, searched)
     }
 
-    @block(block).failed_tiers[Int(scope)] += 1
+    @block(block).failed_tiers.in_scope(scope) += 1
   }
 
   :no_match
@@ -546,8 +569,8 @@ fn Search.narrow(edit self, block: Size, picked_terms: [u64], scope: ProofOnly<S
   proved require search_rules.can_give(manifest, @left(), block, picked_terms)
     and @plan.manifest.checksums[block] == combination.xor_of(picked_terms)
 
-  // Putting unused contents in any of the picked_terms' places never gives another match. A file
-  // that goes by its hints is only compared with its other hinted candidates.
+  // Swapping unused contents for any of the picked ones never gives another match. A file that goes
+  // by its hints is only compared with its other hinted candidates.
   proved require every terms: List<u64> {
     if @is_variation(block, scope, picked_terms, terms)
         and @plan.manifest.checksums[block] == combination.xor_of(terms) {
@@ -673,7 +696,7 @@ fn Search.proposal(self) -> Proposal {
 }
 
 fn SharedBlock.has_misfit(self) -> Bool {
-  hinted_scopes.any(scope => @failed_tiers[Int(scope)] == Tier.all.size)
+  hinted_scopes.any(scope => @failed_tiers.in_scope(scope) == tier_count)
 }
 
 fn Search.block(self, block: Size) -> edit SharedBlock {

@@ -57,9 +57,9 @@ spec fn Search.is_sound_block(self, block: Size, shared: SharedBlock, state: Sta
   lists_files(@plan.manifest.layout, block, shared.files)
     and (shared.tie is none or is_contested)
     and match state {
-      :waiting => shared.failed_tiers[0] < 3
-      :over_limit(tries) => shared.failed_tiers[0] < 3 and @is_over_limit(tries)
-      :contested => shared.failed_tiers[0] < 3 and is_contested
+      :waiting => shared.failed_tiers.unhinted < tier_count
+      :over_limit(tries) => shared.failed_tiers.unhinted < tier_count and @is_over_limit(tries)
+      :contested => shared.failed_tiers.unhinted < tier_count and is_contested
       :matched => is_matched(@plan.manifest, @left(), block)
       :no_match => is_ruled_out(@plan.manifest, @left(), block)
     }
@@ -76,7 +76,7 @@ spec fn Search.is_waiting(self, block: Size) -> Bool {
 }
 
 spec fn is_queued(queue: Heap<Turn>, block: Size) -> Bool {
-  any item in queue.items() { item.2 == block }
+  any turn in queue.items() { turn.block == block }
 }
 
 spec fn Search.has_queued_all(self, queue: Heap<Turn>) -> Bool {
