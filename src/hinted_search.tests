@@ -1,4 +1,3 @@
-// The search of the blocks that stay over the limit, by the user's hints.
 import ./jobs { Fate, Pattern, SmallBlock }
 import ./solutions { solve, solve_with_hints }
 import ./versions { Version }

@@ -8,10 +8,7 @@
 // A block that doesn't match narrows nothing, and the limit is for each block. So a missing file
 // neither misleads the search of other blocks nor uses up their tries. A block that several
 // combinations fit narrows nothing either, and waits for other matches to leave it just one.
-//
-// The user's hints wait until the search can get no further without them. No match is ever undone,
-// so a wrong hint can't take anything away.
-part proofs/search
+part hinted_search, proofs/search
 
 import ./combination
 import ./fingerprint { Plan }
@@ -172,8 +169,6 @@ type SharedBlock {
 // Which of their candidates a block's files try. A file that the hints leave with none is unhinted.
 type Scope = unhinted | pointed_at | same_folder
 
-const hinted_scopes: List<Scope> = [:pointed_at, :same_folder]
-
 // A block is searched among more and more contents, since there are few in the likeliest tier.
 type Tier =
   | unused   // in no settled file
@@ -249,18 +244,6 @@ fn Search.exhaust(edit self) {
 
   // Each match leaves fewer unused contents, which may bring any block under the limit.
   while @sweep(:without_hints) {}
-}
-
-// Goes on from there, with hints for the blocks that stay over the limit.
-fn Search.use_hints(edit self, hints: Hints) {
-  from hints
-
-  proved require @is_sound()
-  claim @is_sound() and @follows(old self)
-  claim every _, shared in @blocks { shared.state is not :waiting }
-
-  @hints = hints
-  while @sweep(:with_hints) { @exhaust() }
 }
 
 // Tries each undecided block, cheapest first. Returns whether any of them matched.
@@ -357,51 +340,6 @@ fn Search.enqueue(edit self, edit queue: Heap<Turn>, block: Size, mode: Mode) {
   @block(block).state = :waiting
   cost = @block(block).files.sum(file => F64(max(@candidate_count(file), 1)).ln())
   queue.push(Turn { mode, cost, block }, is_sooner)
-}
-
-// The block would take `tries` without hints. If it stays over the limit, it needs the fewest tries
-// of the searches that it has left.
-fn Search.attempt_with_hints(edit self, block: Size, tries: Int) -> State {
-  proved require @is_sound() and @is_waiting(block) and @is_over_limit(tries)
-  claim @is_sound_if(block, result) and @follows(old self)
-  claim @has_same_states(old self) and result is not :waiting
-
-  var fewest = tries
-  for scope in hinted_scopes {
-    invariant @is_sound() and @follows(old self) and @has_same_states(old self)
-    invariant @is_over_limit(fewest)
-
-    if not @has_hints(block, scope) { continue }
-    if @is_still_tied(block) { return :contested }
-    match @attempt(block, scope) {
-      :over_limit(needed) => fewest = min(fewest, needed)
-      :no_match => {}  // That only shows that the hints are wrong.
-      decided => return decided
-    }
-  }
-
-  :over_limit(fewest)
-}
-
-fn Search.has_hints(self, block: Size, scope: Scope) -> Bool {
-  proved require @is_sound() and @blocks.has(block)
-
-  @block(block).files.any(file => @hinted_column(file, block, scope) is not none)
-}
-
-// A hinted search may leave out one side of a tie that another search found, and so break it.
-fn Search.is_still_tied(self, block: Size) -> Bool {
-  proved require @is_sound() and @blocks.has(block)
-  claim if result { @blocks[block].tie is not none }
-
-  tie = @block(block).tie else return false
-  var columns = List<List<u64>>()
-  for at, file in @block(block).files {
-    left = Set.of(@options(file, block).map(option => option.term))
-    columns.push(tie[at].filter(term => left.has(term)))
-  }
-
-  combination.find(columns, @plan.manifest.checksums[block], @limit) is :several | :over_limit(_)
 }
 
 fn Search.attempt(edit self, block: Size, scope: Scope) -> State {
@@ -507,58 +445,25 @@ fn Search.column(self, file: Size, block: Size, tier: Tier) -> List<u64> {
   likeliest = options.min_by(option => @rank(option)) else panic("each file has a candidate")
   last_rank = max(Int(tier), @rank(likeliest))
 
-  // Files with a common header or padding have equal terms, and trying one tries them all.
+  distinct_terms(options, option => @rank(option) <= last_rank)
+}
+
+// Files with a common header or padding have equal terms, and trying one tries them all.
+fn distinct_terms(options: [Option], is_tried: pure fn(Option) -> Bool) -> List<u64> {
   var terms = Set<u64>()
   for at, option in options {
     invariant every term in terms {
-      any each in options { each.term == term }
+      any each in options { each.term == term and is_tried(each) }
     }
 
     invariant every done in 0..at {
-      if tier is :used_up or @is_unused(options[done].candidate) { terms.has(options[done].term) }
+      if is_tried(options[done]) { terms.has(options[done].term) }
     }
 
-    if @rank(option) <= last_rank { terms.add(option.term) }
+    if is_tried(option) { terms.add(option.term) }
   }
 
   terms.keys()
-}
-
-// Returns the terms of the file's hinted candidates, in whatever tier, or none if it has none.
-fn Search.hinted_column(self, file: Size, block: Size, scope: Scope) -> List<u64>? {
-  proved require @plan.manifest.layout.touches(block, file)
-  claim (result is not none) == @goes_by_hints(file, scope)
-  claim if result is some(column) { @is_column(file, block, scope, column, true) }
-
-  contents = @hinted_contents(file, scope)
-  if contents.is_empty() { return none }
-
-  options = @options(file, block)
-  var terms = Set<u64>()
-  for at, option in options {
-    invariant every term in terms {
-      any each in options { each.term == term and contents.has(each.candidate.content) }
-    }
-
-    invariant every done in 0..at {
-      if contents.has(options[done].candidate.content) { terms.has(options[done].term) }
-    }
-
-    if contents.has(option.candidate.content) { terms.add(option.term) }
-  }
-
-  if terms.is_empty() { none } else { terms.keys() }
-}
-
-fn Search.hinted_contents(self, file: Size, scope: Scope) -> Set<Size> {
-  hints = @hints else return Set()
-  manifest = @plan.manifest
-  match scope {
-    :unhinted => Set()
-    :pointed_at => hints.pointed_at(manifest.paths[file])
-    :same_folder =>
-      hints.in_same_folder(manifest.paths[file], manifest.layout.file_bytes(file).size())
-  }
 }
 
 // Keeps every candidate that has the picked term, in any tier and whatever the hints say, for the
@@ -693,10 +598,6 @@ fn Search.proposal(self) -> Proposal {
 
   picks = List.filled_by(@plan.manifest.paths.size, file => @pick(file))
   Proposal { picks, over_limit, contested, misfits, narrowed: proof_only(@narrowed) }
-}
-
-fn SharedBlock.has_misfit(self) -> Bool {
-  hinted_scopes.any(scope => @failed_tiers.in_scope(scope) == tier_count)
 }
 
 fn Search.block(self, block: Size) -> edit SharedBlock {
