@@ -7,13 +7,16 @@ part proofs/combination
 // This bounds memory. Once it's reached, the other side takes on the rest of the work.
 const max_stored = 1 << 22
 
-// `found` is the only match. `over_limit` holds the tries that the search would take, or the
-// largest Int if they're more.
+// A count of tries stops here, and is then over any limit.
+pub const too_many_to_count = Int.max_value()
+
+// `found` is the only match. `over_limit` holds the tries that the search would take, which may be
+// `too_many_to_count`.
 pub type Outcome = found(List<u64>) | several | no_match | over_limit(Int)
 
 // Whether any columns with this many combinations would take more tries than an Int can count.
 pub fn is_beyond_counting(combinations: F64) -> Bool {
-  combinations > F64(max_stored) * F64(Int.max_value())
+  combinations > F64(max_stored) * F64(too_many_to_count)
 }
 
 // Whether the picks are one from each column, and their XOR is the target.
@@ -61,7 +64,7 @@ pub fn find(columns: [List<u64>], target: u64, limit: Int, room: Int = max_store
     every picks: List<u64> { not is_match(columns, target, picks) }
   }
 
-  claim if result is :over_limit(needed) { needed > limit or needed == Int.max_value() }
+  claim if result is :over_limit(needed) { needed > limit or needed == too_many_to_count }
 
   if columns.any(column => column.is_empty()) { return :no_match }
 
@@ -121,7 +124,7 @@ fn tries_for(stored: Side, probed: Side) -> Int {
   if stored.count == 1 { probed.count } else { stored.count.saturating_add(probed.count) }
 }
 
-fn is_too_many(tries: Int, limit: Int) -> Bool { tries > limit or tries == Int.max_value() }
+fn is_too_many(tries: Int, limit: Int) -> Bool { tries > limit or tries == too_many_to_count }
 
 // The numbers of a stored combination and a probed one.
 type Meeting = (Int, Int)

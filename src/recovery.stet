@@ -1,6 +1,7 @@
 // Takes a job from its loose files to its verdicts: survey, search, read again and judge.
 import io
 import ./block_sums { BlockSums, Summed }
+import ./combination { too_many_to_count }
 import ./fingerprint { Plan }
 import ./hint_file { Hint }
 import ./hints { Hints }
@@ -32,7 +33,7 @@ pub fn recover(
   // So any limit that the report suggests is higher than this one.
   claim if succeeds {
     every _, tries in result.findings.evidence.proposal.over_limit {
-      tries > limit or tries == Int.max_value()
+      tries > limit or tries == too_many_to_count
     }
   }
 

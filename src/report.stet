@@ -1,6 +1,7 @@
 // The report: a line of tab-separated fields for each chosen file, and then a summary.
 part proofs/report
 
+import ./combination { too_many_to_count }
 import ./folders
 import ./names
 import ./recovery { Recovery }
@@ -73,7 +74,7 @@ fn limit_notice(over_limit: Map<Size, Int>) -> Text {
   claim is_notice(result, over_limit)
 
   (tries, block) = over_limit.map((block, tries) => (tries, block)).min() else panic("it has one")
-  advice = if tries == Int.max_value() {
+  advice = if tries == too_many_to_count {
     "No --limit is high enough."
   } else {
     "Try --limit {tries}, which block {block} needs."
@@ -109,7 +110,7 @@ spec fn is_notice(line: [u8], over_limit: Map<Size, Int>) -> Bool {
 }
 
 spec fn advice_of(block: Int, tries: Int) -> [u8] {
-  if tries == Int.max_value() { return "No --limit is high enough." }
+  if tries == too_many_to_count { return "No --limit is high enough." }
   "Try --limit " + signed_decimal(tries) + ", which block " + signed_decimal(block) + " needs."
 }
 

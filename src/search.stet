@@ -10,7 +10,7 @@
 // combinations fit narrows nothing either, and waits for other matches to leave it just one.
 part hinted_search, proofs/search
 
-import ./combination
+import ./combination { too_many_to_count }
 import ./fingerprint { Plan }
 import ./hints { Hints }
 import ./layout { Layout }
@@ -65,7 +65,7 @@ pub fn propose(plan: Plan, pool: Pool, limit: Limit, hints: Hints) -> Proposal {
     }
   }
 
-  claim every _, tries in result.over_limit { tries > limit or tries == Int.max_value() }
+  claim every _, tries in result.over_limit { tries > limit or tries == too_many_to_count }
   claim every block in result.contested {
     search_rules.is_contested(manifest, search_rules.all_offered(plan, pool), block)
   }
@@ -364,7 +364,7 @@ fn Search.attempt(edit self, block: Size, scope: Scope) -> State {
     invariant @blocks[block].failed_tiers.in_scope(scope) == first + at
     invariant searched.is_empty() or has_no_match(searched, @plan.manifest.checksums[block])
 
-    columns = @columns_to_search(block, scope, tier) else return :over_limit(Int.max_value())
+    columns = @columns_to_search(block, scope, tier) else return :over_limit(too_many_to_count)
     if columns != searched {
       match combination.find(columns, @plan.manifest.checksums[block], @limit) {
         :found(picked_terms) => {

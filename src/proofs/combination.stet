@@ -38,7 +38,7 @@ spec fn combinations(columns: [List<u64>], members: [Size]) -> Int {
 }
 
 spec fn is_counted(columns: [List<u64>], side: Side) -> Bool {
-  side.count == min(combinations(columns, side.members), Int.max_value())
+  side.count == min(combinations(columns, side.members), too_many_to_count)
 }
 
 spec fn picked(picks: [u64], members: [Size]) -> [u64] {

@@ -19,7 +19,7 @@ spec fn Search.is_undecided(self, block: Size) -> Bool {
 }
 
 spec fn Search.is_over_limit(self, tries: Int) -> Bool {
-  tries > @limit or tries == Int.max_value()
+  tries > @limit or tries == too_many_to_count
 }
 
 spec fn Search.is_sound(self) -> Bool {
