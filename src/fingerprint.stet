@@ -12,14 +12,20 @@ pub type Digest = [u8; 32]
 // The loose file has some of the inner blocks of the manifest's `file`, and lacks `misses` of them.
 pub data Hit { file: Size, misses: Int, head_prefix: u64, tail_prefix: u64 }
 
-// A file with no inner block can't be recognized by itself, so `kept` has the prefixes that the
-// search will need for those (see `Plan.kept_position`).
-pub data Fingerprint { size: Size, digest: Digest, sum: u64, kept: List<u64>, hits: List<Hit> }
+// A file with no inner block can't be recognized by itself, so `end_prefixes` has the prefix at
+// each end of such a file's pieces, for the search to try it by (see `Plan.end_position`).
+pub data Fingerprint {
+  size: Size,
+  digest: Digest,
+  sum: u64,
+  end_prefixes: List<u64>,
+  hits: List<Hit>,
+}
 
 // What to look for in the loose files of one size. Each list is in order of offset.
 type Group {
-  cuts: List<Size>,  // the ends of each place's head and tail
-  kept: List<Size>,  // positions in `cuts`
+  cuts: List<Size>,      // the ends of each place's head and tail
+  end_cuts: List<Size>,  // the positions in `cuts` of those of the places with no inner block
   alignments: List<Alignment> = [],
   rows: List<List<Block>> = [],  // row n has inner block n of each place that has one
 }
@@ -47,11 +53,11 @@ pub fn Plan.new(take manifest: Manifest) -> Plan {
 // Whether a loose file of this size is worth reading.
 pub fn Plan.wants(self, size: Size) -> Bool { @groups.has(size) }
 
-// Returns where in a Fingerprint's `kept` to find the prefix at this offset, which has to be an end
-// of a piece of a file that has this size and no inner block.
-pub fn Plan.kept_position(self, size: Size, offset: Size) -> Size {
+// Returns where in a Fingerprint's `end_prefixes` to find the one at this offset, which has to be
+// an end of a piece of a file that has this size and no inner block.
+pub fn Plan.end_position(self, size: Size, offset: Size) -> Size {
   group = @group(size)
-  position_in(group.kept, position_in(group.cuts, offset))
+  position_in(group.end_cuts, position_in(group.cuts, offset))
 }
 
 fn Plan.group(self, size: Size) -> read Group {
@@ -60,7 +66,7 @@ fn Plan.group(self, size: Size) -> read Group {
 
 fn Group.new(manifest: Manifest, files: [Size]) -> Group {
   layout = manifest.layout
-  var offsets = Set<Size>(), kept = Set<Size>(), files_by_start = Map<Size, List<Size>>()
+  var offsets = Set<Size>(), end_offsets = Set<Size>(), files_by_start = Map<Size, List<Size>>()
   for file in files {
     (head, tail) = layout.head_and_tail(file)
     ends = [head.start, head.end, tail.start, tail.end]
@@ -68,12 +74,13 @@ fn Group.new(manifest: Manifest, files: [Size]) -> Group {
     if layout.has_inner_block(file) {
       files_by_start.get_or_insert(head.end % layout.block_size, []).push(file)
     } else {
-      kept.extend(ends)
+      end_offsets.extend(ends)
     }
   }
 
   cuts = offsets.keys().sorted()
-  var group = Group { cuts, kept: kept.map(offset => position_in(cuts, offset)).sorted() }
+  end_cuts = end_offsets.map(offset => position_in(cuts, offset)).sorted()
+  var group = Group { cuts, end_cuts }
   for start in files_by_start.keys().sorted() {
     group.add_alignment(manifest, start, files_by_start[start])
   }
@@ -158,9 +165,12 @@ type Trail {
   alignment: Size,
   offset: Size,
   last_prefix: u64? = none,
-  blocks: Size = 0,       // how many it has looked up
+  row: Size = 0,          // where in the group's `rows` to look up its next block
   most_matches: Int = 0,  // of any of its places
 }
+
+// Each row before this one had a block for each of its places, which either matched or missed.
+fn Trail.fewest_misses(self) -> Int { @row - @most_matches }
 
 fn Scanner.new(plan: Plan, size: Size, max_misses: Size) -> Scanner {
   group = plan.group(size)
@@ -194,18 +204,18 @@ fn Scanner.follow_first_trail(edit self) {
   var trail = @trails.pop_front() else panic("a trail stops here")
   if trail.last_prefix is some(prefix) {
     sum = @sum ^ @plan.block_shift.apply(prefix)
-    for (_, file) in @group.blocks_with(trail.alignment, trail.blocks, sum) {
+    for (_, file) in @group.blocks_with(trail.alignment, trail.row, sum) {
       edit matches = @matches.get_or_insert(file, 0)
       matches += 1
       trail.most_matches = max(trail.most_matches, matches)
     }
 
-    trail.blocks += 1
+    trail.row += 1
   }
 
   block_size = @plan.manifest.layout.block_size
   if @size - @offset < block_size { return }
-  if trail.blocks - trail.most_matches > @max_misses {
+  if trail.fewest_misses() > @max_misses {
     @has_given_up = true
   } else {
     @trails.push_back(Trail { ..trail, offset: @offset + block_size, last_prefix: @sum })
@@ -215,8 +225,8 @@ fn Scanner.follow_first_trail(edit self) {
 fn Scanner.finish(self) -> Fingerprint {
   require @offset == @size
 
-  kept = @group.kept.map(cut => @prefixes[cut])
-  Fingerprint { size: @size, digest: @hash.digest(), sum: @sum, kept, hits: @hits() }
+  end_prefixes = @group.end_cuts.map(cut => @prefixes[cut])
+  Fingerprint { size: @size, digest: @hash.digest(), sum: @sum, end_prefixes, hits: @hits() }
 }
 
 // Returns only the places that the file fits best. Otherwise a header that all the files have in

@@ -41,7 +41,8 @@ test "prefixes are kept for the files that have no inner block" {
   plan = Plan.new(jobs.manifest_of(4, ["abc", "ABC", "xyz"]))
   print = scan(plan, "ABC", each(1..=3))
   offset = each(0..=3)
-  expect print.kept[plan.kept_position(3, offset)] == plan.manifest.version.crc(0, "ABC"[..offset])
+  expect print.end_prefixes[plan.end_position(3, offset)]
+    == plan.manifest.version.crc(0, "ABC"[..offset])
   expect print.sum == plan.manifest.version.crc(0, "ABC") and print.digest == sha256.sha256("ABC")
 }
 

@@ -12,9 +12,9 @@ pub data Candidate { content: Size, head: u64, tail: u64 }
 // damaged file's ends can still prove its neighbors.
 data Best { misses: Int, contents: List<Size> = [], hits: List<Hit> = [] }
 
-// `kept[position][n]` is a prefix of `contents[n]`. The search reads one position of every content
-// at a time, so those lie together.
-data SameSize { contents: List<Size> = [], kept: List<List<u64>> }
+// `end_prefixes[position][n]` is a prefix of `contents[n]`. The search reads one position of every
+// content at a time, so those lie together.
+data SameSize { contents: List<Size> = [], end_prefixes: List<List<u64>> }
 
 pub type Pool {
   pub readonly contents: List<Content> = [],
@@ -32,14 +32,16 @@ pub fn Pool.add(edit self, loose_number: Size, take print: Fingerprint) {
   }
 
   content = @contents.size
-  Fingerprint { size, digest, sum, kept, hits } = take print
+  Fingerprint { size, digest, sum, end_prefixes, hits } = take print
   @contents.push(Content { size, digest, sum, copies: [loose_number] })
   @by_digest[digest] = content
 
-  edit same_size =
-    @by_size.get_or_insert_by(size, () => SameSize { kept: kept.map(_ => List<u64>()) })
+  edit same_size = @by_size.get_or_insert_by(size, () => SameSize {
+    end_prefixes: end_prefixes.map(_ => List<u64>()),
+  })
+
   same_size.contents.push(content)
-  for position, prefix in kept { same_size.kept[position].push(prefix) }
+  for position, prefix in end_prefixes { same_size.end_prefixes[position].push(prefix) }
 
   for hit in hits {
     edit best = @best_by_file.get_or_insert(hit.file, Best { misses: hit.misses })
@@ -84,8 +86,8 @@ pub fn Pool.candidates(self, plan: Plan, file: Size) -> List<Candidate> {
 
   size = plan.manifest.layout.file_bytes(file).size()
   same_size = @by_size.get(size) else panic("it has contents")
-  heads = same_size.kept[plan.kept_position(size, head.end)]
-  tails = same_size.kept[plan.kept_position(size, tail.start)]
+  heads = same_size.end_prefixes[plan.end_position(size, head.end)]
+  tails = same_size.end_prefixes[plan.end_position(size, tail.start)]
   List.filled_by(contents.size, at => Candidate {
     content: contents[at],
     head: heads[at],

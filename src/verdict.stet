@@ -1,5 +1,6 @@
-// Decides what's confirmed. It takes nothing on trust from the search: it goes by the sums of the
-// proposed files' real bytes, laid end to end.
+// Decides what's confirmed. Whether a block checks out goes by the sums of the picked files' real
+// bytes, laid end to end, and not by the search's arithmetic. But it relies on the search to say
+// which files have rivals, and which blocks are contested or over the limit.
 part proofs/verdict
 
 import ./block_sums { Summed, block_in, is_checksum }

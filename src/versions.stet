@@ -21,6 +21,8 @@ pub fn Version.crc(self, earlier: u64, bytes: [u8]) -> u64 {
   @library_crc(earlier, bytes)
 }
 
+// This is apart from `crc` because `has_right_arithmetic` has to call it, and the claim on `crc`
+// can't be proved from a spec function that calls `crc` itself.
 fn Version.library_crc(self, earlier: u64, bytes: [u8]) -> u64 {
   match self {
     :xz => crc.crc64(earlier, bytes)
