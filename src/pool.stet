@@ -1,5 +1,6 @@
 // All that's known of the loose files, and which of them could be each file of the manifest.
-import ./fingerprint { Digest, Fingerprint, Hit, Plan }
+import ./fingerprint { Digest, Fingerprint, Plan }
+import ./layout { Span }
 import ./shift { Shift }
 
 // Loose files with the same bytes are one content. `copies` has their numbers, as given to `add`.
@@ -9,8 +10,14 @@ pub data Content { size: Size, digest: Digest, sum: u64, copies: List<Size> }
 pub data Candidate { content: Size, head: u64, tail: u64 }
 
 // The contents that have the most of a file's inner blocks. They needn't have them all, since a
-// damaged file's ends can still prove its neighbors.
-data Best { misses: Int, contents: List<Size> = [], hits: List<Hit> = [] }
+// damaged file's ends can still prove its neighbors. Their prefixes are in columns, as SameSize has
+// to keep them, so that candidates are made from either in the same way.
+data Best {
+  misses: Int,
+  contents: List<Size> = [],
+  head_prefixes: List<u64> = [],
+  tail_prefixes: List<u64> = [],
+}
 
 // `end_prefixes[position][n]` is a prefix of `contents[n]`. The search reads one position of every
 // content at a time, so those lie together.
@@ -48,7 +55,8 @@ pub fn Pool.add(edit self, loose_number: Size, take print: Fingerprint) {
     if hit.misses < best.misses { best = Best { misses: hit.misses } }
     if hit.misses == best.misses {
       best.contents.push(content)
-      best.hits.push(hit)
+      best.head_prefixes.push(hit.head_prefix)
+      best.tail_prefixes.push(hit.tail_prefix)
     }
   }
 }
@@ -74,23 +82,21 @@ pub fn Pool.candidates(self, plan: Plan, file: Size) -> List<Candidate> {
   contents = @contents_for(plan, file)
   if contents.is_empty() { return [] }
   (head, tail) = plan.manifest.layout.head_and_tail(file)
+  (heads, before_tails) = @prefixes_for(plan, file, head, tail)
   past_tail = Shift.by(plan.manifest.version, tail.size())
-
-  if @best_by_file.get(file) is some(best) {
-    return List.filled_by(contents.size, at => Candidate {
-      content: contents[at],
-      head: best.hits[at].head_prefix,
-      tail: @contents[contents[at]].sum ^ past_tail.apply(best.hits[at].tail_prefix),
-    })
-  }
-
-  size = plan.manifest.layout.file_bytes(file).size()
-  same_size = @by_size.get(size) else panic("it has contents")
-  heads = same_size.end_prefixes[plan.end_position(size, head.end)]
-  tails = same_size.end_prefixes[plan.end_position(size, tail.start)]
   List.filled_by(contents.size, at => Candidate {
     content: contents[at],
     head: heads[at],
-    tail: @contents[contents[at]].sum ^ past_tail.apply(tails[at]),
+    tail: @contents[contents[at]].sum ^ past_tail.apply(before_tails[at]),
   })
+}
+
+// Returns the prefix of each of `contents_for` where the head ends, and where the tail starts.
+fn Pool.prefixes_for(self, plan: Plan, file: Size, head: Span, tail: Span) -> ([u64], [u64]) {
+  from self
+
+  if @best_by_file.get(file) is some(best) { return (best.head_prefixes, best.tail_prefixes) }
+  size = plan.manifest.layout.file_bytes(file).size()
+  prefixes = (@by_size.get(size) else panic("it has contents")).end_prefixes
+  (prefixes[plan.end_position(size, head.end)], prefixes[plan.end_position(size, tail.start)])
 }
