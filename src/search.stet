@@ -445,7 +445,12 @@ fn Search.column(self, file: Size, block: Size, tier: Tier) -> List<u64> {
   likeliest = options.min_by(option => @rank(option)) else panic("each file has a candidate")
   last_rank = max(Int(tier), @rank(likeliest))
 
-  distinct_terms(options, option => @rank(option) <= last_rank)
+  terms = distinct_terms(options, option => @rank(option) <= last_rank)
+  prove every option in options {
+    if tier is :used_up or @is_unused(option.candidate) { terms.has(option.term) }
+  }
+
+  terms
 }
 
 // Files with a common header or padding have equal terms, and trying one tries them all.
