@@ -5,12 +5,12 @@ import signal
 import subprocess
 import time
 
-program = os.environ["PROGRAM"]
+from harness import PROGRAM, expect_exit, make_manifest
+
 os.mkdir("job")
 with open("job/large", "wb") as file:
     file.truncate(1 << 30)
-with open("manifest", "wb") as manifest:
-    subprocess.run([program, "manifest", "job"], stdout=manifest, check=True)
+make_manifest()
 
 
 def is_copying():
@@ -18,7 +18,7 @@ def is_copying():
 
 
 def interrupt_rebuild(signal_number):
-    rebuild = subprocess.Popen([program, "rebuild", "manifest", "job", "--out", "tree"])
+    rebuild = subprocess.Popen([PROGRAM, "rebuild", "manifest", "job", "--out", "tree"])
     while not is_copying():
         assert rebuild.poll() is None, "it ended before it began to copy"
         time.sleep(0.001)
@@ -35,8 +35,8 @@ interrupt_rebuild(signal.SIGKILL)
 [leftover] = set(os.listdir(".")) - {"job", "manifest"}
 os.symlink(leftover, "link")
 for folder in [leftover, "link"]:
-    run = subprocess.run([program, "rebuild", "manifest", folder, "--out", "tree"], capture_output=True)
-    assert run.returncode == 2 and b"unfinished tree" in run.stderr, run
+    run = expect_exit(2, "rebuild", "manifest", folder, "--out", "tree")
+    assert "unfinished tree" in run.stderr, run
     assert is_copying(), "a loose file was removed"
 
 # So does a manifest that was put there.
@@ -44,6 +44,6 @@ for folder in [leftover, "link"]:
 os.rename("manifest", f"{unfinished}/manifest")
 os.symlink(f"{unfinished}/manifest", "linked")
 for path in [f"{unfinished}/manifest", "linked"]:
-    run = subprocess.run([program, "rebuild", path, "job", "--out", "tree"], capture_output=True)
+    run = expect_exit(2, "rebuild", path, "job", "--out", "tree")
     assert os.path.exists(path), "the manifest was removed"
-    assert run.returncode == 2 and b"unfinished tree" in run.stderr, run
+    assert "unfinished tree" in run.stderr, run

@@ -1,10 +1,13 @@
 #!/usr/bin/env python3
-"""Rebuilds a job of thousands of files, from a manifest that this script writes by itself."""
+"""Rebuilds a job of thousands of files, from a manifest that this script writes by itself.
+
+Its CRC and its manifest owe nothing to the program, so that they're an independent check."""
 import collections
 import lzma
 import os
 import random
-import subprocess
+
+from harness import confirmed, expect_exit, expect_same_tree, write_files
 
 BLOCK_SIZE = 4096
 rng = random.Random(1)
@@ -36,11 +39,8 @@ with open("manifest", "w") as manifest:
     print("end", file=manifest)
 
 lost = set(rng.sample(list(job), 30))
-os.mkdir("loose")
-for number, path in enumerate(rng.sample(list(job), len(job))):
-    if path not in lost:
-        with open(f"loose/{number}", "wb") as file:
-            file.write(job[path])
+shuffled = enumerate(rng.sample(list(job), len(job)))
+write_files("loose", {number: job[path] for number, path in shuffled if path not in lost})
 
 paths_by_block, start = collections.defaultdict(set), 0
 for path, contents in job.items():
@@ -50,29 +50,25 @@ for path, contents in job.items():
     start = end
 held_back = set().union(*(paths for paths in paths_by_block.values() if paths & lost))
 
-command = [os.environ["PROGRAM"], "rebuild", "manifest", "loose", "--out", "tree"]
-run = subprocess.run(command, capture_output=True, text=True)
-assert run.returncode == 1, (run.returncode, run.stderr, run.stdout[-300:])
-
-confirmed = {line.split("\t")[1] for line in run.stdout.splitlines() if line.startswith("confirmed")}
-assert confirmed >= set(job) - held_back, set(job) - held_back - confirmed
-assert not confirmed & lost, confirmed & lost
+run = expect_exit(1, "rebuild", "manifest", "loose", "--out", "tree")
+found = set(confirmed(run))
+assert found >= set(job) - held_back, set(job) - held_back - found
+assert not found & lost, found & lost
 for path, contents in job.items():
-    assert os.path.exists(f"tree/{path}") == (path in confirmed), path
-    if path in confirmed:
+    assert os.path.exists(f"tree/{path}") == (path in found), path
+    if path in found:
         with open(f"tree/{path}", "rb") as file:
             assert file.read() == contents, path
 
 # --only gives its part of that report and that tree, and makes no other folder.
 tiles = [path for path in job if path.startswith("tiles/")]
-safe = [path for path in tiles if path in confirmed]
+safe = [path for path in tiles if path in found]
 lines = {line.split("\t")[1]: line for line in run.stdout.splitlines()[: len(job)]}
 for out, only, chosen, code in [("folder", ["tiles/"], tiles, 1), ("files", safe[::-1], safe, 0)]:
     options = [word for path in only for word in ["--only", path]]
-    part = subprocess.run([*command[:-1], out, *options], capture_output=True, text=True)
+    part = expect_exit(code, "rebuild", "manifest", "loose", "--out", out, *options)
     count = f"Confirmed {len(safe):,} of {len(chosen):,} files."
-    assert part.returncode == code, (part.returncode, part.stderr, part.stdout[-300:])
     expected = [lines[path] for path in chosen] + [count]
     assert part.stdout.splitlines() == expected, part.stdout[-300:]
     assert os.listdir(out) == ["tiles"], os.listdir(out)
-    subprocess.run(["diff", "-r", "tree/tiles", f"{out}/tiles"], check=True)
+    expect_same_tree("tree/tiles", f"{out}/tiles")

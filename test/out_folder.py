@@ -1,17 +1,14 @@
 #!/usr/bin/env python3
 """Checks that --out means the same however it's spelled, and is never the current folder."""
 import itertools
-import os
 import pathlib
 import re
-import subprocess
 
-program = os.environ["PROGRAM"]
+from harness import make_manifest, reblock, write_files
+
 top = pathlib.Path.cwd()
-(top / "job").mkdir()
-(top / "job/a").write_text("AAAAAA")
-with open("manifest", "wb") as manifest:
-    subprocess.run([program, "manifest", "job"], stdout=manifest, check=True)
+write_files("job", {"a": b"AAAAAA"})
+make_manifest()
 
 ENDINGS = ["", "/", "/.", "/./", "/./.", "//.", "/.//", "/.//./."]
 numbers = itertools.count()
@@ -30,8 +27,7 @@ def new_scene():
 
 
 def rebuild(folder, out):
-    command = [program, "rebuild", top / "manifest", top / "job", "--out", out]
-    return subprocess.run(command, cwd=folder, capture_output=True, text=True)
+    return reblock("rebuild", top / "manifest", top / "job", "--out", out, cwd=folder)
 
 
 def paths_in(scene):
@@ -44,7 +40,7 @@ for name, ending in itertools.product(["empty", "full"], ENDINGS):
     before = (current.stat().st_ino, paths_in(scene))
     for start in [current, ".", f"../{name}", f"../link-to-{name}", "/proc/self/cwd"]:
         run = rebuild(current, f"{start}{ending}")
-        assert (run.returncode, run.stdout) == (2, "") and "current folder" in run.stderr, run
+        assert (run.code, run.stdout) == (2, "") and "current folder" in run.stderr, run
         assert (current.stat().st_ino, paths_in(scene)) == before, run
 
 
@@ -52,7 +48,7 @@ def outcome(out):
     scene = new_scene()
     run = rebuild(scene, out)
     message = re.sub('/+"', '"', run.stderr)  # It may repeat the slashes at the end of the path.
-    return run.returncode, run.stdout, message, paths_in(scene)
+    return run.code, run.stdout, message, paths_in(scene)
 
 
 made = ["new", "empty", "new.", "full/new", "full/../new"]

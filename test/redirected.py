@@ -2,7 +2,8 @@
 """Checks on random jobs that a manifest is the same wherever its output is redirected."""
 import os
 import random
-import subprocess
+
+from harness import expect_exit, write_files
 
 rng = random.Random(1)
 
@@ -13,10 +14,9 @@ PATHS = [os.path.normpath(f"{folder}/{name}") for folder in FOLDERS for name in 
 
 def manifest(job, output, mode="w"):
     folder, tree = rng.choice([(".", job), (job, "."), ("/", os.path.abspath(job))])
-    command = [os.environ["PROGRAM"], "manifest", tree, "--block-size", "4"]
     with open(output, mode) as file:
         start = file.tell()
-        subprocess.run(command, cwd=folder, stdout=file, check=True)
+        expect_exit(0, "manifest", tree, "--block-size", "4", cwd=folder, stdout=file)
     with open(output) as file:
         return file.read()[start:]
 
@@ -27,9 +27,7 @@ for number in range(200):
         os.makedirs(f"{job}/{folder}", exist_ok=True)
     output, second_name, *paths = rng.sample(PATHS, rng.randint(2, len(PATHS)))
     sizes = {path: rng.choice([0, 0, 3, 6]) for path in paths}
-    for path, size in sizes.items():
-        with open(f"{job}/{path}", "wb") as file:
-            file.write(rng.randbytes(size))
+    write_files(job, {path: rng.randbytes(size) for path, size in sizes.items()})
 
     expected = manifest(job, "m")
     listed = [line for line in expected.splitlines() if line.startswith("file ")]

@@ -6,30 +6,28 @@ import os
 import random
 import resource
 import shutil
-import subprocess
 import sys
 
-program = os.environ["PROGRAM"]
+from harness import expect_exit, make_manifest, write_files
+
 rng = random.Random(1)
 
 
 def cpu_seconds_to_check(*options):
     """It goes by CPU time, which the other scripts that run beside this one hardly change."""
-    with open("manifest", "wb") as manifest:
-        subprocess.run([program, "manifest", "job", *options], stdout=manifest, check=True)
+    make_manifest(*options)
     before = resource.getrusage(resource.RUSAGE_CHILDREN).ru_utime
-    run = subprocess.run([program, "check", "manifest", "loose"], capture_output=True, text=True)
-    assert (run.returncode, run.stderr) == (0, ""), (run.stderr, run.stdout[-300:])
+    run = expect_exit(0, "check", "manifest", "loose")
+    assert run.stderr == "", run.stderr
     return resource.getrusage(resource.RUSAGE_CHILDREN).ru_utime - before
 
 
 def expect_quick(count, size, block_size, header=0, footer=0):
     """The files are random, but for a blank header and footer."""
-    os.mkdir("job")
     os.mkdir("loose")
     for file, name in enumerate(rng.sample(range(count), count)):
-        with open(f"job/{file}", "wb") as output:
-            output.write(bytes(header) + rng.randbytes(size - header - footer) + bytes(footer))
+        contents = bytes(header) + rng.randbytes(size - header - footer) + bytes(footer)
+        write_files("job", {file: contents})
         os.link(f"job/{file}", f"loose/{name}")
 
     usual, small = cpu_seconds_to_check(), cpu_seconds_to_check("--block-size", str(block_size))

@@ -2,15 +2,11 @@
 """Checks that whatever isn't a file or a folder is given a reason that's true of it."""
 import os
 import stat
-import subprocess
+
+from harness import make_manifest, reblock, write_files
 
 LINK = "it's a symbolic link, and links aren't followed"
 SPECIAL = "it's a pipe, a socket or a device that can't be used here"
-
-
-def reblock(*arguments):
-    run = subprocess.run([os.environ["PROGRAM"], *arguments], capture_output=True, text=True)
-    return run.returncode, run.stdout, run.stderr
 
 
 def make_socket(path):
@@ -21,11 +17,9 @@ def link_to(target):
     return lambda path: os.symlink(target, path)
 
 
-os.makedirs("job/deep")
-with open("job/a", "w") as file:
-    file.write("AAAAAA")
-with open("manifest", "w") as manifest:
-    manifest.write(reblock("manifest", "job")[1])
+write_files("job", {"a": b"AAAAAA"})
+os.mkdir("job/deep")
+make_manifest()
 os.mkfifo("pipe")
 make_socket("socket")
 
