@@ -1,10 +1,11 @@
 #!/usr/bin/env python3
-"""Checks that --out means the same however it's spelled, and is never the current folder."""
+"""Checks that --out means the same however it's spelled, and is only where it may be."""
 import itertools
+import os
 import pathlib
 import re
 
-from harness import make_manifest, reblock, write_files
+from harness import expect_exit, make_manifest, reblock, write_files
 
 top = pathlib.Path.cwd()
 write_files("job", {"a": b"AAAAAA"})
@@ -64,3 +65,16 @@ for ending in ENDINGS:
     code, stdout, stderr, paths = outcome("file" + ending)
     assert (code, stdout, paths) == (2, "", paths_in(new_scene())), ending
     assert stderr.endswith("it isn't a folder\n" if ending else "it already exists\n"), stderr
+
+# A link can't lead the tree in among the loose files.
+os.mkdir("job/sub")
+os.symlink("job/sub", "inside")
+run = rebuild(top, "inside/tree")
+assert run.code == 2 and "inside the loose folder" in run.stderr, run
+assert paths_in(top / "job") == ["a", "sub"]
+
+# A job with no files still gets its tree, which is empty.
+os.mkdir("nothing")
+manifest = expect_exit(0, "manifest", "nothing").stdout
+expect_exit(0, "rebuild", "/dev/stdin", "job", "--out", "bare", input=manifest)
+assert os.listdir("bare") == []

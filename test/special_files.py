@@ -1,9 +1,9 @@
 #!/usr/bin/env python3
-"""Checks that whatever isn't a file or a folder is given a reason that's true of it."""
+"""Checks that whatever isn't a file or a folder is left alone, and is given a true reason."""
 import os
 import stat
 
-from harness import make_manifest, reblock, write_files
+from harness import expect_exit, make_manifest, reblock, write_files
 
 LINK = "it's a symbolic link, and links aren't followed"
 SPECIAL = "it's a pipe, a socket or a device that can't be used here"
@@ -23,12 +23,14 @@ make_manifest()
 os.mkfifo("pipe")
 make_socket("socket")
 
-targets = ["a", "..", "gone", "odd", "/dev/null", *map(os.path.abspath, ["pipe", "socket"])]
+targets = ["a", "..", "gone", "odd", "/dev/null"]
+targets += map(os.path.abspath, ["manifest", "pipe", "socket"])
 kinds = [(link_to(target), LINK) for target in targets]
 kinds += [(os.mkfifo, SPECIAL), (make_socket, SPECIAL)]
 for number, (make, reason) in enumerate(kinds):
     for depth, path in enumerate(["job/odd", "job/deep/odd"]):
         make(path)
+        before = os.lstat(path)
         refusal = reblock("manifest", "job")
         assert refusal == (2, "", f'reblock: "{path}": {reason}\n'), refusal
 
@@ -36,4 +38,14 @@ for number, (make, reason) in enumerate(kinds):
         for command in [["check"], ["rebuild", "--out", f"tree-{number}-{depth}"]]:
             outcome = reblock(*command, "manifest", "job")
             assert outcome == (0, report, ""), outcome
+        assert os.path.samestat(os.lstat(path), before), path
         os.remove(path)
+
+# A link isn't followed even to the right bytes, and one skipped entry doesn't hide another.
+os.mkdir("loose")
+os.symlink("../job", "loose/link")
+os.mkfifo("loose/pipe")
+run = expect_exit(1, "rebuild", "manifest", "loose", "--out", "tree")
+skipped = f"skipped\tloose/link\t{LINK}\nskipped\tloose/pipe\t{SPECIAL}\n"
+assert run.stdout == f"missing\ta\tno loose file fits\n{skipped}Confirmed 0 of 1 file.\n", run
+assert sorted(os.listdir("loose")) == ["link", "pipe"] and os.readlink("loose/link") == "../job"
