@@ -31,17 +31,14 @@ None.
 - It has no permissions, times or empty folders. A rebuilt file follows the umask.
 - `manifest` refuses a tree that has a link, a pipe, a device or anything unreadable in it.
 - `manifest` leaves out its output file under all of its names, even when appending to it.
-- Blocks are numbered from 0.
 - The warning about version 1 comes as soon as the manifest is read, so an error may follow it.
   Empty files don't count toward its three files, since they touch no block.
 
 ### Loose files
-- Loose folders are searched to any depth.
 - One loose file may fill several places, if the job has the same bytes more than once.
 - A loose file that can't be read at first is skipped. One that the search picked for any file of
   the job, and that then changes or can't be read again, stops the run even if it has another copy.
   The message names it, and no tree is made.
-- A loose file is `unused` if its bytes are in no confirmed file, so spare copies aren't listed.
 
 ### What's confirmed
 - An empty file touches no block, so it's always confirmed, and needs no loose file.
@@ -51,7 +48,6 @@ None.
 - A damaged file is never confirmed, but its ends can still prove its neighbors. They don't if all
   the blocks that it has to itself are damaged, if it fits another place better, or if another loose
   file fits its place better.
-- If different loose files fit one place with the same checksums, neither is confirmed.
 - A match stands, with no notice, where spare copies would have put its block over the limit. A
   backup folder mustn't make a job fail.
 - Other blocks' matches may end a tie, even if a hint led to them: by ruling out all but one of the
@@ -60,8 +56,8 @@ None.
   64-bit number for it.
 
 ### The tree
-- `--out` has to be new or an empty folder, in a folder that exists, and outside the loose folders.
-  It can't be the current folder, however that's spelled. For any other, `new/.` means `new`.
+- `--out` has to be in a folder that exists, and outside the loose folders. It can't be the current
+  folder, however that's spelled. For any other, `new/.` means `new`.
 - A signal removes the unfinished tree. After a kill, the next rebuild to that `--out` removes it.
   So `rebuild` refuses a manifest, a hints file or a loose folder that's in any such leftover, named
   `.partial-tree-of-…`, `.partial-tree-N` or `.partial-tree-N-N`, in upper or lower case, where N is
