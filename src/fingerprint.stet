@@ -25,7 +25,7 @@ pub data Fingerprint {
 // What to look for in the loose files of one size. Each list is in order of offset.
 type Group {
   cuts: List<Size>,      // the ends of each place's head and tail
-  end_cuts: List<Size>,  // the positions in `cuts` of those of the places with no inner block
+  end_cuts: List<Size>,  // which of `cuts`, by position, give a Fingerprint its `end_prefixes`
   alignments: List<Alignment> = [],
   rows: List<List<Block>> = [],  // row n has inner block n of each place that has one
 }
